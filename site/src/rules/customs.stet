@@ -1,0 +1,59 @@
+// A custom is what a club does on one occasion. It's fused from whichever parts the club keeps.
+import ./founders { Founder }
+import ./traditions { Occasion, Role, Tradition }
+
+pub data Custom { occasion: Occasion, parts: List<Tradition> }
+
+pub fn custom_for(occasion: Occasion, kept: [Tradition]) -> Custom {
+  claim result.occasion == occasion
+  claim every part: Tradition {
+    result.parts.has(part) == (kept.has(part) and part.matter == :custom(occasion))
+  }
+
+  Custom { occasion, parts: kept.filter(it => it.matter == :custom(occasion)) }
+}
+
+// The founding clubs that supplied the parts.
+pub fn Custom.sources(self) -> List<Founder> {
+  claim every part in @parts { result.has(part.founder) }
+  claim every founder in result { @parts.any(part => part.founder == founder) }
+
+  @parts.map(part => part.founder)
+}
+
+// A run of words in a custom's description. Words that only join the parts have no source.
+pub data Phrase { words: Text, source: Founder? = none }
+
+// The description, in pieces that each say where they came from.
+pub fn Custom.phrases(self) -> List<Phrase> {
+  var phrases = @phrases_for(:deed)
+  if phrases.is_empty() { phrases.push(Phrase { words: plain_deed(@occasion) }) }
+  if @occasion == :initiation { phrases.push(Phrase { words: "newcomers" }) }
+  for role in [Role.dress, :place, :flourish] { phrases.append(@phrases_for(role)) }
+
+  phrases
+}
+
+pub fn Custom.description(self) -> Text { @phrases().map(phrase => phrase.words).join(" ") }
+
+// After a compromise, a role can have several parts.
+fn Custom.phrases_for(self, role: Role) -> List<Phrase> {
+  var phrases = List<Phrase>()
+  for part in @parts {
+    if part.topic() != :part(@occasion, role) { continue }
+    if not phrases.is_empty() {
+      phrases.push(Phrase { words: if role == :place { "or" } else { "and" } })
+    }
+
+    phrases.push(Phrase { words: part.words(), source: part.founder })
+  }
+
+  phrases
+}
+
+// What a club does when none of its parts is a deed.
+table plain_deed(occasion: Occasion) -> Str {
+  :club_night => "meeting"
+  :initiation => "swearing in"
+  :dinner     => "dining"
+}
