@@ -1,0 +1,45 @@
+// A club never changes. A merger ends two clubs, and begins one, two or three others.
+import ./customs { Custom }
+import ./founders { Founder }
+import ./names { Name }
+import ./people { Person }
+import ./traditions { Occasion, Topic, Tradition }
+
+pub type Club {
+  pub readonly key id: Int,
+  pub readonly name: Name,
+  // The founding clubs that it descends from.
+  pub readonly founders: List<Founder>,
+  pub readonly traditions: List<Tradition>,
+  pub readonly members: List<Person>,
+}
+  // Every tradition, and so every part of every custom, came from one of its own founders.
+  claim every tradition in @traditions { @founders.has(tradition.founder) }
+  // Nobody is kept in a club that has dropped more than they can bear.
+  claim every member in @members { not member.would_leave(@traditions) }
+  claim not @members.is_empty()
+
+// Returns none if none of these people belongs to the founder.
+pub fn founding_club(id: Int, founder: Founder, townsfolk: [Person]) -> Club? {
+  claim if result is some(club) {
+    club.founders == [founder] and club.members == townsfolk.filter(it => it.founder == founder)
+  }
+
+  members = townsfolk.filter(it => it.founder == founder)
+  if members.is_empty() { return none }
+  Club {
+    id,
+    name: Name { head: founder, tail: founder },
+    founders: [founder],
+    traditions: traditions.traditions_of(founder),
+    members,
+  }
+}
+
+pub fn Club.label(self) -> Text { @name.label() }
+
+pub fn Club.traditions_on(self, topic: Topic) -> List<Tradition> {
+  @traditions.filter(it => it.topic() == topic)
+}
+
+pub fn Club.custom(self, occasion: Occasion) -> Custom { customs.custom_for(occasion, @traditions) }

@@ -1,0 +1,38 @@
+// Small clubs for tests, whose answers can be worked out by hand.
+import ./clubs { Club }
+import ./founders { Founder }
+import ./people { Attachment, Hearts, Person }
+import ./traditions { Matter }
+
+pub fn person(id: Int, founder: Founder, cares: [(Matter, Hearts)], tolerance: Size) -> Person {
+  attachments = cares.map(((matter, hearts)) => Attachment { matter, hearts })
+  Person { id, name: "Member {id}", founder, attachments, tolerance }
+}
+
+pub fn club(id: Int, members: [Person]) -> Club {
+  clubs.founding_club(id, members[0].founder, members) else panic("it has a member")
+}
+
+// Member 0 insists on Tuesdays, and member 1 can spare the title or the smoker but not both.
+pub fn beekeepers() -> Club {
+  club(0, [
+    person(0, :beekeepers, [(:night, 3)], 2),
+    person(1, :beekeepers, [(:title, 1), (:custom(:initiation), 2)], 2),
+    person(2, :beekeepers, [(:custom(:club_night), 3)], 1),
+  ])
+}
+
+// Member 3 insists on Wednesdays, and member 4 on the rope.
+pub fn ringers() -> Club {
+  club(1, [
+    person(3, :ringers, [(:night, 3), (:title, 1)], 2),
+    person(4, :ringers, [(:custom(:initiation), 3)], 1),
+  ])
+}
+
+pub fn bowlers() -> Club {
+  club(2, [
+    person(5, :bowlers, [(:title, 2)], 2),
+    person(6, :bowlers, [(:custom(:club_night), 2), (:night, 1)], 2),
+  ])
+}
