@@ -43,3 +43,32 @@ pub fn Club.traditions_on(self, topic: Topic) -> List<Tradition> {
 }
 
 pub fn Club.custom(self, occasion: Occasion) -> Custom { customs.custom_for(occasion, @traditions) }
+
+pub fn Club.stayers(self, kept: [Tradition]) -> List<Person> {
+  @members.filter(member => not member.would_leave(kept))
+}
+
+pub fn Club.leavers(self, kept: [Tradition]) -> List<Person> {
+  @members.filter(member => member.would_leave(kept))
+}
+
+// The club that two others become when they keep these traditions.
+pub fn union(id: Int, name: Name, first: Club, second: Club, kept: [Tradition]) -> Club {
+  proved require kept.all(it => first.traditions.has(it) or second.traditions.has(it))
+  proved require not first.stayers(kept).is_empty()
+
+  Club {
+    id,
+    name,
+    founders: first.founders + second.founders.filter(it => not first.founders.has(it)),
+    traditions: kept,
+    members: first.stayers(kept) + second.stayers(kept),
+  }
+}
+
+// Those who can't bear to keep only `kept` carry on exactly as before, under another name.
+pub fn Club.splinter(self, id: Int, name: Name, kept: [Tradition]) -> Club? {
+  members = @leavers(kept)
+  if members.is_empty() { return none }
+  Club { ..self, id, name, members }
+}

@@ -1,0 +1,117 @@
+// One year's business: two clubs become one, and those who can't bear it bud off.
+import ./clashes { Rulings }
+import ./clubs { Club }
+import ./founders { Founder }
+import ./names { Name }
+import ./people { Person }
+import ./traditions { Tradition }
+
+pub type Side = first | second
+
+// `named_after` is the club whose name goes in front.
+pub data Terms { rulings: Rulings = Map(), named_after: Side = :first }
+
+pub type Objection = unsettled(clashes: Int) | too_many_compromises | deserted(Side)
+
+pub data Merger { first: Club, second: Club, terms: Terms, society: Club, splinters: List<Club> }
+
+pub fn Merger.successors(self) -> List<Club> { [@society] + @splinters }
+
+pub fn Merger.leavers(self) -> List<Person> { @splinters.flat_map(club => club.members) }
+
+pub fn Merger.dropped(self) -> List<Tradition> {
+  pooled = clashes.surviving(@first, @second, Map())
+  pooled.filter(it => not @society.traditions.has(it))
+}
+
+// Why these terms can't be carried, if they can't.
+pub fn objection(first: Club, second: Club, rulings: Rulings) -> Objection? {
+  kept = clashes.surviving(first, second, rulings)
+  if first.stayers(kept).is_empty() { return :deserted(:first) }
+  if second.stayers(kept).is_empty() { return :deserted(:second) }
+
+  agenda = clashes.between(first, second)
+  compromises = agenda.filter(clash => rulings.get(clash.topic) == some(:both))
+  if compromises.size > 1 or compromises.any(clash => not clash.can_compromise()) {
+    return :too_many_compromises
+  }
+
+  unsettled = agenda.count(clash => not rulings.has(clash.topic))
+  if unsettled > 0 { :unsettled(unsettled) } else { none }
+}
+
+pub fn society_name(first: Club, second: Club, named_after: Side, used: [Name]) -> Name {
+  match named_after {
+    :first => names.for_union(first.name, second.name, used)
+    :second => names.for_union(second.name, first.name, used)
+  }
+}
+
+// `used` has the name of every club so far. A club's id is its place in that list.
+pub fn merge(first: Club, second: Club, terms: Terms, used: [Name]) -> Merger {
+  spec kept = clashes.surviving(first, second, terms.rulings)
+  spec everyone = first.members + second.members
+
+  claim succeeds == (objection(first, second, terms.rulings) is none)
+  claim if succeeds { result.first == first and result.second == second }
+  claim if succeeds { result.society.traditions == kept }
+
+  // Nobody is lost or duplicated.
+  claim if succeeds {
+    every person: Person {
+      places_in(result.successors(), person) == everyone.count_of(person)
+    }
+  }
+
+  // People leave if their loss is beyond their tolerance, and for no other reason.
+  claim if succeeds {
+    every person in everyone {
+      result.society.members.has(person) == not person.would_leave(kept)
+    }
+  }
+
+  claim if succeeds {
+    every club in result.splinters {
+      every person in club.members { person.would_leave(kept) }
+    }
+  }
+
+  // The society descends from the founders of both clubs, and a splinter from those of its parent.
+  claim if succeeds {
+    every founder: Founder {
+      result.society.founders.has(founder)
+        == (first.founders.has(founder) or second.founders.has(founder))
+    }
+  }
+
+  claim if succeeds {
+    every club in result.splinters { carries_on(club, first) or carries_on(club, second) }
+  }
+
+  if objection(first, second, terms.rulings) is some(reason) { fail reason }
+  traditions = clashes.surviving(first, second, terms.rulings)
+  name = society_name(first, second, terms.named_after, used)
+  society = clubs.union(used.size, name, first, second, traditions)
+
+  var taken = used + [name], splinters = List<Club>()
+  bud(edit splinters, edit taken, first, traditions)
+  bud(edit splinters, edit taken, second, traditions)
+  Merger { first, second, terms, society, splinters }
+}
+
+fn bud(edit splinters: List<Club>, edit used: List<Name>, parent: Club, kept: [Tradition]) {
+  splinter = parent.splinter(used.size, names.for_splinter(parent.name, used), kept) else return
+  used.push(splinter.name)
+  splinters.push(splinter)
+}
+
+// How many times a person appears on these clubs' rolls.
+pub spec fn places_in(listed: [Club], person: Person) -> Int {
+  listed.sum(club => club.members.count_of(person))
+}
+
+spec fn carries_on(splinter: Club, parent: Club) -> Bool {
+  splinter.founders == parent.founders
+    and splinter.traditions == parent.traditions
+    and splinter.members.all(it => parent.members.has(it))
+}

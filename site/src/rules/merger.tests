@@ -1,0 +1,62 @@
+import ./clashes { Ruling }
+import ./samples
+import ./traditions { Topic }
+
+const deed = Topic.part(:initiation, :deed)
+
+fn terms(night: Ruling, title: Ruling, initiation: Ruling) -> Terms {
+  rulings: List<(Topic, Ruling)> = [(:night, night), (:title, title), (deed, initiation)]
+  Terms { rulings: Map.of(rulings, it => it) }
+}
+
+fn bees_and_bells(agreed: Terms) -> Merger {
+  (bees, bells) = (samples.beekeepers(), samples.ringers())
+  merge(bees, bells, agreed, [bees.name, bells.name])
+}
+
+fn rolls(merger: Merger) -> List<Text> {
+  merger.successors().map(club => {
+    ids = club.members.map(it => "{it.id}").join(" ")
+    "{club.id} {club.label()}: {ids}"
+  })
+}
+
+test "careful terms keep everyone" {
+  merger = bees_and_bells(terms(:both, :first, :second))
+  expect rolls(merger) == ["2 Bee Ringers: 0 1 2 3 4"]
+  expect merger.dropped().map(it => it.words()) == ["fumigating", "Captain"]
+  expect merger.society.custom(:club_night).description() == "meeting in veils up the church tower"
+}
+
+test "losses that add up beyond a tolerance make a splinter, which keeps the old ways" {
+  merger = bees_and_bells(terms(:both, :second, :second))
+  expect rolls(merger) == ["2 Bee Ringers: 0 2 3 4", "3 Real Bee Keepers: 1"]
+  expect merger.splinters[0].traditions == samples.beekeepers().traditions
+}
+
+test "both clubs can splinter at once" {
+  expect rolls(bees_and_bells(terms(:second, :first, :first)))
+    == ["2 Bee Ringers: 1 2 3", "3 Real Bee Keepers: 0", "4 Continuing Bell Ringers: 4"]
+}
+
+test "either club's name can go in front" {
+  agreed = Terms { ..terms(:both, :first, :second), named_after: :second }
+  expect bees_and_bells(agreed).society.label() == "Bell Keepers"
+}
+
+test "terms are refused if they're unfinished, too soft, or leave nobody to merge with" {
+  expect bees_and_bells(Terms {}) fails :unsettled(3)
+  expect bees_and_bells(terms(:both, :both, :first)) fails :too_many_compromises
+  expect bees_and_bells(terms(:first, :first, :first)) fails :deserted(:second)
+}
+
+test "a splinter that rejoins only disputes what has changed, and can get it back" {
+  split = bees_and_bells(terms(:both, :second, :second))
+  (society, splinter) = (split.society, split.splinters[0])
+  expect clashes.between(society, splinter).map(it => it.topic) == [:title, deed]
+
+  reunion = merge(society, splinter, terms(:second, :first, :both), [])
+  expect reunion.splinters.is_empty() and reunion.society.members.size == 5
+  expect reunion.society.founders == [:beekeepers, :ringers]
+  expect reunion.society.traditions_on(:night).map(it => it.words()) == ["Tuesdays", "Wednesdays"]
+}
