@@ -1,0 +1,7 @@
+test "a town has eight different clubs of five to eight, and no namesakes" (seed: u32) {
+  town = found(seed)
+  expect Set.of(town.clubs.flat_map(it => it.founders)).size == 8
+  expect town.clubs[..3].map(it => it.label()) == ["Lawn Bowlers", "Bee Keepers", "Bell Ringers"]
+  expect town.clubs.all(it => 5 <= it.members.size <= 8)
+  expect Set.of(town.census().map(it => it.name)).size == town.census().size
+}

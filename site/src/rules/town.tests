@@ -1,0 +1,54 @@
+import ./clashes { Ruling }
+import ./playing
+import ./samples
+import ./traditions { Topic }
+
+fn small_town() -> Town {
+  Town("Testing", [samples.beekeepers(), samples.ringers(), samples.bowlers()])
+}
+
+fn motion(first: Int, second: Int) -> Motion {
+  rulings: List<(Topic, Ruling)> = [(:night, :both), (:title, :first)]
+  Motion { first, second, terms: Terms { rulings: Map.of(rulings, it => it) } }
+}
+
+test "a carried motion replaces two clubs, and takes a year" {
+  var town = small_town()
+  town.carry(motion(2, 0))
+  expect town.clubs.map(it => it.label()) == ["Bell Ringers", "Lawn Keepers"]
+  expect town.year() == 1928 and town.largest().members.size == 5
+}
+
+test "a motion has to name two clubs that still exist" {
+  var town = small_town()
+  expect town.carry(motion(1, 1)) fails OutOfOrder.same_club
+  town.carry(motion(2, 0))
+  expect town.carry(motion(2, 0)) fails OutOfOrder.no_such_club
+}
+
+test "there's no eleventh year" {
+  var town = playing.finished_game(1)
+  expect town.minutes.size == 10 and town.is_settled()
+  expect town.carry(motion(town.clubs[0].id, town.clubs[1].id)) fails OutOfOrder.no_years_left
+}
+
+test "all through a game, each person is in one club, and each club has its own id and name" (
+  seed: u32,
+) {
+  for town in playing.random_game(seed) {
+    ids = town.clubs.flat_map(club => club.members.map(it => it.id))
+    expect ids.sorted() == List.filled_by(town.census().size, id => id)
+
+    all = town.all_clubs()
+    expect all.map(it => it.id) == List.filled_by(all.size, id => id)
+    expect Set.of(all.map(it => it.label())).size == all.size
+  }
+}
+
+test "all through a game, no club has a tradition twice, or lacks a night or a title" (seed: u32) {
+  for club in playing.finished_game(seed).all_clubs() {
+    expect Set.of(club.traditions).size == club.traditions.size
+    expect 1 <= club.traditions_on(:night).size <= 3
+    expect 1 <= club.traditions_on(:title).size <= 3
+  }
+}
