@@ -1,0 +1,94 @@
+// Where each club's bubble floats. The origin is the middle of the field.
+import ../rules/clubs { Club }
+import ../rules/town { Town }
+import ./geometry { Point, full_turn }
+import ./seating
+
+pub data Field { width: F64, height: F64 }
+
+pub const wide_field = Field { width: 840.0, height: 600.0 }
+pub const tall_field = Field { width: 400.0, height: 620.0 }
+
+const gap = 10.0
+
+// A bubble is drawn at the size that seating gives it, and then scaled.
+pub data Bubble { club: Club, centre: Point, scale: F64 }
+
+pub fn Bubble.radius(self) -> F64 { seating.bubble_radius(@club.members.size) * @scale }
+
+// Each bubble starts between the homes of its founders, and they all shrink until they fit.
+pub fn arrange(town: Town, field: Field) -> List<Bubble> {
+  radii = town.clubs.map(club => seating.bubble_radius(club.members.size))
+  starts = town.clubs.map(club => starting_point(club, town, field))
+  covered = radii.sum(radius => radius * radius * full_turn / 2.0)
+
+  var scale = min(1.6, (0.5 * field.width * field.height / covered).sqrt())
+  loop {
+    if jostle(starts, radii.map(radius => radius * scale), field) is some(centres) {
+      return List.filled_by(centres.size, i => Bubble {
+        club: town.clubs[i],
+        centre: centres[i],
+        scale,
+      })
+    }
+
+    scale *= 0.95
+  }
+}
+
+fn starting_point(club: Club, town: Town, field: Field) -> Point {
+  // The nudge parts a splinter from a club that has just the same founders.
+  var total = geometry.on_circle(12.0, F64(club.id) * 0.382)
+  for home in town.founding {
+    if not home.founders.any(founder => club.founders.has(founder)) { continue }
+    reach = if home.id == 0 { 0.02 } else { 0.35 }
+    spot = geometry.on_circle(reach, F64(home.id) / F64(town.founding.size - 1) + 0.72)
+    total = total.plus(Point { x: spot.x * field.width, y: spot.y * field.height })
+  }
+
+  total.times(1.0 / F64(club.founders.size))
+}
+
+// Pushes circles apart until they're all clear of each other and inside the field, or gives up.
+fn jostle(starts: [Point], radii: [F64], field: Field) -> List<Point>? {
+  if radii.any(radius => 2.0 * (radius + gap) > min(field.width, field.height)) { return none }
+
+  var centres = starts.list()
+  for _ in 0..120 {
+    for i, radius in radii { centres[i] = inside(centres[i], radius + gap, field) }
+    if not push_apart(edit centres, radii) { return centres }
+  }
+
+  none
+}
+
+// Returns false if there was nothing to push.
+fn push_apart(edit centres: [Point], radii: [F64]) -> Bool {
+  var has_moved = false
+  for i in 0..centres.size {
+    for j in 0..i {
+      between = centres[i].minus(centres[j])
+      overlap = radii[i] + radii[j] + gap - between.length()
+      if overlap < 1.0 { continue }
+
+      direction = if between.length() > 0.0 {
+        between.times(1.0 / between.length())
+      } else {
+        Point { x: 1.0 }
+      }
+
+      // The smaller bubble gives way more.
+      share = radii[j] / (radii[i] + radii[j])
+      centres[i] = centres[i].plus(direction.times(overlap * share))
+      centres[j] = centres[j].minus(direction.times(overlap * (1.0 - share)))
+      has_moved = true
+    }
+  }
+
+  has_moved
+}
+
+fn inside(centre: Point, margin: F64, field: Field) -> Point {
+  (reach_x, reach_y) = (field.width / 2.0 - margin, field.height / 2.0 - margin)
+  Point { x: centre.x.clamp(-reach_x, reach_x), y: centre.y.clamp(-reach_y, reach_y) }
+}
