@@ -22,7 +22,7 @@ pub fn arrange(town: Town, field: Field) -> List<Bubble> {
   starts = town.clubs.map(club => starting_point(club, town, field))
   covered = radii.sum(radius => radius * radius * full_turn / 2.0)
 
-  var scale = min(1.6, (0.5 * field.width * field.height / covered).sqrt())
+  var scale = min(1.6, (0.44 * field.width * field.height / covered).sqrt())
   loop {
     if jostle(starts, radii.map(radius => radius * scale), field) is some(centres) {
       return List.filled_by(centres.size, i => Bubble {

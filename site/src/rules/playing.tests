@@ -1,7 +1,6 @@
 // Plays whole games for other tests.
 import random
 import ./clashes { Ruling, Rulings }
-import ./clubs { Club }
 import ./founding
 import ./merger { Terms }
 import ./town { Motion, Town }
