@@ -44,3 +44,37 @@ body {
     transition: none !important;
   }
 }
+
+/* A sheet is whatever lies on the desk beside the board. */
+.sheet {
+  display: flex;
+  flex-direction: column;
+  gap: 1.1rem;
+  padding: 1.25rem 1.5rem;
+  line-height: 1.4;
+}
+
+.sheet :is(h2, p) { margin: 0 }
+
+.sheet h2 {
+  font-size: 1.55rem;
+  line-height: 1.15;
+}
+
+.sheet h3 {
+  margin: 0 0 0.55rem;
+  padding-bottom: 0.2rem;
+  border-bottom: 1px solid var(--rule);
+  color: var(--claret);
+  font-size: 0.78rem;
+  letter-spacing: 0.12em;
+  text-transform: uppercase;
+}
+
+.roll {
+  display: grid;
+  gap: 0.6rem;
+  margin: 0;
+  padding: 0;
+  list-style: none;
+}

@@ -6,7 +6,7 @@ import ./seating
 
 pub data Field { width: F64, height: F64 }
 
-pub const wide_field = Field { width: 840.0, height: 600.0 }
+pub const wide_field = Field { width: 800.0, height: 630.0 }
 pub const tall_field = Field { width: 400.0, height: 620.0 }
 
 const gap = 10.0

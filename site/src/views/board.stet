@@ -21,6 +21,13 @@ pub view Board() {
       for bubble in @placed key bubble.club.id {
         <g
           class="bubble"
+          role="button"
+          tabindex="0"
+          aria-label={bubble.club.label()}
+          aria-pressed={game.desk == :club(bubble.club.id)}
+          on.click={game.pick(bubble.club.id)}
+          on.keydown.enter={game.pick(bubble.club.id)}
+          on.keydown.space.prevent={game.pick(bubble.club.id)}
           style.transform="translate({bubble.centre.x}px, {bubble.centre.y}px) scale({bubble.scale})"
         >
           <BubbleArt club={bubble.club}/>

@@ -2,8 +2,7 @@
   position: absolute;
   inset: auto 0 0;
   width: 100%;
-  height: min(32%, 22vw);
-  min-height: 7rem;
+  height: auto;
 }
 
 .downs { fill: #dfe2c2 }

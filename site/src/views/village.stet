@@ -1,12 +1,7 @@
 // The scenery behind the bubbles.
 
 pub view Village() {
-  <svg
-    class="village"
-    viewBox="0 0 1200 260"
-    preserveAspectRatio="xMidYMax slice"
-    aria-hidden="true"
-  >
+  <svg class="village" viewBox="0 0 1200 260" aria-hidden="true">
     <path class="downs" d="M 0 120 Q 170 40 380 110 T 780 100 T 1200 80 V 260 H 0 Z"/>
     <g class="buildings">
       <path d="M 96 200 V 84 h 6 v -9 h 7 v 9 h 5 L 122 14 l 8 70 h 5 v -9 h 7 v 9 h 6 v 48 h 74 l 20 26 v 42 Z"/>
