@@ -1,0 +1,55 @@
+// A merger that's still being argued over, and what would come of it.
+import ./clashes { Clash, Ruling }
+import ./clubs { Club }
+import ./customs { Custom }
+import ./merger { Objection, Terms }
+import ./names
+import ./people { Person }
+import ./traditions { Occasion, Topic, Tradition }
+
+pub data Meeting { first: Club, second: Club, terms: Terms }
+
+pub fn Meeting.agenda(self) -> List<Clash> { clashes.between(@first, @second) }
+
+pub fn Meeting.kept(self) -> List<Tradition> { clashes.surviving(@first, @second, @terms.rulings) }
+
+pub fn Meeting.attendance(self) -> List<Person> { @first.members + @second.members }
+
+pub fn Meeting.leavers(self) -> List<Person> { @first.leavers(@kept()) + @second.leavers(@kept()) }
+
+pub fn Meeting.objection(self) -> Objection? { merger.objection(@first, @second, @terms.rulings) }
+
+// The forecast names just the people who go when the motion is carried.
+pub proof fn forecast_comes_true(meeting: Meeting, used: [names.Name], person: Person) {
+  require meeting.objection() is none and meeting.attendance().has(person)
+  claim meeting.leavers().has(person)
+    != merger.merge(meeting.first, meeting.second, meeting.terms, used).society.members.has(person)
+}
+
+// How many people this ruling would drive out, besides those whom the other rulings do.
+pub fn Meeting.cost_of(self, topic: Topic, ruling: Ruling) -> Int {
+  @leavers_if(topic, ruling) - @leavers_if(topic, :both)
+}
+
+fn Meeting.leavers_if(self, topic: Topic, ruling: Ruling) -> Int {
+  var supposed = copy self
+  supposed.terms.rulings[topic] = ruling
+  supposed.leavers().size
+}
+
+// Whether the year's one compromise has gone to some other topic.
+pub fn Meeting.is_compromise_spent(self, topic: Topic) -> Bool {
+  @terms.rulings.any((other, ruling) => other != topic and ruling == :both)
+}
+
+// Those present who cherish something that this ruling would save and its opposite would drop.
+pub fn Meeting.supporters(self, clash: Clash, ruling: Ruling) -> List<Person> {
+  at_stake = clash.outcome(ruling).filter(it => not (clash.first.has(it) and clash.second.has(it)))
+  @attendance().filter(person => at_stake.any(it => person.hearts_for(it) > 0))
+}
+
+// The custom as it stands, without the parts that are still in dispute.
+pub fn Meeting.agreed_custom(self, occasion: Occasion) -> Custom {
+  disputed = @agenda().map(clash => clash.topic).filter(topic => not @terms.rulings.has(topic))
+  customs.custom_for(occasion, @kept().filter(it => not disputed.has(it.topic())))
+}

@@ -1,0 +1,34 @@
+import ./samples
+
+const deed = Topic.part(:initiation, :deed)
+
+fn bees_and_bells(rulings: [(Topic, Ruling)]) -> Meeting {
+  terms = Terms { rulings: Map.of(rulings, it => it) }
+  Meeting { first: samples.beekeepers(), second: samples.ringers(), terms }
+}
+
+test "a ruling's cost depends on what else has been dropped" {
+  expect bees_and_bells([]).cost_of(deed, :second) == 0
+  expect bees_and_bells([(:title, :second)]).cost_of(deed, :second) == 1
+
+  // Its own ruling doesn't count, and nor does someone who's leaving anyway.
+  expect bees_and_bells([(:night, :first)]).cost_of(:night, :first) == 1
+  expect bees_and_bells([(:night, :first)]).cost_of(:title, :first) == 0
+}
+
+test "a side's supporters are those who cherish its tradition" {
+  meeting = bees_and_bells([])
+  expect meeting.supporters(meeting.agenda()[2], :first).map(it => it.id) == [1]
+  expect meeting.supporters(meeting.agenda()[2], :second).map(it => it.id) == [4]
+}
+
+test "the compromise is only spent for the other topics" {
+  meeting = bees_and_bells([(:night, :both)])
+  expect meeting.is_compromise_spent(:title) and not meeting.is_compromise_spent(:night)
+}
+
+test "a disputed part stays out of the custom until it's settled" {
+  expect bees_and_bells([]).agreed_custom(:initiation).description() == "swearing in newcomers"
+  expect bees_and_bells([(deed, :second)]).agreed_custom(:initiation).description()
+    == "hoisting newcomers"
+}
