@@ -78,3 +78,18 @@ body {
   padding: 0;
   list-style: none;
 }
+
+.eyebrow {
+  color: var(--faint-ink);
+  font-size: 0.78rem;
+  letter-spacing: 0.12em;
+  text-transform: uppercase;
+}
+
+/* What to do next. */
+.prompt {
+  padding: 0.6rem 0.85rem;
+  border-left: 3px solid var(--gilt);
+  background: var(--parchment);
+  font-weight: 700;
+}

@@ -1,4 +1,6 @@
+import widgets/tooltips
 import ./game
+import ./views/agenda { Agenda }
 import ./views/board { Board }
 import ./views/club_card { ClubCard }
 
@@ -10,8 +12,13 @@ view Page() {
     <main>
       <Board/>
       <aside>
-        if game.desk is :club(id) and game.town.club(id) is some(club) { <ClubCard club={club}/> }
+        if game.meeting is some(meeting) {
+          <Agenda meeting={meeting}/>
+        } else if game.desk is :club(id) and game.town.club(id) is some(club) {
+          <ClubCard club={club}/>
+        }
       </aside>
     </main>
+    <tooltips.Tooltips/>
   </div>
 }

@@ -1,18 +1,57 @@
-// The game that's being played.
-import ./rules/founding
+// The game that's being played. Only its record is saved, and the town is replayed from that.
+import storage
+import ./rules/clashes { Ruling }
+import ./rules/meeting { Meeting }
+import ./rules/merger { Side, Terms }
+import ./rules/record { Record }
+import ./rules/town { Motion }
+import ./rules/traditions { Topic }
 
 // This is Much Dwindling, where it's possible to keep everyone.
 const first_seed: u32 = 11
 
-pub live town = founding.found(first_seed)
+// Another tab's move may end the clubs that are on this tab's desk.
+live saved = storage.slot("game", Record { seed: first_seed }, on.outside_change: clear_desk())
+
+pub live town = @saved.value.replay()
 
 // What lies on the desk beside the board.
-pub type Desk = clear | club(Int)
+pub type Desk = clear | club(Int) | motion(Motion)
 
 pub var desk = Desk.clear
 
+pub live meeting = meeting_on_desk()
+
+fn meeting_on_desk() -> Meeting? {
+  :motion(motion) = @desk else return none
+  first = try @town.club(motion.first)
+  Meeting { first, second: try @town.club(motion.second), terms: motion.terms }
+}
+
 pub fn clear_desk() { @desk = :clear }
 
+// The first club that's picked is shown, and the second is proposed as its partner.
 pub fn pick(club: Int) {
-  @desk = if @desk == :club(club) { :clear } else { :club(club) }
+  match @desk {
+    :motion(_) => {}
+    :club(shown) if shown == club => clear_desk()
+    :club(shown) if not @town.is_settled() => propose(shown, club)
+    else => @desk = :club(club)
+  }
+}
+
+fn propose(first: Int, second: Int) { @desk = :motion(Motion { first, second, terms: Terms {} }) }
+
+pub fn rule(topic: Topic, ruling: Ruling) {
+  if edit @desk is :motion(motion) { motion.terms.rulings[topic] = ruling }
+}
+
+pub fn name_after(side: Side) {
+  if edit @desk is :motion(motion) { motion.terms.named_after = side }
+}
+
+pub fn carry() {
+  :motion(motion) = copy @desk else return
+  @saved.change(it => it.add(motion))
+  clear_desk()
 }

@@ -20,6 +20,9 @@ pub view ClubCard(club: Club) {
         <Icon name={icons.x}/>
       </button>
     </header>
+    if not game.town.is_settled() {
+      <p class="prompt">"Now pick a second bubble to propose a merger."</p>
+    }
     <section>
       <h3>"Customs"</h3>
       <Customs club={club}/>

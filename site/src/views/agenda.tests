@@ -1,0 +1,95 @@
+import test_tabs { BrowserTab, css, open_tab }
+import ./steps { merge, merge_bees_and_bells, propose }
+
+with test_tabs
+
+fn forecast_in(tab: BrowserTab) -> Text { tab.texts(css(".agenda footer p"))[0] }
+
+test "bowlers and beekeepers end up bowling in veils" {
+  tab = open_tab("/")
+  propose(tab, "Lawn Bowlers", "Bee Keepers", choices: ["Mondays and Tuesdays by turns", "Skip"])
+  expect tab.texts(css(".fusions .words"))[..2] == ["Bowling", "in veils"]
+  expect forecast_in(tab) == "All 13 would stay."
+  tab.click("The Bee Bowlers")
+  tab.click("Carry the motion")
+
+  tab.click("Bee Bowlers")
+  expect tab.texts(css(".custom .part"))[..2]
+    == ["Bowling from the Lawn Bowlers", "in veils from the Bee Keepers"]
+  expect tab.is_visible("Meets on Mondays and Tuesdays by turns.")
+  expect tab.texts(css(".member del")).size == 4
+}
+
+test "the agenda says what each ruling would cost, and who would go" {
+  tab = open_tab("/")
+  propose(tab, "Bee Keepers", "Bell Ringers")
+  expect tab.texts(css("legend")) == [
+    "1. When shall we meet?",
+    "2. What is the chair called?",
+    "3. The initiation: what is done?",
+  ]
+  expect forecast_in(tab) == "3 matters to settle." and tab.is_disabled("Carry the motion")
+  expect tab.attribute(css(".keep-second:has([aria-label=Hoisting]) .supporters"), "aria-label")
+    == "Cherished by Mr Catchpole and Mrs Rumbold"
+
+  tab.click("Tuesdays")
+  expect tab.texts(css(".effect"))[6..] == ["Drives out 1", "Drives out nobody", "The compromise"]
+  tab.click("Fumigating")
+  expect forecast_in(tab) == "1 matter to settle. So far, 1 would walk out."
+  tab.click("Hivemaster")
+  expect forecast_in(tab) == "12 would stay, and 1 would walk out."
+  expect tab.texts(css(".member b")) == ["Mr Catchpole"]
+  expect tab.texts(css(".member .patience")) == ["lost 5, can bear 4"]
+  expect tab.texts(css(".member del")) == ["meeting on Wednesdays", "hoisting newcomers"]
+}
+
+test "the one compromise can be taken back and used elsewhere" {
+  tab = open_tab("/")
+  propose(tab, "Bee Keepers", "Bell Ringers", choices: ["Hivemaster-Captain"])
+  expect tab.is_disabled("Fumigating and hoisting") and not tab.is_disabled("Hivemaster-Captain")
+  tab.click("Captain")
+  tab.click("Fumigating and hoisting")
+  expect tab.is_disabled("Hivemaster-Captain") and tab.is_checked("Captain")
+}
+
+test "a chair can't have four titles" {
+  tab = open_tab("/")
+  merge_bees_and_bells(tab)
+  merge(tab, "Bee Ringers", "Lawn Bowlers", ["Tuesdays", "Hivemaster-Captain-Skip"])
+  propose(tab, "Bee Bowlers", "Panto Players")
+  expect tab.is_disabled("Hivemaster-Captain-Skip-Impresario")
+    and tab.is_visible("Three is the limit")
+}
+
+test "a merger that one side would desert can't be carried" {
+  tab = open_tab("/")
+  merge_bees_and_bells(tab)
+  propose(tab, "Bee Ringers", "Real Bell Ringers", choices: ["Tuesdays", "Fumigating"])
+  expect forecast_in(tab) == "None of the Real Bell Ringers would stay. Give them something."
+  expect tab.is_disabled("Carry the motion")
+  tab.click("Fumigating and hoisting")
+  expect forecast_in(tab) == "All 13 would stay."
+}
+
+test "a withdrawn motion changes nothing, and its rulings are forgotten" {
+  tab = open_tab("/")
+  propose(tab, "Bee Keepers", "Bell Ringers", choices: ["Tuesdays"])
+  tab.click("Withdraw")
+  expect tab.count(css(".bubble")) == 8
+  propose(tab, "Bee Keepers", "Bell Ringers")
+  expect not tab.is_checked("Tuesdays")
+}
+
+test "a merger outlasts a reload, and calls off another tab's meeting" {
+  (tab, other) = (open_tab("/"), open_tab("/"))
+  propose(other, "Lawn Bowlers", "Bee Keepers", choices: ["Mondays"])
+  expect other.count(css(".agenda")) == 1
+  merge_bees_and_bells(tab)
+  expect other.count(css(".agenda")) == 0
+
+  tab.reload()
+  for each_tab in [tab, other] {
+    expect each_tab.texts(css(".bubble .name"))[6..] == ["Bee Ringers", "Real Bell Ringers"]
+    expect each_tab.texts(css(".bubble .count"))[6..] == ["12 members", "1 member"]
+  }
+}

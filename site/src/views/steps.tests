@@ -1,0 +1,31 @@
+// Steps that the page tests share. Their answers are worked out from Much Dwindling's first three
+// clubs, whose members are listed here with their tolerance, and then what has three hearts, two
+// and one.
+//
+//   Lovibond    3  whites, Skip, pavilion          Okoro       5  toast, Tuesdays, Hivemaster
+//   Loam        4  bowling, whites, Mondays        Gosling     3  Hivemaster, Tuesdays, fumigating
+//   Pym         4  Mondays, whites, bowling        Oddie       4  Hivemaster, toast, fumigating
+//   Trubshaw    5  pavilion, whites, Mondays       Catchpole   4  Wednesdays, hoisting, tower
+//   Upjohn      5  bowling, whites, pavilion       Bagshaw     3  Wednesdays, tower, peal
+//   Grubb       5  Skip, pavilion, bowling         Ramsbottom  4  Captain, tower, Wednesdays
+//   Bellwether  4  Tuesdays, toast, fumigating     Rumbold     4  Wednesdays, peal, hoisting
+//   Inchbald    5  Tuesdays, veils, Hivemaster     Mossop      3  peal, tower, Wednesdays
+//   Whipple     4  toast, Tuesdays, fumigating     Voysey      4  peal, Wednesdays, tower
+//   Bunce       3  veils, fumigating, toast
+import test_tabs { BrowserTab }
+
+pub fn propose(tab: BrowserTab, first: Str, second: Str, choices: [Str] = []) {
+  tab.click(first)
+  tab.click(second)
+  for choice in choices { tab.click(choice) }
+}
+
+pub fn merge(tab: BrowserTab, first: Str, second: Str, choices: [Str]) {
+  propose(tab, first, second, choices: choices)
+  tab.click("Carry the motion")
+}
+
+// This makes the Bee Ringers, and Mr Catchpole walks out as the Real Bell Ringers.
+pub fn merge_bees_and_bells(tab: BrowserTab) {
+  merge(tab, "Bee Keepers", "Bell Ringers", ["Tuesdays", "Hivemaster-Captain", "Fumigating"])
+}
