@@ -29,3 +29,27 @@
   stroke-width: 5;
   filter: drop-shadow(0 0 7px var(--tint));
 }
+
+.bubble, .figure {
+  transition: translate 0.7s cubic-bezier(0.4, 0, 0.2, 1), scale 0.7s cubic-bezier(0.4, 0, 0.2, 1);
+}
+
+/* A new bubble swells out of the middle of the board, where its parents met. */
+.bubble { animation: bud 0.7s cubic-bezier(0.3, 1.25, 0.5, 1) }
+
+@keyframes bud {
+  from {
+    translate: 0 -13%;
+    scale: 0.2;
+  }
+}
+
+.figure, .in-meeting .bubble { pointer-events: none }
+
+.doorway {
+  fill: #a3261c;
+  font-size: 18px;
+  font-style: italic;
+  font-weight: 700;
+  text-anchor: middle;
+}

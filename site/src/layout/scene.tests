@@ -1,0 +1,33 @@
+import ../rules/playing
+
+fn is_inside(figure: Figure, bubble: Bubble) -> Bool {
+  figure.centre.distance_to(bubble.centre) < bubble.radius()
+}
+
+test "everyone is drawn once, inside their own club's bubble" (seed: u32) {
+  town = playing.finished_game(seed)
+  scene = at_large(town, bubbles.wide_field)
+  expect scene.figures.map(it => it.person) == town.census()
+  for bubble in scene.bubbles {
+    inside = scene.figures.filter(it => is_inside(it, bubble)).map(it => it.person)
+    expect inside == bubble.club.members.sorted_by(it => it.id)
+  }
+}
+
+test "at a meeting, just those who would leave stand outside" (seed: u32, is_wide: Bool) {
+  years = playing.random_game(seed)
+  for i, minute in playing.finished_game(seed).minutes {
+    before = at_large(years[i], if is_wide { bubbles.wide_field } else { bubbles.tall_field })
+    scene = in_meeting(before, Meeting {
+      first: minute.first,
+      second: minute.second,
+      terms: minute.terms,
+    })
+
+    shown = scene.figures.filter(it => it.scale > 0.0)
+    outside = shown.filter(figure => not scene.bubbles.any(it => is_inside(figure, it)))
+    expect shown.size == minute.first.members.size + minute.second.members.size
+    expect outside.map(it => it.person) == minute.leavers().sorted_by(it => it.id)
+    expect shown.all(it => it.centre.y.abs() < scene.field.height / 2.0)
+  }
+}
