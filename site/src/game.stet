@@ -55,3 +55,13 @@ pub fn carry() {
   @saved.change(it => it.add(motion))
   clear_desk()
 }
+
+pub fn rescind() {
+  @saved.change(it => it.rescind())
+  clear_desk()
+}
+
+pub fn move_to_new_town() {
+  @saved.set(Record { seed: u32(Random.below(1_000_000)) })
+  clear_desk()
+}

@@ -1,0 +1,65 @@
+.masthead {
+  display: flex;
+  flex-wrap: wrap;
+  align-items: center;
+  justify-content: space-between;
+  gap: 0.5rem 2.25rem;
+  padding: 0.6rem 1.5rem;
+  border-bottom: 4px double var(--gilt);
+  background: var(--baize);
+  color: var(--paper);
+}
+
+h1 {
+  flex: 1 1 auto;
+  margin: 0;
+  font-size: 1.65rem;
+  letter-spacing: 0;
+  line-height: 1.15;
+}
+
+h1 small {
+  color: var(--gilt);
+  font-size: 0.7em;
+  font-style: italic;
+  font-weight: 400;
+  white-space: nowrap;
+}
+
+dl {
+  display: flex;
+  gap: 1.6rem;
+  margin: 0;
+  line-height: 1.15;
+  text-align: center;
+}
+
+dl > div { display: block }
+
+dt {
+  color: var(--gilt);
+  font-size: 0.68rem;
+  letter-spacing: 0.1em;
+  text-transform: uppercase;
+}
+
+dd {
+  margin: 0;
+  font-size: 1.25rem;
+  font-weight: 700;
+}
+
+.actions {
+  display: flex;
+  gap: 0.5rem;
+}
+
+button {
+  border: 1px solid #ffffff45;
+  background: none;
+  color: inherit;
+  font-size: 0.92rem;
+}
+
+button:hover:enabled { background: #ffffff1c }
+button:focus-visible { outline-color: var(--gilt) }

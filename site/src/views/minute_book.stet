@@ -1,0 +1,59 @@
+// What the desk shows between meetings: what to do next, and what has been done.
+import ../game
+import ../rules/town { first_year, max_mergers }
+import ./minute { Minute }
+
+pub view MinuteBook() {
+  live minutes = game.town.minutes
+
+  <div class="sheet minute-book">
+    if @minutes.is_empty() {
+      <Introduction/>
+    } else {
+      <p class="prompt" role="status">{next_step()}</p>
+      <section>
+        <h3>"The minute book"</h3>
+        for i, minute in reverse @minutes key i { <Minute minute={minute} year={first_year + i}/> }
+      </section>
+    }
+  </div>
+}
+
+view Introduction() {
+  <header>
+    <p class="eyebrow">"{game.town.name}, {first_year}"</p>
+    <h2>"{game.town.clubs.size} clubs, and not enough members to go round"</h2>
+  </header>
+  <p>
+    "The bowlers, the beekeepers and the bell ringers are all dwindling, and so is everyone else."
+    " You have {max_mergers} years to get all {game.town.census().size} of them into one society."
+  </p>
+  <p class="prompt">"Pick two bubbles to propose a merger."</p>
+  <section>
+    <h3>"Standing orders"</h3>
+    <ol>
+      <li>
+        <b>"One merger a year."</b>
+        " You settle each clash of nights, titles and ceremonies, and may compromise on just one."
+      </li>
+      <li>
+        <b>"Customs that don't clash will fuse."</b>
+        " Join the Lawn Bowlers to the Bee Keepers, and they'll be bowling in veils."
+      </li>
+      <li>
+        <b>"Everyone cherishes three things,"</b>
+        " worth three hearts, two and one. Whoever loses more hearts than they can bear walks out to form a splinter group. Grudges carry over."
+      </li>
+      <li>
+        <b>"History will judge."</b>
+        " A hundred years on, everyone who sat on a committee gets a centenary history, with a badge."
+      </li>
+    </ol>
+  </section>
+}
+
+fn next_step() -> Text {
+  if game.town.clubs.size == 1 { return "There is nobody left to merge with." }
+  if game.town.is_settled() { return "The {max_mergers} years are up." }
+  "It is {game.town.year()}. Pick two more bubbles."
+}

@@ -1,0 +1,98 @@
+// The Secretary's account of each merger.
+import ../rules/clubs { Club }
+import ../rules/committee
+import ../rules/merger { Merger }
+import ../rules/people { Person }
+import ../rules/traditions { Occasion }
+import ./english { listing }
+import ./wording
+
+pub data Entry { union: Text, customs: Text?, losses: Text?, dissent: List<Text> }
+
+pub fn entry(minute: Merger) -> Entry {
+  Entry {
+    union: union(minute),
+    customs: new_customs(minute),
+    losses: losses(minute),
+    dissent: dissent(minute),
+  }
+}
+
+const circumstances: List<Text> = [
+  "after four hours and two urns of tea",
+  "on a show of hands, some of them gloved",
+  "the caretaker wishing to lock up",
+  "it having emerged that they shared an overdraft",
+  "on the third count, the first two having included a dog",
+  "in what the local paper called “scenes”",
+  "while the chief objector was parking his bicycle",
+  "after a vote on whether there had been a vote",
+  "neither side being able to afford the hall",
+  "by candlelight, nobody having a shilling for the meter",
+  "under Any Other Business",
+  "subject to the return of a trestle table",
+  "amid applause, or possibly rain",
+]
+
+fn union(minute: Merger) -> Text {
+  society = minute.society
+  chair = committee.of(society)[0].holder
+  circumstance = circumstances[society.id % circumstances.size]
+  "The {minute.first.label()} and the {minute.second.label()} became the {society.label()}, {circumstance}."
+    + " They were to meet on {wording.nights(society)},"
+    + " under {chair.name} as {wording.office_title(society, :chair)}."
+}
+
+// The customs that neither club had before.
+fn new_customs(minute: Merger) -> Text? {
+  var novelties = List<Text>()
+  for occasion in Occasion.all {
+    custom = minute.society.custom(occasion)
+    is_within =
+      [minute.first, minute.second].any(club => custom.parts.all(it => club.traditions.has(it)))
+    if not is_within { novelties.push(custom.description()) }
+  }
+
+  if novelties.is_empty() { none } else { "Members found themselves {novelties.join("; ")}." }
+}
+
+fn losses(minute: Merger) -> Text? {
+  dropped = minute.dropped().map(it => wording.keepsake(it))
+  if dropped.is_empty() { none } else { "It was resolved to give up {listing(dropped)}." }
+}
+
+fn dissent(minute: Merger) -> List<Text> {
+  if not minute.splinters.is_empty() { return minute.splinters.map(it => walkout(it, minute)) }
+
+  dropped = minute.dropped()
+  hurt = minute.society.members.count(person => dropped.any(it => person.hearts_for(it) > 0))
+  if hurt == 0 {
+    return ["There was no dissent, which some found suspicious."]
+  }
+
+  [
+    "Nobody walked out, though {hurt.with_noun("member", "members")} asked for a sigh to be minuted.",
+  ]
+}
+
+fn walkout(splinter: Club, minute: Merger) -> Text {
+  names = listing(splinter.members.map(it => it.name))
+  speaker = splinter.members[0]
+  "{names} walked out to form the {splinter.label()}. {parting_words(speaker, minute)}"
+}
+
+// They complain of the dearest thing that this very merger took from them.
+fn parting_words(person: Person, minute: Merger) -> Text {
+  dropped = minute.dropped()
+  grievance = person.grievances(minute.society.traditions).first_where(it => dropped.has(it))
+    else panic("they were content until something was dropped")
+  thing = wording.keepsake(grievance)
+  words = match person.id % 4 {
+    0 => "I did not pay my subscription to be robbed of {thing}"
+    1 => "Take away {thing} and what are we? A crowd"
+    2 => "My family went through a great deal for {thing}"
+    else => "I can live without friends, but not without {thing}"
+  }
+
+  "“{words},” said {person.name}."
+}

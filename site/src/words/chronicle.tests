@@ -1,0 +1,45 @@
+import ../rules/clashes { Ruling }
+import ../rules/merger { Terms }
+import ../rules/playing
+import ../rules/samples
+import ../rules/traditions { Topic }
+
+fn bees_and_bells(night: Ruling, title: Ruling, deed: Ruling) -> Entry {
+  rulings: List<(Topic, Ruling)> = [
+    (:night, night),
+    (:title, title),
+    (:part(:initiation, :deed), deed),
+  ]
+  terms = Terms { rulings: Map.of(rulings, it => it) }
+  entry(merger.merge(samples.beekeepers(), samples.ringers(), terms, []))
+}
+
+test "an entry has the union, the new customs, the losses and the sighs" {
+  written = bees_and_bells(:both, :first, :second)
+  expect written.union
+    == "The Bee Keepers and the Bell Ringers became the Bee Ringers, after four hours"
+      + " and two urns of tea. They were to meet on Tuesdays and Wednesdays by turns, under Member 1 as Hivemaster."
+  expect written.customs
+    == "Members found themselves meeting in veils up the church tower; toasting the queen bee to a full peal."
+  expect written.losses
+    == "It was resolved to give up fumigating newcomers and the title of Captain."
+  expect written.dissent == ["Nobody walked out, though 2 members asked for a sigh to be minuted."]
+}
+
+test "each splinter gives its reason" {
+  expect bees_and_bells(:second, :first, :first).dissent == [
+    "Member 0 walked out to form the Real Bee Keepers."
+      + " “I did not pay my subscription to be robbed of meeting on Tuesdays,” said Member 0.",
+    "Member 4 walked out to form the Continuing Bell Ringers."
+      + " “I did not pay my subscription to be robbed of hoisting newcomers,” said Member 4.",
+  ]
+}
+
+test "every walkout in a game is written up by name" (seed: u32) {
+  for minute in playing.finished_game(seed).minutes {
+    dissent = entry(minute).dissent.join(" ")
+    for person in minute.first.members + minute.second.members {
+      expect dissent.contains(person.name) == minute.leavers().has(person)
+    }
+  }
+}
