@@ -18,7 +18,7 @@ pub fn Bubble.radius(self) -> F64 { seating.bubble_radius(@club.members.size) * 
 
 // Each bubble starts between the homes of its founders, and they all shrink until they fit.
 pub fn arrange(town: Town, field: Field) -> List<Bubble> {
-  radii = town.clubs.map(club => seating.bubble_radius(club.members.size))
+  radii = town.clubs.map(club => seating.bubble_radius(club.members.size) * modesty(club))
   starts = town.clubs.map(club => starting_point(club, town, field))
   covered = radii.sum(radius => radius * radius * full_turn / 2.0)
 
@@ -28,13 +28,16 @@ pub fn arrange(town: Town, field: Field) -> List<Bubble> {
       return List.filled_by(centres.size, i => Bubble {
         club: town.clubs[i],
         centre: centres[i],
-        scale,
+        scale: scale * modesty(town.clubs[i]),
       })
     }
 
     scale *= 0.95
   }
 }
+
+// One ring of seats is the least that can be drawn, so a tiny club is shrunk instead.
+fn modesty(club: Club) -> F64 { min(1.0, 0.7 + 0.06 * F64(club.members.size)) }
 
 fn starting_point(club: Club, town: Town, field: Field) -> Point {
   // The nudge parts a splinter from a club that has just the same founders.

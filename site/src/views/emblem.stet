@@ -8,11 +8,11 @@ pub view Emblem(founders: [Founder], radius: F64) {
   live share = 1.0 / F64(founders.size)
   live reach = radius
     * if founders.size == 1 { 0.0 } else { min(0.68, 0.42 + 0.04 * F64(founders.size)) }
-  live size = radius * min(1.3, 1.45 / F64(founders.size).pow(0.62))
+  live size = radius * if founders.size == 1 { 1.3 } else { 1.1 / F64(founders.size).sqrt() }
 
   <g class="emblem">
     for i, founder in founders key founder {
-      start = 0.5 + F64(i) * @share
+      start = F64(i) * @share
       <g class="quarter tint-{founder.name}" data-founder={founder.name}>
         if founders.size == 1 {
           <circle class="field" r={radius}/>
