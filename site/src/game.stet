@@ -40,7 +40,9 @@ pub fn pick(club: Int) {
   }
 }
 
-fn propose(first: Int, second: Int) { @desk = :motion(Motion { first, second, terms: Terms {} }) }
+pub fn propose(first: Int, second: Int) {
+  @desk = :motion(Motion { first, second, terms: Terms {} })
+}
 
 pub fn rule(topic: Topic, ruling: Ruling) {
   if edit @desk is :motion(motion) { motion.terms.rulings[topic] = ruling }

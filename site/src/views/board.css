@@ -10,6 +10,7 @@
   display: block;
   width: 100%;
   height: 100%;
+  touch-action: pan-y pinch-zoom;
   user-select: none;
 }
 
@@ -25,7 +26,7 @@
   stroke-width: 4;
 }
 
-.bubble[aria-pressed="true"] :global(.rim) {
+.bubble:is([aria-pressed="true"], .target) :global(.rim) {
   stroke-width: 5;
   filter: drop-shadow(0 0 7px var(--tint));
 }
@@ -45,6 +46,13 @@
 }
 
 .figure, .in-meeting .bubble { pointer-events: none }
+
+.held {
+  cursor: grabbing;
+  transition: none;
+}
+
+.bubble:is(.held, .target) { opacity: 0.75 }
 
 .doorway {
   fill: #a3261c;

@@ -1,4 +1,4 @@
-import test_tabs { css, open_tab }
+import test_tabs { BrowserTab, css, open_tab, wait }
 import ./steps { merge_bees_and_bells, propose }
 
 with test_tabs
@@ -36,4 +36,44 @@ test "a merged bubble bears both emblems, and no face is lost" {
   quarters = "[aria-label='Bee Ringers'] .quarter"
   expect tab.count(css(quarters)) == 2 and tab.count(css("{quarters}.tint-ringers")) == 1
   expect tab.count(css(".board .face")) == 51
+}
+
+test "dragging one bubble onto another proposes their merger" {
+  tab = open_tab("/")
+  settle(tab)
+  tab.drag("Carp Anglers", "Bee Keepers")
+  expect tab.texts(css(".agenda h2")) == ["The Carp Anglers and the Bee Keepers"]
+}
+
+// Waits for the bubbles to stop swelling, so that the pointer finds them.
+fn settle(tab: BrowserTab) {
+  tab.resize(1400, 800)
+  wait(1s)
+}
+
+test "a drag that falls short neither proposes nor picks, and the next click works" {
+  tab = open_tab("/")
+  settle(tab)
+  tab.click("Bell Ringers")
+  tab.point_at("Bee Keepers", 100.0, 100.0)
+  tab.pointer_down()
+  tab.point_at(css(".stage"), 120.0, 120.0)
+  expect tab.count(css(".bubble.held")) == 1 and tab.count(css(".figure.held")) == 7
+  tab.pointer_up()
+  expect tab.count(css(".held")) == 0 and tab.is_visible("The Bell Ringers")
+
+  tab.click("Lawn Bowlers")
+  expect tab.texts(css(".agenda h2")) == ["The Bell Ringers and the Lawn Bowlers"]
+}
+
+test "Escape calls off a drag" {
+  tab = open_tab("/")
+  settle(tab)
+  tab.point_at("Bee Keepers", 100.0, 100.0)
+  tab.pointer_down()
+  tab.point_at("Lawn Bowlers", 100.0, 100.0)
+  expect tab.texts(css(".bubble.target .name")) == ["Lawn Bowlers"]
+  tab.press("escape")
+  tab.pointer_up()
+  expect tab.count(css(".agenda, .club-card, .held")) == 0
 }

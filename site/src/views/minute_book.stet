@@ -28,7 +28,7 @@ view Introduction() {
     "The bowlers, the beekeepers and the bell ringers are all dwindling, and so is everyone else."
     " You have {max_mergers} years to get all {game.town.census().size} of them into one society."
   </p>
-  <p class="prompt">"Pick two bubbles to propose a merger."</p>
+  <p class="prompt">"Pick two bubbles, or drag one onto another."</p>
   <section>
     <h3>"Standing orders"</h3>
     <ol>
