@@ -14,3 +14,21 @@ aside {
   overflow-y: auto;
   border-left: 1px solid var(--rule);
 }
+
+.outlooks {
+  display: grid;
+  grid-template: auto minmax(0, 1fr) / minmax(0, 1fr);
+}
+
+.outlooks :global([role="tablist"]) {
+  margin: 0;
+  padding-inline: 1.5rem;
+}
+
+.outlook {
+  margin: 0;
+  padding: 0;
+  overflow-y: auto;
+}
+
+.padded { padding: 1rem 1.5rem }

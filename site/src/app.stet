@@ -1,21 +1,53 @@
 import widgets/dialog
+import widgets/tabs
 import widgets/tooltips
 import ./game
 import ./views/agenda { Agenda }
 import ./views/board { Board }
 import ./views/club_card { ClubCard }
+import ./views/family_tree { FamilyTree }
 import ./views/masthead { Masthead }
 import ./views/minute_book { MinuteBook }
+import ./views/register { Register }
 
 view Page() {
   <div class="game" on.keydown.escape={game.clear_desk()}>
     <Masthead/>
     <main>
-      <Board/>
+      <Outlooks/>
       <Desk/>
     </main>
     <tooltips.Tooltips/>
     <dialog.ConfirmDialog/>
+  </div>
+}
+
+table Outlook | label: Str {
+  green       | "The green"
+  tree        | "Family tree"
+  register    | "Register"
+}
+
+view Outlooks() {
+  var outlook = Outlook.green
+
+  <div class="outlooks">
+    <tabs.Tabs
+      id="outlook"
+      aria-label="Views of the town"
+      items={Outlook.all}
+      selected={@outlook}
+      on.select={@outlook = value}
+    >
+      view label(tab) { {tab.label} }
+    </tabs.Tabs>
+    <tabs.Panel id="outlook" class="outlook">
+      match @outlook {
+        :green => <Board/>
+        :tree => <div class="padded"><FamilyTree town={game.town}/></div>
+        :register => <Register town={game.town}/>
+      }
+    </tabs.Panel>
   </div>
 }
 

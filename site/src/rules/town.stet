@@ -67,6 +67,10 @@ pub fn Town.census(self) -> List<Person> { @founding.flat_map(club => club.membe
 
 pub fn Town.club(self, id: Int) -> Club? { @clubs.first_where(it => it.id == id) }
 
+pub fn Town.club_of(self, person: Person) -> Club {
+  @clubs.first_where(club => club.members.has(person)) else panic("nobody is ever lost")
+}
+
 // Every club that there has ever been, oldest first.
 pub fn Town.all_clubs(self) -> List<Club> {
   @founding + @minutes.flat_map(minute => minute.successors())
@@ -78,4 +82,16 @@ pub fn Town.used_names(self) -> List<Name> { @all_clubs().map(club => club.name)
 pub fn Town.largest(self) -> Club {
   @clubs.max_by(club => (club.members.size, club.founders.size, club.id))
     else panic("a town always has a club")
+}
+
+// The clubs that there were at the start, and after each merger.
+pub fn Town.clubs_by_year(self) -> List<List<Club>> {
+  var years: List<List<Club>> = [@founding], current = @founding
+  for minute in @minutes {
+    current.retain(club => club.id != minute.first.id and club.id != minute.second.id)
+    current.append(minute.successors())
+    years.push(current)
+  }
+
+  years
 }

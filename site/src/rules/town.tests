@@ -52,3 +52,8 @@ test "all through a game, no club has a tradition twice, or lacks a night or a t
     expect 1 <= club.traditions_on(:title).size <= 3
   }
 }
+
+test "the minutes give back the clubs of every past year" (seed: u32) {
+  expect playing.finished_game(seed).clubs_by_year()
+    == playing.random_game(seed).map(it => it.clubs)
+}

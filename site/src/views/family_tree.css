@@ -1,0 +1,56 @@
+.family-tree {
+  margin: 0;
+  break-inside: avoid;
+}
+
+svg {
+  display: block;
+  width: 100%;
+}
+
+.thread, .marked {
+  fill: none;
+  stroke: var(--tint);
+  stroke-linecap: round;
+  stroke-width: 4.5;
+}
+
+.thread:hover { stroke: var(--ink) }
+
+.marked {
+  stroke: #fffdf6;
+  stroke-dasharray: 0 7;
+  stroke-width: 3.5;
+}
+
+.year-line {
+  stroke: var(--rule);
+  stroke-dasharray: 2 4;
+}
+
+.year {
+  fill: var(--faint-ink);
+  font-size: 15px;
+  font-style: italic;
+}
+
+.knot rect {
+  fill: #fffdf6;
+  stroke: var(--tint);
+  stroke-width: 1.5;
+}
+
+.knot text {
+  fill: var(--ink);
+  font-size: 12.5px;
+  font-weight: 700;
+  text-anchor: middle;
+}
+
+figcaption {
+  margin-top: 0.5rem;
+  color: var(--faint-ink);
+  font-size: 0.92rem;
+  font-style: italic;
+  text-align: center;
+}

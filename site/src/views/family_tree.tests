@@ -1,0 +1,14 @@
+import test_tabs { css, open_tab }
+import ./steps { merge_bees_and_bells }
+
+with test_tabs
+
+test "the family tree has a thread for each person, and a knot for each club there has been" {
+  tab = open_tab("/")
+  merge_bees_and_bells(tab)
+  tab.click("Family tree")
+  expect tab.count(css(".thread")) == 51 and tab.count(css(".thread.tint-ringers")) == 6
+  expect tab.texts(css(".year")) == ["1927"]
+  expect tab.texts(css(".knot"))[..2] == ["Bee Ringers", "Real Bell Ringers"]
+  expect tab.count(css(".knot")) == 10
+}
