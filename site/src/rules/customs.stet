@@ -36,19 +36,27 @@ pub fn Custom.phrases(self) -> List<Phrase> {
 
 pub fn Custom.description(self) -> Text { @phrases().map(phrase => phrase.words).join(" ") }
 
-// After a compromise, a role can have several parts.
-fn Custom.phrases_for(self, role: Role) -> List<Phrase> {
+// After a compromise, a role can have several parts, as in "in veils over false beards".
+pub fn Custom.phrases_for(self, role: Role) -> List<Phrase> {
   var phrases = List<Phrase>()
   for part in @parts {
     if part.topic() != :part(@occasion, role) { continue }
+    var words = part.words()
     if not phrases.is_empty() {
-      phrases.push(Phrase { words: if role == :place { "or" } else { "and" } })
+      phrases.push(Phrase { words: conjunction(role) })
+      if role == :dress { words = words.trim_prefix("in ") }
     }
 
-    phrases.push(Phrase { words: part.words(), source: part.founder })
+    phrases.push(Phrase { words, source: part.founder })
   }
 
   phrases
+}
+
+table conjunction(role: Role) -> Str {
+  :dress => "over"
+  :place => "or"
+  else   => "and"
 }
 
 // What a club does when none of its parts is a deed.

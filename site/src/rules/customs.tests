@@ -17,6 +17,8 @@ test "a custom with no deed gets a plain one" {
 }
 
 test "parts that share a role are joined" {
+  expect fused(:club_night, [:beekeepers, :players]).description()
+    == "meeting in veils over false beards"
   expect fused(:initiation, [:ringers, :swimmers]).description() == "hoisting and ducking newcomers"
   expect fused(:dinner, [:bowlers, :anglers]).description()
     == "dining in the pavilion or aboard a punt"
@@ -31,6 +33,8 @@ test "a description credits each part once, to its own founder" (
   expect credited.size == founders.size
   for founder in founders {
     words = traditions.part_of(occasion, founder).words
-    expect credited.has(Phrase { words, source: founder })
+    expect credited.any(
+      it => it.source == some(founder) and (words == it.words or words == "in {it.words}")
+    )
   }
 }

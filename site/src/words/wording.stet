@@ -45,8 +45,8 @@ pub fn together(topic: Topic, kept: [Tradition]) -> Text {
   match topic {
     :night => if words.size > 1 { "{listing(words)} by turns" } else { listing(words) }
     :title => words.join("-")
-    :part(_, :place) => words.join(" or ")
-    :part(_, _) => words.join(" and ")
+    :part(occasion, role) =>
+      customs.custom_for(occasion, kept).phrases_for(role).map(it => it.words).join(" ")
   }
 }
 
