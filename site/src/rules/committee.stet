@@ -37,13 +37,3 @@ pub fn charges(club: Club, office: Office) -> List<Tradition> {
     :custodian(occasion) => club.custom(occasion).parts
   }
 }
-
-// Everyone who has served on one of these clubs' committees, in order of first appointment.
-pub fn veterans(listed: [Club]) -> List<Person> {
-  var found = List<Person>()
-  for club in listed {
-    for officer in of(club) { found.push_unique(officer.holder) }
-  }
-
-  found
-}

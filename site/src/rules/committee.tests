@@ -10,7 +10,3 @@ test "each office goes to whoever cares most, among those with the fewest" {
 test "a club of one is its own committee" {
   expect holders(samples.club(0, [samples.person(9, :anglers, [], 0)])) == [9, 9, 9, 9]
 }
-
-test "a veteran is listed once, however many offices they've held" {
-  expect veterans([samples.ringers(), samples.bowlers()]).map(it => it.id) == [3, 4, 5, 6]
-}

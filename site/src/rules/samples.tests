@@ -1,8 +1,11 @@
 // Small clubs for tests, whose answers can be worked out by hand.
+import ./clashes { Ruling }
 import ./clubs { Club }
 import ./founders { Founder }
+import ./merger { Terms }
 import ./people { Attachment, Hearts, Person }
-import ./traditions { Matter }
+import ./town { Motion, Town }
+import ./traditions { Matter, Topic }
 
 pub fn person(id: Int, founder: Founder, cares: [(Matter, Hearts)], tolerance: Size) -> Person {
   attachments = cares.map(((matter, hearts)) => Attachment { matter, hearts })
@@ -35,4 +38,17 @@ pub fn bowlers() -> Club {
     person(5, :bowlers, [(:title, 2)], 2),
     person(6, :bowlers, [(:custom(:club_night), 2), (:night, 1)], 2),
   ])
+}
+
+// In 1927 the bowlers and beekeepers become the Lawn Keepers. In 1928 those and the ringers become
+// the Lawn Ringers, and member 3 leaves for the Real Bell Ringers.
+pub fn two_years() -> Town {
+  var town = Town("Ely", [beekeepers(), ringers(), bowlers()])
+  town.carry(motion(2, 0, [(:night, :both), (:title, :second)]))
+  town.carry(motion(3, 1, [(:night, :first), (:title, :first), (:part(:initiation, :deed), :both)]))
+  town
+}
+
+fn motion(first: Int, second: Int, rulings: [(Topic, Ruling)]) -> Motion {
+  Motion { first, second, terms: Terms { rulings: Map.of(rulings, it => it) } }
 }

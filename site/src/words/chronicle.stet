@@ -1,6 +1,7 @@
 // The Secretary's account of each merger.
 import ../rules/clubs { Club }
 import ../rules/committee
+import ../rules/customs { Custom }
 import ../rules/merger { Merger }
 import ../rules/people { Person }
 import ../rules/traditions { Occasion }
@@ -48,12 +49,16 @@ fn new_customs(minute: Merger) -> Text? {
   var novelties = List<Text>()
   for occasion in Occasion.all {
     custom = minute.society.custom(occasion)
-    is_within =
-      [minute.first, minute.second].any(club => custom.parts.all(it => club.traditions.has(it)))
-    if not is_within { novelties.push(custom.description()) }
+    if not is_kept_by(minute.first, custom) and not is_kept_by(minute.second, custom) {
+      novelties.push(custom.description())
+    }
   }
 
   if novelties.is_empty() { none } else { "Members found themselves {novelties.join("; ")}." }
+}
+
+fn is_kept_by(club: Club, custom: Custom) -> Bool {
+  custom.parts.all(it => club.traditions.has(it))
 }
 
 fn losses(minute: Merger) -> Text? {

@@ -1,0 +1,56 @@
+// Looking back through the minutes, from a club or from a person.
+import ./clubs { Club }
+import ./committee { Office }
+import ./merger { Merger }
+import ./people { Person }
+import ./town { Town, first_year }
+import ./traditions { Tradition }
+
+// The mergers that led to this club, with their years, oldest first.
+pub fn ancestry(town: Town, club: Club) -> List<(Int, Merger)> {
+  var wanted: List<Int> = [club.id], found = List<(Int, Merger)>()
+  for i, minute in reverse town.minutes {
+    offspring = minute.successors().filter(it => wanted.has(it.id))
+    if offspring.is_empty() { continue }
+
+    found.insert(0, (first_year + i, minute))
+    for parent in [minute.first, minute.second] {
+      // A splinter descends only from the club that its members came from.
+      if offspring.any(child => child.members.any(it => parent.members.has(it))) {
+        wanted.push(parent.id)
+      }
+    }
+  }
+
+  found
+}
+
+// What a club's founders used to do, and it doesn't.
+pub fn lapsed_traditions(club: Club) -> List<Tradition> {
+  club.founders
+    .flat_map(it => traditions.traditions_of(it))
+    .filter(it => not club.traditions.has(it))
+}
+
+pub data Service { club: Club, office: Office }
+
+// Every office that a person has held, oldest first.
+pub fn career(town: Town, person: Person) -> List<Service> {
+  town.all_clubs().flat_map(club => {
+    held = committee.of(club).filter(officer => officer.holder == person)
+    held.map(officer => Service { club, office: officer.office })
+  })
+}
+
+// Everyone who has served on a committee, and so has a centenary history coming to them.
+pub fn veterans(town: Town) -> List<Person> {
+  claim every person: Person {
+    result.has(person)
+      == (town.census().has(person) and town.all_clubs()
+        .any(club => { committee.of(club).any(officer => officer.holder == person) }))
+  }
+
+  committees = town.all_clubs().map(club => committee.of(club))
+  town.census()
+    .filter(person => committees.any(officers => officers.any(it => it.holder == person)))
+}

@@ -1,0 +1,102 @@
+// The prose of a centenary history.
+import ../rules/clubs { Club }
+import ../rules/committee
+import ../rules/lineage
+import ../rules/people { Person }
+import ../rules/town { Town, first_year }
+import ../rules/traditions { Occasion }
+import ./english { listing }
+import ./wording
+
+pub data Verdict { title: Text, remark: Text }
+
+pub fn verdict(town: Town) -> Verdict {
+  (gathered, everyone) = (town.largest().members.size, town.census().size)
+  (title, remark) = judgement(100 * gathered / everyone)
+  Verdict {
+    title,
+    remark: "The {town.largest().label()} hold {gathered} of the town's {everyone} members. {remark}",
+  }
+}
+
+table judgement(percent: Int) -> (Literal, Literal) {
+  100     => ("A Perfect Union", "Nobody has quite what they wanted, and nobody has left.")
+  90..=99 => ("A Triumph, With Apologies for Absence", "The rest are still sent the newsletter.")
+  70..=89 => ("A Working Majority", "The others cross the road.")
+  40..=69 => ("An Uneasy Truce", "The hall is double-booked to this day.")
+  else    => ("A Town of Strong Opinions", "A subcommittee is looking into it.")
+}
+
+pub fn foreword(town: Town, club: Club) -> Text {
+  "{origins(town, club)} Today we have {club.members.size.with_noun("member", "members")},"
+    + " all of whom were present in {first_year}, the Rules making no provision for old age."
+    + " We meet on {wording.nights(club)}, and visitors are always welcome, though none has come twice."
+}
+
+fn origins(town: Town, club: Club) -> Text {
+  founders = listing(club.founders.map(it => "the {it.label()}"))
+  (year, last) = lineage.ancestry(town, club).pop()
+    else return "While all about us were amalgamating, {founders} did not answer the letter."
+  if last.society.id == club.id {
+    "Few who saw {founders} in {first_year} would have said that they had anything in common. They had not."
+  } else {
+    "We are the rightful heirs of {founders}. In {year} everybody else broke away from us, and called themselves the {last.society.label()}."
+  }
+}
+
+// What happened between the last merger and the centenary, which isn't much.
+pub fn quiet_years(club: Club) -> List<(Int, Text)> {
+  officers = committee.of(club)
+  (chair, warden) = (officers[0].holder, officers[2].holder)
+  slack = club.id % 4
+  [
+    (
+      1940 + slack,
+      "The {prop(club, :club_night)} went to help the war effort, and came back by return of post.",
+    ),
+    (
+      1953,
+      "For the Coronation, members were seen {club.custom(:club_night).description()}. The Palace has not replied.",
+    ),
+    (
+      1966 + slack,
+      "A motion to meet on some other night than {wording.nights(club)} was heard in silence.",
+    ),
+    (
+      1981 + slack,
+      "The Great Inquiry into the missing {prop(club, :initiation)} ended in {warden.name}'s airing cupboard.",
+    ),
+    (
+      1997 + slack,
+      "The insurers learned that we had been {club.custom(:initiation).description()}. We now have other insurers.",
+    ),
+    (
+      2020,
+      "The annual dinner was held by video. {chair.name} raised the {prop(club, :dinner)} and spoke for forty minutes, muted.",
+    ),
+  ]
+}
+
+fn prop(club: Club, occasion: Occasion) -> Text {
+  parts = club.custom(occasion).parts
+  part = parts.last() else panic("a clash always leaves a part standing")
+  traditions.part_of(occasion, part.founder).prop
+}
+
+// A person's offices, with a line for each club.
+pub fn honours(town: Town, person: Person) -> List<Text> {
+  career = lineage.career(town, person)
+  career.chunks_by(it => it.club.id).map(services => {
+    titles = services.map(it => wording.office_title(it.club, it.office))
+    "{titles.join(", also ")}, to the {services[0].club.label()}"
+  })
+}
+
+pub fn citation(club: Club, person: Person) -> Text {
+  missed = person.grievances(club.traditions).map(it => wording.keepsake(it))
+  if missed.is_empty() {
+    return "who in a hundred years has never conceded anything of importance"
+  }
+
+  "who gave up {listing(missed)} for the common good, and has hardly mentioned it since"
+}
