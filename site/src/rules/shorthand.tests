@@ -1,0 +1,22 @@
+import ./playing
+
+test "a game reads back from its shorthand" (seed: u32) {
+  expect read_game(write(playing.record_of(seed))) == playing.finished_game(seed)
+}
+
+// Links that have been sent, and games that have been saved, rely on this never changing.
+test "everyone in Much Dwindling can be brought into one society" {
+  played = read_game(playing.perfect_game) else panic("it's a legal game")
+  expect played.name == "Much Dwindling"
+  expect played.clubs.map(it => (it.label(), it.members.size)) == [("United Bee Players", 51)]
+}
+
+test "a link that's mangled or cheats isn't read" {
+  expect read_game("11-1.2.ffbf") is not none
+  for text in [
+    "", "x", "-1", "4294967296", "11-", "11-1.2", "11-1.2.ffb", "11-1.2.ffbff", "11-1.2.bfbf",
+    "11-1.2.fféf", "11-1.1.f", "11-1.9.ffbf", "11-1.2.fbbb",
+  ] {
+    expect read_game(text) is none
+  }
+}
