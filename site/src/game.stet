@@ -4,6 +4,7 @@ import ./rules/clashes { Ruling }
 import ./rules/meeting { Meeting }
 import ./rules/merger { Side, Terms }
 import ./rules/record { Record }
+import ./rules/shorthand
 import ./rules/town { Motion }
 import ./rules/traditions { Topic }
 
@@ -14,6 +15,7 @@ const first_seed: u32 = 11
 live saved = storage.slot("game", Record { seed: first_seed }, on.outside_change: clear_desk())
 
 pub live town = @saved.value.replay()
+pub live in_shorthand = shorthand.write(@saved.value)
 
 // What lies on the desk beside the board.
 pub type Desk = clear | club(Int) | motion(Motion)

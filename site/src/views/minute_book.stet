@@ -1,6 +1,8 @@
 // What the desk shows between meetings: what to do next, and what has been done.
 import ../game
 import ../rules/town { first_year, max_mergers }
+import ../words/history
+import ./badge { Badge }
 import ./minute { Minute }
 
 pub view MinuteBook() {
@@ -10,7 +12,7 @@ pub view MinuteBook() {
     if @minutes.is_empty() {
       <Introduction/>
     } else {
-      <p class="prompt" role="status">{next_step()}</p>
+      if game.town.is_settled() { <Adjournment/> } else { <NextYear/> }
       <section>
         <h3>"The minute book"</h3>
         for i, minute in reverse @minutes key i { <Minute minute={minute} year={first_year + i}/> }
@@ -52,8 +54,27 @@ view Introduction() {
   </section>
 }
 
-fn next_step() -> Text {
-  if game.town.clubs.size == 1 { return "There is nobody left to merge with." }
-  if game.town.is_settled() { return "The {max_mergers} years are up." }
-  "It is {game.town.year()}. Pick two more bubbles."
+view NextYear() {
+  <p class="prompt next-year">
+    <span role="status">"It is {game.town.year()}. Pick two more bubbles."</span>
+    <a href="/?history={game.in_shorthand}">"Skip to the centenary"</a>
+  </p>
+}
+
+view Adjournment() {
+  live verdict = history.verdict(game.town)
+
+  <header class="adjournment">
+    <Badge club={game.town.largest()} town_name={game.town.name} place="desk"/>
+    <p class="eyebrow">
+      if game.town.clubs.size == 1 {
+        "There is nobody left to merge with"
+      } else {
+        "The {max_mergers} years are up"
+      }
+    </p>
+    <h2>{@verdict.title}</h2>
+    <p role="status">{@verdict.remark}</p>
+    <a class="button primary" href="/?history={game.in_shorthand}">"Read the centenary history"</a>
+  </header>
 }

@@ -1,0 +1,61 @@
+// The centenary, which is drawn from the address alone so that it can be sent to a friend.
+import browser
+import icons { Icon }
+import widgets/toasts
+import ../rules/committee
+import ../rules/lineage
+import ../rules/shorthand
+import ../rules/town { Town }
+import ./booklet { Booklet }
+
+// `reader` is the id of the person whose copy it is.
+pub view Centenary(game: Str, edit reader: Int?) {
+  live played = shorthand.read_game(game)
+
+  <main class="centenary">
+    if @played is some(town) {
+      <Presentation town={town} reader={edit @reader}/>
+    } else {
+      <div class="sheet illegible">
+        <h1>"These minutes are illegible"</h1>
+        <p>
+          "Part of the link may have been lost in the post. " <a href="/">"Go to the game"</a>"."
+        </p>
+      </div>
+    }
+    <toasts.ToastList/>
+  </main>
+}
+
+view Presentation(town: Town, edit reader: Int?) {
+  live veterans = lineage.veterans(town)
+  live chosen =
+    @veterans.first_where(it => some(it.id) == @reader) else committee.of(town.largest())[0].holder
+
+  <nav aria-label="The centenary">
+    <a class="button" href="/"><Icon name={icons.arrow_left}/>"Go to the game"</a>
+    <label>
+      "Whose copy?"
+      <select value={@chosen.id} on.change={@reader = value}>
+        for club in town.clubs {
+          <optgroup label={club.label()}>
+            for person in @veterans if club.members.has(person) {
+              <option value="{person.id}">{person.name}</option>
+            }
+          </optgroup>
+        }
+      </select>
+    </label>
+    <button on.click={await copy_link()}><Icon name={icons.link}/>"Copy link"</button>
+    <button on.click={Window.print()}><Icon name={icons.printer}/>"Print"</button>
+  </nav>
+  <Booklet town={town} reader={@chosen}/>
+}
+
+fn copy_link() {
+  if await Clipboard.write(browser.document.url) {
+    toasts.show("The link is copied.", kind: :success)
+  } else {
+    toasts.show("This browser wouldn't copy it. The address bar has the same link.", kind: :error)
+  }
+}

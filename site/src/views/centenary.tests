@@ -1,0 +1,76 @@
+import test_tabs { BrowserTab, css, open_tab }
+import ../rules/playing
+import ./steps { merge_bees_and_bells }
+
+with test_tabs
+
+fn after_one_year() -> BrowserTab {
+  tab = open_tab("/")
+  merge_bees_and_bells(tab)
+  tab.click("Skip to the centenary")
+  tab
+}
+
+test "the history is of the largest club, and goes first to its chair" {
+  tab = after_one_year()
+  expect tab.texts(css("h1")) == ["A Hundred Years of The Bee Ringers"]
+  expect tab.has_text(css(".verdict"), "The Bee Ringers hold 12 of the town's 51 members.")
+  expect tab.texts(css(".cover .motto")) == ["Through Industry to Clamour"]
+  expect tab.attribute(css(".cover svg.club-badge"), "aria-label")
+    == "A badge with the arms of the Bee Keepers and Bell Ringers"
+  expect tab.texts(css(".bookplate h2")) == ["Mrs Oddie"]
+  expect tab.texts(css(".bookplate li"))
+    == ["Hivemaster, to the Bee Keepers", "Hivemaster-Captain, to the Bee Ringers"]
+  expect tab.texts(css(".lapsed li"))
+    == ["Meeting on Wednesdays Bell Ringers", "Hoisting newcomers Bell Ringers"]
+  expect tab.count(css(".rivals li")) == 7
+}
+
+test "each veteran gets their own club's history, and it outlasts a reload" {
+  tab = after_one_year()
+  tab.type("Whose copy?", "Mr Catchpole")
+  tab.reload()
+  expect tab.texts(css("h1")) == ["A Hundred Years of The Real Bell Ringers"]
+  expect tab.texts(css(".bookplate h2")) == ["Mr Catchpole"]
+  expect tab.has_text(css("figcaption"), "The dotted one is Mr Catchpole.")
+  expect tab.count(css(".cover .quarter")) == 1 and tab.count(css(".lapsed")) == 0
+}
+
+test "someone who never served has no copy, even by editing the address" {
+  tab = after_one_year()
+  bowlers = tab.texts(css("optgroup[label='Lawn Bowlers'] option"))
+  expect bowlers == ["Mr Lovibond", "Mr Loam", "Canon Trubshaw", "Major Grubb"]
+  tab.visit("{tab.address()}&reader=2")
+  expect tab.texts(css(".bookplate h2")) == ["Mrs Oddie"]
+}
+
+test "looking ahead doesn't end the game" {
+  tab = after_one_year()
+  tab.click("Go to the game")
+  expect tab.is_visible("It is 1928. Pick two more bubbles.")
+}
+
+test "the copied link is the history's address" {
+  tab = after_one_year()
+  tab.click("Copy link")
+  expect tab.is_visible("The link is copied.")
+  link = tab.copied() else panic("nothing was copied")
+  expect link.starts_with("http") and link.ends_with("/?history=11-1.2.ffbf")
+}
+
+test "a friend's link shows their history, and leaves one's own game alone" {
+  tab = after_one_year()
+  tab.visit("/?history={playing.perfect_game}")
+  expect tab.has_text(css(".verdict"), "A Perfect Union")
+  expect tab.count(css(".cover .quarter")) == 8 and tab.count(css(".cover .crown")) == 1
+  expect tab.count(css(".minute")) == 8 and tab.count(css(".rivals")) == 0
+  tab.click("Go to the game")
+  expect tab.texts(css(".minute h4")) == ["1927: The Bee Ringers"]
+}
+
+test "a broken link says so" {
+  tab = open_tab("/?history=11-1.2.ff")
+  expect tab.is_visible("These minutes are illegible")
+  tab.click("Go to the game")
+  expect tab.count(css(".bubble")) == 8
+}

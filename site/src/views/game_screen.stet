@@ -1,0 +1,64 @@
+// The screen on which the game is played.
+import widgets/dialog
+import widgets/tabs
+import widgets/tooltips
+import ../game
+import ./agenda { Agenda }
+import ./board { Board }
+import ./club_card { ClubCard }
+import ./family_tree { FamilyTree }
+import ./masthead { Masthead }
+import ./minute_book { MinuteBook }
+import ./register { Register }
+
+pub view GameScreen() {
+  <div class="game" on.keydown.escape={game.clear_desk()}>
+    <Masthead/>
+    <main>
+      <Outlooks/>
+      <Desk/>
+    </main>
+    <tooltips.Tooltips/>
+    <dialog.ConfirmDialog/>
+  </div>
+}
+
+table Outlook | label: Str {
+  green       | "The green"
+  tree        | "Family tree"
+  register    | "Register"
+}
+
+view Outlooks() {
+  var outlook = Outlook.green
+
+  <div class="outlooks">
+    <tabs.Tabs
+      id="outlook"
+      aria-label="Views of the town"
+      items={Outlook.all}
+      selected={@outlook}
+      on.select={@outlook = value}
+    >
+      view label(tab) { {tab.label} }
+    </tabs.Tabs>
+    <tabs.Panel id="outlook" class="outlook">
+      match @outlook {
+        :green => <Board/>
+        :tree => <div class="padded"><FamilyTree town={game.town}/></div>
+        :register => <Register town={game.town}/>
+      }
+    </tabs.Panel>
+  </div>
+}
+
+// Each sheet has an element of its own to scroll in, so that it's always opened at its top.
+view Desk() {
+  if game.meeting is some(meeting) {
+    <aside aria-label="The meeting"><Agenda meeting={meeting}/></aside>
+  } else if game.desk is :club(id) and game.town.club(id) is some(club) {
+    <aside aria-label="The club" key={id}><ClubCard club={club}/></aside>
+  } else {
+    <aside aria-label="The minute book" tabindex="0"><MinuteBook/></aside>
+  }
+}
