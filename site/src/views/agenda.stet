@@ -13,7 +13,7 @@ pub view Agenda(meeting: Meeting) {
   live kept = meeting.kept()
   live leavers = meeting.leavers()
 
-  <form class="sheet agenda" on.submit={game.carry()}>
+  <form class="sheet agenda" on.submit={carry()}>
     <header>
       <p class="eyebrow">"Extraordinary General Meeting, {game.town.year()}"</p>
       <h2 tabindex="-1" autofocus>
@@ -51,13 +51,26 @@ pub view Agenda(meeting: Meeting) {
     }
     <footer>
       <p role="status" class.trouble={not @leavers.is_empty()}>{forecast(meeting)}</p>
-      <button type="button" on.click={game.clear_desk()}>"Withdraw"</button>
+      <button type="button" on.click={withdraw()}>"Withdraw"</button>
       <button class="primary" disabled={meeting.objection() is not none}>
         <Icon name={icons.gavel}/>"Carry the motion"
       </button>
     </footer>
   </form>
 }
+
+fn carry() {
+  game.carry()
+  show_board()
+}
+
+fn withdraw() {
+  game.clear_desk()
+  show_board()
+}
+
+// In a narrow window, the board will have been scrolled out of sight.
+fn show_board() { Window.scroll_into_view("stage") }
 
 view NameChoice(meeting: Meeting) {
   live used = game.town.used_names()

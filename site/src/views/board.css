@@ -61,3 +61,22 @@
   font-weight: 700;
   text-anchor: middle;
 }
+
+/* Where the desk is out of sight below, the board says what to do itself. */
+.hint { display: none }
+
+@media (max-width: 900px) {
+  .board {
+    height: auto;
+    max-height: 85dvh;
+  }
+
+  .hint {
+    display: block;
+    margin: 0;
+    padding: 0.5rem 1rem 0;
+    font-size: 0.92rem;
+    font-style: italic;
+    text-align: center;
+  }
+}

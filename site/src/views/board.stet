@@ -63,8 +63,9 @@ fn dragged(centre: Point, club: Int) -> Point { centre.plus(@drag?.offset_of(clu
 pub view Board() {
   live field = @shown.field
 
-  <div class="stage">
+  <div id="stage" class="stage">
     <Village/>
+    <p class="hint">{hint()}</p>
     <svg
       class="board"
       class.in-meeting={game.meeting is not none}
@@ -94,6 +95,16 @@ pub view Board() {
       }
     </svg>
   </div>
+}
+
+fn hint() -> Str {
+  match game.desk {
+    :motion(_) => "Settle their differences below."
+    :club(_) if game.town.is_settled() => "Read about them below."
+    :club(_) => "Pick a partner, or read about them below."
+    :clear if game.town.is_settled() => "The verdict is below."
+    :clear => "Pick two clubs to merge."
+  }
 }
 
 view ClubBubble(bubble: Bubble) {

@@ -39,3 +39,16 @@ label {
 
   nav { display: none }
 }
+
+@media (max-width: 600px) {
+  label {
+    order: 1;
+    flex-basis: 100%;
+    justify-content: center;
+  }
+
+  nav :is(a, button) {
+    padding-inline: 0.6rem;
+    font-size: 0.88rem;
+  }
+}

@@ -13,6 +13,7 @@ aside {
   position: relative;
   overflow-y: auto;
   border-left: 1px solid var(--rule);
+  scroll-padding-bottom: 8rem;
 }
 
 .outlooks {
@@ -32,3 +33,21 @@ aside {
 }
 
 .padded { padding: 1rem 1.5rem }
+
+/* In a narrow window the desk goes under the board, and the whole page scrolls. */
+@media (max-width: 900px) {
+  .game, main {
+    display: block;
+    height: auto;
+  }
+
+  .outlook { overflow: visible }
+
+  aside {
+    overflow: visible;
+    border-top: 1px solid var(--rule);
+    border-left: 0;
+  }
+
+  .padded { padding: 1rem 0.5rem }
+}

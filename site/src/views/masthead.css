@@ -63,3 +63,28 @@ button {
 
 button:hover:enabled { background: #ffffff1c }
 button:focus-visible { outline-color: var(--gilt) }
+
+@media (max-width: 600px) {
+  .masthead {
+    gap: 0.4rem 0.75rem;
+    padding: 0.6rem 0.9rem;
+  }
+
+  h1 {
+    flex-basis: 100%;
+    font-size: 1.2rem;
+  }
+
+  dl { gap: 0.9rem }
+  dt { letter-spacing: 0.02em }
+  dd { font-size: 1.05rem }
+
+  /* Only the icons are left, though screen readers still have the words. */
+  button span {
+    position: absolute;
+    width: 1px;
+    height: 1px;
+    overflow: hidden;
+    clip-path: inset(50%);
+  }
+}

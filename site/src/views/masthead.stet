@@ -19,9 +19,11 @@ pub view Masthead() {
     </dl>
     <div class="actions">
       <button disabled={game.town.minutes.is_empty()} on.click={game.rescind()}>
-        <Icon name={icons.undo_2}/>"Undo a year"
+        <Icon name={icons.undo_2}/><span>"Undo a year"</span>
       </button>
-      <button on.click={await ask_to_move()}><Icon name={icons.signpost}/>"New town"</button>
+      <button on.click={await ask_to_move()}>
+        <Icon name={icons.signpost}/><span>"New town"</span>
+      </button>
     </div>
   </header>
 }

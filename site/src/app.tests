@@ -1,0 +1,79 @@
+import test_tabs { BrowserTab, css, open_tab, wait }
+import ./rules/clashes
+import ./rules/merger { Merger }
+import ./rules/playing
+import ./rules/shorthand
+import ./views/steps { merge_bees_and_bells, propose }
+
+with test_tabs
+
+// Makes the same choices on the page as were made in this merger.
+fn reenact(tab: BrowserTab, minute: Merger) {
+  propose(tab, minute.first.label(), minute.second.label())
+  for i, clash in clashes.between(minute.first, minute.second) {
+    ruling = minute.terms.rulings.get(clash.topic) else panic("it was settled")
+    tab.click(css(".keep-{ruling.name} [name=matter-{i + 1}]"))
+  }
+
+  tab.click("The {minute.society.label()}")
+  tab.click("Carry the motion")
+}
+
+test "a perfect game can be played from the first screen to the centenary" {
+  set_time_limit(60s)
+  tab = open_tab("/")
+  perfect = shorthand.read_game(playing.perfect_game) else panic("it's a legal game")
+  for minute in perfect.minutes {
+    reenact(tab, minute)
+    expect tab.count(css(".board .face")) == 51
+  }
+
+  expect tab.texts(css(".masthead dd")) == ["2", "1", "51 of 51"]
+  expect tab.is_visible("A Perfect Union") and tab.is_visible("There is nobody left to merge with")
+  tab.click("Read the centenary history")
+  expect tab.address() == "/?history={playing.perfect_game}"
+}
+
+test "after ten years, clubs can still be looked at but not merged" {
+  set_time_limit(60s)
+  tab = open_tab("/")
+  ended = playing.finished_game(11)
+  for minute in ended.minutes { reenact(tab, minute) }
+  expect tab.is_visible("The 10 years are up")
+
+  propose(tab, ended.clubs[0].label(), ended.clubs[1].label())
+  expect tab.texts(css("aside h2")) == ["The {ended.clubs[1].label()}"]
+  expect tab.count(css(".prompt")) == 0
+}
+
+test "the game goes on when the browser can't save it" {
+  tab = open_tab("/")
+  tab.set_storage_full(true)
+  merge_bees_and_bells(tab)
+  expect tab.texts(css(".minute h4")) == ["1927: The Bee Ringers"]
+}
+
+test "on a phone, each screen fits and begins where the eye is" {
+  set_time_limit(60s)
+  tab = open_tab("/")
+  tab.resize(360, 740)
+  wait(1s)
+  expect not tab.overflows_horizontally(css("html"))
+  propose(tab, "Bee Keepers", "Bell Ringers", choices: ["Tuesdays", "Hivemaster", "Fumigating"])
+  expect not tab.overflows_horizontally(css("html"))
+  tab.click("Carry the motion")
+  wait(1s)
+  expect tab.bounding_box(css(".board")).y >= 0.0
+
+  tab.click("Skip to the centenary")
+  wait(1s)
+  expect not tab.overflows_horizontally(css("html"))
+  expect tab.bounding_box(css(".cover")).y >= 0.0
+}
+
+test "clicking at random breaks nothing" {
+  set_time_limit(120s)
+  tab = open_tab("/")
+  merge_bees_and_bells(tab)
+  tab.run_random_steps(80)
+}
