@@ -5,7 +5,7 @@ test "a founding club has its own name and all five of its traditions" {
   expect club.label() == "Bee Keepers"
   expect club.traditions.map(it => it.words())
     == ["Tuesdays", "Hivemaster", "in veils", "fumigating", "toasting the queen bee"]
-  expect club.custom(:initiation).sources() == [:beekeepers]
+  expect club.custom(:initiation).parts.map(it => it.founder) == [:beekeepers]
 }
 
 test "there's no club without members" {

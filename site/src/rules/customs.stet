@@ -13,33 +13,44 @@ pub fn custom_for(occasion: Occasion, kept: [Tradition]) -> Custom {
   Custom { occasion, parts: kept.filter(it => it.matter == :custom(occasion)) }
 }
 
-// The founding clubs that supplied the parts.
-pub fn Custom.sources(self) -> List<Founder> {
-  claim every part in @parts { result.has(part.founder) }
-  claim every founder in result { @parts.any(part => part.founder == founder) }
-
-  @parts.map(part => part.founder)
-}
-
 // A run of words in a custom's description. Words that only join the parts have no source.
 pub data Phrase { words: Text, source: Founder? = none }
 
 // The description, in pieces that each say where they came from.
 pub fn Custom.phrases(self) -> List<Phrase> {
+  // Every part is credited to its founder, and no other club is credited with anything.
+  claim every part in @parts { part.matter != :custom(@occasion) or credits(result, part) }
+  claim every phrase in result { @is_fair(phrase) }
+
   var phrases = @phrases_for(:deed)
   if phrases.is_empty() { phrases.push(Phrase { words: plain_deed(@occasion) }) }
   if @occasion == :initiation { phrases.push(Phrase { words: "newcomers" }) }
-  for role in [Role.dress, :place, :flourish] { phrases.append(@phrases_for(role)) }
+  phrases + @phrases_for(:dress) + @phrases_for(:place) + @phrases_for(:flourish)
+}
 
-  phrases
+spec fn credits(phrases: [Phrase], part: Tradition) -> Bool {
+  phrases.any(it => it.source == some(part.founder))
+}
+
+spec fn Custom.is_fair(self, phrase: Phrase) -> Bool {
+  phrase.source is none or @parts.any(it => phrase.source == some(it.founder))
 }
 
 pub fn Custom.description(self) -> Text { @phrases().map(phrase => phrase.words).join(" ") }
 
 // After a compromise, a role can have several parts, as in "in veils over false beards".
 pub fn Custom.phrases_for(self, role: Role) -> List<Phrase> {
+  claim every part in @parts {
+    part.topic() != :part(@occasion, role) or credits(result, part)
+  }
+
+  claim every phrase in result { @is_fair(phrase) }
+
   var phrases = List<Phrase>()
-  for part in @parts {
+  for at, part in @parts {
+    invariant @parts[..at].all(it => it.topic() != :part(@occasion, role) or credits(phrases, it))
+    invariant phrases.all(it => @is_fair(it))
+
     if part.topic() != :part(@occasion, role) { continue }
     var words = part.words()
     if not phrases.is_empty() {

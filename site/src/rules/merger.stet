@@ -76,6 +76,18 @@ pub fn merge(first: Club, second: Club, terms: Terms, used: [Name]) -> Merger {
     }
   }
 
+  // Whoever walks out has lost something that they cherish, and that they had until now.
+  claim if succeeds {
+    every club in result.splinters {
+      every person in club.members {
+        any attachment in person.attachments {
+          club.traditions.has(person.tradition(attachment))
+            and not kept.has(person.tradition(attachment))
+        }
+      }
+    }
+  }
+
   // The society descends from the founders of both clubs, and a splinter from those of its parent.
   claim if succeeds {
     every founder: Founder {

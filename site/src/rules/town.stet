@@ -42,6 +42,17 @@ pub fn Town.carry(edit self, motion: Motion) {
   claim @founding == old @founding
   claim if succeeds { @minutes.size == old @minutes.size + 1 }
 
+  // The year's minute is the merger of the two clubs named, and its clubs take their place.
+  claim if succeeds {
+    @minutes.last() is some(minute)
+      and (old @clubs).has(minute.first)
+      and minute.first.id == motion.first
+      and (old @clubs).has(minute.second)
+      and minute.second.id == motion.second
+      and minute == merger.merge(minute.first, minute.second, motion.terms, old @used_names())
+      and minute.successors().all(club => @clubs.has(club))
+  }
+
   // The clubs that weren't party to the motion go on just as they were.
   claim every club in old @clubs {
     club.id == motion.first or club.id == motion.second or @clubs.has(club)
