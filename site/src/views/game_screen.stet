@@ -12,7 +12,7 @@ import ./minute_book { MinuteBook }
 import ./register { Register }
 
 pub view GameScreen() {
-  <div class="game" on.keydown.escape={game.clear_desk()}>
+  <div class="game" on.keydown.escape={if not event.in_text_field { game.clear_desk() }}>
     <Masthead/>
     <main>
       <Outlooks/>

@@ -24,11 +24,11 @@ pub view MinuteBook() {
 view Introduction() {
   <header>
     <p class="eyebrow">"{game.town.name}, {first_year}"</p>
-    <h2>"{game.town.clubs.size} clubs, and not enough members to go round"</h2>
+    <h2>"Too many clubs, and not enough members to go round"</h2>
   </header>
   <p>
     "The bowlers, the beekeepers and the bell ringers are all dwindling, and so is everyone else."
-    " You have {max_mergers} years to get all {game.town.census().size} of them into one society."
+    " You have {max_mergers} years to get the town's {game.town.census().size} members into one society."
   </p>
   <p class="prompt">"Pick two bubbles, or drag one onto another."</p>
   <section>

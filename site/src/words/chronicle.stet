@@ -3,7 +3,6 @@ import ../rules/clubs { Club }
 import ../rules/committee
 import ../rules/customs { Custom }
 import ../rules/merger { Merger }
-import ../rules/people { Person }
 import ../rules/traditions { Occasion }
 import ./english { listing }
 import ./wording
@@ -75,27 +74,38 @@ fn dissent(minute: Merger) -> List<Text> {
     return ["There was no dissent, which some found suspicious."]
   }
 
-  [
-    "Nobody walked out, though {hurt.with_noun("member", "members")} asked for a sigh to be minuted.",
-  ]
+  sulk = sulks[minute.society.id % sulks.size]
+  ["Nobody walked out, though {hurt.with_noun("member", "members")} {sulk}."]
 }
+
+const sulks: List<Text> = [
+  "asked for a sigh to be minuted",
+  "declined a second biscuit",
+  "stacked the chairs with unnecessary force",
+  "said that it was fine",
+  "wrote to the Gazette as “Disgusted”",
+  "did not join in the vote of thanks",
+  "took no raffle tickets",
+]
 
 fn walkout(splinter: Club, minute: Merger) -> Text {
   names = listing(splinter.members.map(it => it.name))
-  speaker = splinter.members[0]
-  "{names} walked out to form the {splinter.label()}. {parting_words(speaker, minute)}"
+  "{names} walked out to form the {splinter.label()}. {parting_words(splinter, minute)}"
 }
 
-// They complain of the dearest thing that this very merger took from them.
-fn parting_words(person: Person, minute: Merger) -> Text {
+// Its first member complains of the dearest thing that this very merger took from them.
+fn parting_words(splinter: Club, minute: Merger) -> Text {
+  person = splinter.members[0]
   dropped = minute.dropped()
   grievance = person.grievances(minute.society.traditions).first_where(it => dropped.has(it))
     else panic("they were content until something was dropped")
   thing = wording.keepsake(grievance)
-  words = match person.id % 4 {
+  words = match splinter.id % 6 {
     0 => "I did not pay my subscription to be robbed of {thing}"
     1 => "Take away {thing} and what are we? A crowd"
     2 => "My family went through a great deal for {thing}"
+    3 => "I am a reasonable person, except about {thing}"
+    4 => "It is not a question of {thing}, it is the principle of {thing}"
     else => "I can live without friends, but not without {thing}"
   }
 

@@ -29,9 +29,9 @@ test "an entry has the union, the new customs, the losses and the sighs" {
 test "each splinter gives its reason" {
   expect bees_and_bells(:second, :first, :first).dissent == [
     "Member 0 walked out to form the Real Bee Keepers."
-      + " “I did not pay my subscription to be robbed of meeting on Tuesdays,” said Member 0.",
+      + " “Take away meeting on Tuesdays and what are we? A crowd,” said Member 0.",
     "Member 4 walked out to form the Continuing Bell Ringers."
-      + " “I did not pay my subscription to be robbed of hoisting newcomers,” said Member 4.",
+      + " “My family went through a great deal for hoisting newcomers,” said Member 4.",
   ]
 }
 
