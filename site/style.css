@@ -16,6 +16,8 @@
   --font-heading: var(--font-sans);
   --font-size: 1.0625rem;
   --radius: 4px;
+  --background: var(--paper);
+  --secondary: #e7dbbd;
   color-scheme: light;
 }
 

@@ -59,10 +59,21 @@ fn jostle(starts: [Point], radii: [F64], field: Field) -> List<Point>? {
   var centres = starts.list()
   for _ in 0..120 {
     for i, radius in radii { centres[i] = inside(centres[i], radius + gap, field) }
-    if not push_apart(edit centres, radii) { return centres }
+    if not push_apart(edit centres, radii) { return centred(centres, radii) }
   }
 
   none
+}
+
+// Moves the circles together, so that they have the same room on opposite sides.
+fn centred(centres: [Point], radii: [F64]) -> List<Point> {
+  var low = centres[0], high = centres[0]
+  for i, centre in centres {
+    low = Point { x: min(low.x, centre.x - radii[i]), y: min(low.y, centre.y - radii[i]) }
+    high = Point { x: max(high.x, centre.x + radii[i]), y: max(high.y, centre.y + radii[i]) }
+  }
+
+  centres.map(centre => centre.minus(low.plus(high).times(0.5)))
 }
 
 // Returns false if there was nothing to push.

@@ -29,10 +29,9 @@ h2 { outline: none }
 footer {
   position: sticky;
   bottom: 0;
-  display: flex;
-  flex-wrap: wrap;
+  display: grid;
+  grid-template-columns: minmax(0, 1fr) auto auto;
   align-items: center;
-  justify-content: end;
   gap: 0.5rem;
   margin: auto -1.5rem 0;
   padding: 0.7rem 1.5rem;
@@ -41,10 +40,15 @@ footer {
 }
 
 footer p {
-  flex: 1 1 9rem;
-  font-size: 0.95rem;
+  font-size: 0.92rem;
   font-weight: 700;
   line-height: 1.2;
 }
 
 .trouble { color: #a3261c }
+
+/* The desk is narrowest on a phone, and in a window that only just has room for it at the side. */
+@media (max-width: 500px), (900px < width < 1250px) {
+  footer { grid-template-columns: auto 1fr }
+  footer p { grid-column: 1 / -1 }
+}

@@ -93,3 +93,13 @@ test "a merger outlasts a reload, and calls off another tab's meeting" {
     expect each_tab.texts(css(".bubble .count"))[6..] == ["12 members", "1 member"]
   }
 }
+
+test "Escape withdraws a motion, unless it's pressed in the register's search field" {
+  tab = open_tab("/")
+  propose(tab, "Bee Keepers", "Bell Ringers")
+  tab.click("Register")
+  tab.press_in("Search the register", "escape")
+  expect tab.count(css(".agenda")) == 1
+  tab.press_in("Tuesdays", "escape")
+  expect tab.count(css(".agenda")) == 0
+}

@@ -22,3 +22,5 @@ header button {
   font-size: 0.92rem;
   font-style: italic;
 }
+
+h2 { padding-right: 1.25rem }

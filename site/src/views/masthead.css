@@ -11,7 +11,7 @@
 }
 
 h1 {
-  flex: 1 1 auto;
+  flex: 1 1 19rem;
   margin: 0;
   font-size: 1.65rem;
   letter-spacing: 0;

@@ -1,5 +1,4 @@
 .register {
-  --background: var(--paper);
   display: grid;
   grid-template: auto minmax(0, 1fr) / minmax(0, 1fr);
   gap: 0.75rem;

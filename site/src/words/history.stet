@@ -20,7 +20,7 @@ pub fn verdict(town: Town) -> Verdict {
 }
 
 table judgement(percent: Int) -> (Literal, Literal) {
-  100     => ("A Perfect Union", "Nobody has quite what they wanted, and nobody has left.")
+  100     => ("A Perfect Union", "Few have quite what they wanted, and nobody is missing.")
   90..=99 => ("A Triumph, With Apologies for Absence", "The rest are still sent the newsletter.")
   70..=89 => ("A Working Majority", "The others cross the road.")
   40..=69 => ("An Uneasy Truce", "The hall is double-booked to this day.")
