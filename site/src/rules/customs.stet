@@ -47,10 +47,7 @@ pub fn Custom.phrases_for(self, role: Role) -> List<Phrase> {
   claim every phrase in result { @is_fair(phrase) }
 
   var phrases = List<Phrase>()
-  for at, part in @parts {
-    invariant @parts[..at].all(it => it.topic() != :part(@occasion, role) or credits(phrases, it))
-    invariant phrases.all(it => @is_fair(it))
-
+  for part in @parts {
     if part.topic() != :part(@occasion, role) { continue }
     var words = part.words()
     if not phrases.is_empty() {
