@@ -17,7 +17,7 @@
   --font-size: 1.0625rem;
   --radius: 4px;
   --background: var(--paper);
-  --secondary: #e7dbbd;
+  --secondary: #fffdf6;
   color-scheme: light;
 }
 

@@ -39,6 +39,8 @@ footer {
   background: var(--parchment);
 }
 
+footer [type="button"] { border: 1px solid var(--rule) }
+
 footer p {
   font-size: 0.92rem;
   font-weight: 700;
