@@ -17,7 +17,6 @@
   --font-size: 1.0625rem;
   --radius: 4px;
   --background: var(--paper);
-  --secondary: #fffdf6;
   color-scheme: light;
 }
 

@@ -39,7 +39,10 @@ footer {
   background: var(--parchment);
 }
 
-footer [type="button"] { border: 1px solid var(--rule) }
+footer [type="button"] {
+  border: 1px solid var(--rule);
+  background: var(--paper);
+}
 
 footer p {
   font-size: 0.92rem;
