@@ -29,6 +29,7 @@ test "the agenda says what each ruling would cost, and who would go" {
     "3. The initiation: what is done?",
   ]
   expect forecast_in(tab) == "3 matters to settle." and tab.is_disabled("Carry the motion")
+  expect tab.is_visible("Extraordinary General Meeting, 1927")
   expect tab.attribute(css(".keep-second:has([aria-label=Hoisting]) .supporters"), "aria-label")
     == "Cherished by Mr Catchpole and Mrs Rumbold"
 

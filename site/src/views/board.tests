@@ -77,3 +77,16 @@ test "Escape calls off a drag" {
   tab.pointer_up()
   expect tab.count(css(".agenda, .club-card, .held")) == 0
 }
+
+test "a splinter's only member is drawn inside its bubble" {
+  tab = open_tab("/")
+  settle(tab)
+  merge_bees_and_bells(tab)
+  wait(2s)
+
+  // The faces come in order of id after the eight bubbles, and Mr Catchpole's id is 13.
+  face = tab.bounding_box(css(".board > .figure:nth-of-type(22)"))
+  room = tab.bounding_box(css("[aria-label='Real Bell Ringers'] .room"))
+  expect room.x < face.x and face.x + face.width < room.x + room.width
+  expect room.y < face.y and face.y + face.height < room.y + room.height
+}

@@ -74,3 +74,28 @@ test "a broken link says so" {
   tab.click("Go to the game")
   expect tab.count(css(".bubble")) == 8
 }
+
+test "the chapters are about the reader's club, and not the largest" {
+  tab = after_one_year()
+  tab.type("Whose copy?", "Mr Catchpole")
+  expect tab.texts(css(".customs .part .words"))
+    == ["up the church tower", "Hoisting", "to a full peal"]
+  expect tab.texts(css(".committee li")) == [
+    "Mr Catchpole, Captain",
+    "Mr Catchpole, Keeper of the Ladder",
+    "Mr Catchpole, Warden of the Rope",
+    "Mr Catchpole, Steward of the Earplugs",
+  ]
+  expect tab.texts(css(".minute h4")) == ["1927: The Bee Ringers"]
+  expect tab.texts(css(".rivals li > b"))[6] == "The Bee Ringers"
+  expect tab.texts(css(".rivals li"))[6]
+    .ends_with("12 members, last seen meeting in veils up the church tower.")
+}
+
+test "the dotted thread is the reader's own" {
+  tab = after_one_year()
+
+  // The threads come in order of id, after one line for the year, and Mrs Oddie's id is 10.
+  thread = tab.attribute(css(".thread:nth-of-type(12)"), "d")
+  expect thread is not none and tab.attribute(css(".marked"), "d") == thread
+}
