@@ -94,3 +94,9 @@ body {
   background: var(--parchment);
   font-weight: 700;
 }
+
+/* A tooltip in the agenda lies over the next choice, which should still take the click. */
+[role="tooltip"] {
+  font-size: 0.85rem;
+  pointer-events: none;
+}
