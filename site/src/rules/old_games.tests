@@ -1,0 +1,80 @@
+// Games that have been saved, and links that have been sent, rely on these answers never changing.
+// They're what the first release gave, so a failure here is a fault in the change and not the test.
+import crc
+import json
+import ./founders { Founder }
+import ./founding
+import ./record { Record }
+import ./shorthand
+import ./town { Town }
+import ./traditions { Occasion }
+
+fn standings(played: Town) -> List<Text> {
+  played.clubs.map(club => "{club.id} {club.label()}: {club.members.size}")
+}
+
+fn read_link(link: Str) -> Town { shorthand.read_game(link) else panic("it's a legal game") }
+
+test "a number always makes the same town" {
+  var rolls = ""
+  for seed in u32(0)..200 {
+    founded = founding.found(seed * 5000)
+    rolls.add("{founded.name}\n")
+    for club in founded.clubs {
+      for person in club.members {
+        cares = person.attachments.map(it => "{person.tradition(it).words()} {it.hearts}")
+        rolls.add("{club.id} {person.id} {person.name} {person.tolerance} {cares.join(",")}\n")
+      }
+    }
+  }
+
+  expect crc.crc32(0, rolls) == 1509233762
+}
+
+// A link has a letter for each clash, and parts clash when they have the same role.
+test "each founder's parts keep their roles" {
+  roles = Founder.all.map(founder => {
+    names = Occasion.all.map(occasion => traditions.part_of(occasion, founder).role.name)
+    "{founder.name}: {names.join(" ")}"
+  })
+
+  expect roles == [
+    "bowlers: deed dress place", "beekeepers: dress deed deed", "ringers: place deed flourish",
+    "anglers: deed dress place", "dancers: deed flourish dress", "players: dress place flourish",
+    "swimmers: dress deed place", "growers: place flourish deed", "gazers: place dress flourish",
+    "bandsmen: flourish place dress", "masters: flourish flourish dress",
+    "fanciers: flourish place deed",
+  ]
+}
+
+test "an old link with many splinters ends as it did" {
+  played = read_link(
+    "999999-2.1.ssbf-6.4.fsbf-0.7.ssbfss-11.5.ffsb-10.8.fbf-12.3.sfb-13.14.fbsfff-17.18.fbff"
+      + "-15.16.fbfss-9.20.fssbsss"
+  )
+
+  expect standings(played)
+    == ["19 United Pond Ringers: 23", "21 Morris Swimmers: 22", "22 Free Morris Blowers: 9"]
+}
+
+test "an old link to the last town of all ends as it did" {
+  played = read_link(
+    "4294967295-2.3.fsbs-0.9.fbf-1.5.sfsb-6.10.ffsffb-14.12.fbs-13.4.ffbs-15.16.fsssfb"
+      + "-8.17.fssbss-7.11.sfb-19.21.fssfffb"
+  )
+
+  expect standings(played) == [
+    "18 Old Lawn Fanciers: 2",
+    "20 Free Bell Growers: 7",
+    "22 Bell Anglers: 32",
+    "23 Primitive Bell Dancers: 5",
+    "24 Real Pigeon Anglers: 3",
+  ]
+}
+
+test "an old save loads as it did" {
+  rulings = `[["night","first"],["title","both"],[{"part":["initiation","deed"]},"first"]]`
+  motion = `{"first":1,"second":2,"terms":{"rulings":` + rulings + `,"named_after":"second"}}`
+  played = json.decode<Record>(`{"seed":11,"motions":[` + motion + `]}`).replay()
+  expect standings(played)[6..] == ["8 Bell Keepers: 12", "9 Real Bell Ringers: 1"]
+}
