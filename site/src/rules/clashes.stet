@@ -1,5 +1,6 @@
 // Where two clubs disagree, and which traditions are left once that has been settled.
 import ./clubs { Club }
+import ./counting { count_among }
 import ./traditions { Occasion, Role, Topic, Tradition }
 
 // Whose way prevails. Keeping both is a compromise.
@@ -20,9 +21,27 @@ pub fn Clash.outcome(self, ruling: Ruling) -> List<Tradition> {
   }
 }
 
-pub fn Clash.can_compromise(self) -> Bool { @outcome(:both).size <= max_per_topic }
+// How many different ways the two clubs have between them.
+pub spec fn Clash.ways(self) -> Int { @first.size + @second.count(it => not @first.has(it)) }
+
+pub fn Clash.can_compromise(self) -> Bool {
+  claim result == (@ways() <= 3)
+
+  @outcome(:both).size <= max_per_topic
+}
 
 pub fn between(first: Club, second: Club) -> List<Clash> {
+  // Each clash is on the agenda once, with all that each side has on its topic.
+  claim every topic: Topic {
+    result.any(it => it.topic == topic) == is_clash(first, second, topic)
+  }
+
+  claim result.all_distinct(it => it.topic)
+  claim every clash in result {
+    clash.first == first.traditions.filter(it => it.topic() == clash.topic)
+      and clash.second == second.traditions.filter(it => it.topic() == clash.topic)
+  }
+
   all_topics().filter(topic => is_clash(first, second, topic)).map(topic => Clash {
     topic,
     first: first.traditions_on(topic),
@@ -31,6 +50,9 @@ pub fn between(first: Club, second: Club) -> List<Clash> {
 }
 
 fn all_topics() -> List<Topic> {
+  claim every topic: Topic { result.has(topic) }
+  claim result.all_distinct(it => it)
+
   var topics: List<Topic> = [:night, :title]
   for occasion in Occasion.all {
     for role in Role.all { topics.push(:part(occasion, role)) }
@@ -41,6 +63,15 @@ fn all_topics() -> List<Topic> {
 
 // There's no quarrel if one club already does all that the other does.
 pub fn is_clash(first: Club, second: Club, topic: Topic) -> Bool {
+  claim result == any ours in first.traditions {
+    any theirs in second.traditions {
+      ours.topic() == topic
+        and theirs.topic() == topic
+        and not second.traditions.has(ours)
+        and not first.traditions.has(theirs)
+    }
+  }
+
   has_own_way(first, second, topic) and has_own_way(second, first, topic)
 }
 
@@ -63,8 +94,54 @@ pub fn surviving(first: Club, second: Club, rulings: Rulings) -> List<Tradition>
       }
   }
 
+  // Nothing is dropped unless a rival takes its place, so customs that are compatible always fuse.
+  claim every tradition in first.traditions + second.traditions {
+    result.any(it => it.topic() == tradition.topic())
+  }
+
   pooled = first.traditions + second.traditions.filter(it => not first.traditions.has(it))
   pooled.filter(it => not is_overruled(it, first, second, rulings))
+}
+
+// What a choice on the agenda says that it would leave is just what it does leave.
+pub proof fn outcome_comes_true(first: Club, second: Club, rulings: Rulings, clash: Clash) {
+  require between(first, second).has(clash)
+
+  spec kept = surviving(first, second, rulings)
+  spec ruling = rulings.get(clash.topic) else Ruling.both
+
+  claim every tradition: Tradition {
+    clash.outcome(ruling).has(tradition)
+      == (kept.has(tradition) and tradition.topic() == clash.topic)
+  }
+}
+
+// A compromise leaves every way that either club had.
+pub proof fn compromise_keeps_all(first: Club, second: Club, rulings: Rulings, clash: Clash) {
+  require clash.first == first.traditions.filter(it => it.topic() == clash.topic)
+  require clash.second == second.traditions.filter(it => it.topic() == clash.topic)
+  require rulings.get(clash.topic) == some(Ruling.both)
+  claim surviving(first, second, rulings).count(it => it.topic() == clash.topic) == clash.ways()
+
+  (ours, theirs, topic) = (first.traditions, second.traditions, clash.topic)
+  count_among(
+    ours + theirs.filter(it => not ours.has(it)),
+    it => not is_overruled(it, first, second, rulings),
+    it => it.topic() == topic,
+    it => it.topic() == topic,
+  )
+  count_among(
+    theirs,
+    it => not ours.has(it),
+    it => it.topic() == topic,
+    it => it.topic() == topic and not ours.has(it),
+  )
+  count_among(
+    theirs,
+    it => it.topic() == topic,
+    it => not clash.first.has(it),
+    it => it.topic() == topic and not ours.has(it),
+  )
 }
 
 fn is_overruled(tradition: Tradition, first: Club, second: Club, rulings: Rulings) -> Bool {

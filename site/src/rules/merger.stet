@@ -1,10 +1,10 @@
 // One year's business: two clubs become one, and those who can't bear it bud off.
-import ./clashes { Rulings }
+import ./clashes { Ruling, Rulings }
 import ./clubs { Club }
 import ./founders { Founder }
 import ./names { Name }
 import ./people { Person }
-import ./traditions { Tradition }
+import ./traditions { Topic, Tradition }
 
 pub type Side = first | second
 
@@ -26,18 +26,75 @@ pub fn Merger.dropped(self) -> List<Tradition> {
 
 // Why these terms can't be carried, if they can't.
 pub fn objection(first: Club, second: Club, rulings: Rulings) -> Objection? {
+  spec left = clashes.surviving(first, second, rulings)
+
+  claim (result is none)
+    == (someone_stays(first, left)
+      and someone_stays(second, left)
+      and is_all_settled(first, second, rulings)
+      and is_firm_enough(first, second, rulings))
+
+  // The reason that's given is a true one.
+  claim match result {
+    none => true
+    some(:deserted(:first)) => not someone_stays(first, left)
+    some(:deserted(:second)) => not someone_stays(second, left)
+    some(:too_many_compromises) => not is_firm_enough(first, second, rulings)
+    some(:unsettled(count)) =>
+      count > 0 and count == clashes.between(first, second).count(it => not rulings.has(it.topic))
+  }
+
   kept = clashes.surviving(first, second, rulings)
   if first.stayers(kept).is_empty() { return :deserted(:first) }
   if second.stayers(kept).is_empty() { return :deserted(:second) }
 
   agenda = clashes.between(first, second)
   compromises = agenda.filter(clash => rulings.get(clash.topic) == some(:both))
+  prove every clash in compromises {
+    left.count(it => it.topic() == clash.topic) == clash.ways()
+  } by {
+    clashes.compromise_keeps_all(first, second, rulings, clash)
+  }
+
+  prove every clash in compromises { is_compromise(first, second, rulings, clash.topic) }
+  prove compromises.all_distinct(it => it.topic)
+  prove if compromises.size > 1 { compromises[0].topic != compromises[1].topic }
+  prove every topic: Topic {
+    if is_compromise(first, second, rulings, topic) { compromises.any(it => it.topic == topic) }
+  }
+
   if compromises.size > 1 or compromises.any(clash => not clash.can_compromise()) {
     return :too_many_compromises
   }
 
   unsettled = agenda.count(clash => not rulings.has(clash.topic))
   if unsettled > 0 { :unsettled(unsettled) } else { none }
+}
+
+spec fn someone_stays(club: Club, kept: [Tradition]) -> Bool {
+  any member in club.members { not member.would_leave(kept) }
+}
+
+spec fn is_all_settled(first: Club, second: Club, rulings: Rulings) -> Bool {
+  every topic: Topic {
+    if clashes.is_clash(first, second, topic) { rulings.has(topic) }
+  }
+}
+
+// At most one clash is settled by keeping both ways, and that leaves at most three on its topic.
+spec fn is_firm_enough(first: Club, second: Club, rulings: Rulings) -> Bool {
+  every topic: Topic {
+    if is_compromise(first, second, rulings, topic) {
+      clashes.surviving(first, second, rulings).count(it => it.topic() == topic) <= 3
+        and every other: Topic {
+          other == topic or not is_compromise(first, second, rulings, other)
+        }
+    }
+  }
+}
+
+spec fn is_compromise(first: Club, second: Club, rulings: Rulings, topic: Topic) -> Bool {
+  clashes.is_clash(first, second, topic) and rulings.get(topic) == some(Ruling.both)
 }
 
 pub fn society_name(first: Club, second: Club, named_after: Side, used: [Name]) -> Name {

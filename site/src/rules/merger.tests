@@ -50,6 +50,30 @@ test "terms are refused if they're unfinished, too soft, or leave nobody to merg
   expect bees_and_bells(terms(:first, :first, :first)) fails :deserted(:second)
 }
 
+test "either side's desertion is reported as its own" {
+  (bees, bells) = (samples.beekeepers(), samples.ringers())
+  expect merge(bells, bees, terms(:second, :second, :second), []) fails :deserted(:first)
+}
+
+test "a ruling on something that isn't in dispute doesn't use up the compromise" {
+  var agreed = terms(:both, :first, :second)
+  agreed.rulings[:part(:dinner, :place)] = :both
+  expect rolls(bees_and_bells(agreed)) == ["2 Bee Ringers: 0 1 2 3 4"]
+}
+
+test "a third night can be kept, but not a fourth" {
+  two = bees_and_bells(terms(:both, :first, :second)).society
+  three = merge(two, samples.bowlers(), terms(:both, :first, :first), []).society
+  expect three.traditions_on(:night).size == 3
+
+  anglers = samples.club(3, [samples.person(7, :anglers, [], 0)])
+  rulings = Map.of(clashes.between(three, anglers), it => (it.topic, Ruling.first))
+  var agreed = Terms { rulings }
+  expect merge(three, anglers, agreed, []) succeeds
+  agreed.rulings[:night] = :both
+  expect merge(three, anglers, agreed, []) fails :too_many_compromises
+}
+
 test "a splinter that rejoins only disputes what has changed, and can get it back" {
   split = bees_and_bells(terms(:both, :second, :second))
   (society, splinter) = (split.society, split.splinters[0])

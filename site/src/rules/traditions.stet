@@ -31,6 +31,17 @@ pub fn Tradition.topic(self) -> Topic {
   }
 }
 
+// Nights compete with nights, titles with titles, and parts with the same kind of part for the same
+// occasion.
+pub proof fn what_competes(one: Tradition, other: Tradition) {
+  claim (one.topic() == other.topic())
+    == (one.matter == other.matter and match one.matter {
+      :night | :title => true
+      :custom(occasion) =>
+        part_of(occasion, one.founder).role == part_of(occasion, other.founder).role
+    })
+}
+
 pub fn traditions_of(founder: Founder) -> List<Tradition> {
   matters.map(matter => Tradition { founder, matter })
 }
