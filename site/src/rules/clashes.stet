@@ -1,6 +1,6 @@
 // Where two clubs disagree, and which traditions are left once that has been settled.
 import ./clubs { Club }
-import ./counting { count_among }
+import ./counting { count_among, count_within }
 import ./traditions { Occasion, Role, Topic, Tradition }
 
 // Whose way prevails. Keeping both is a compromise.
@@ -94,6 +94,8 @@ pub fn surviving(first: Club, second: Club, rulings: Rulings) -> List<Tradition>
       }
   }
 
+  claim result.all_distinct(it => it)
+
   // Nothing is dropped unless a rival takes its place, so customs that are compatible always fuse.
   claim every tradition in first.traditions + second.traditions {
     result.any(it => it.topic() == tradition.topic())
@@ -142,6 +144,23 @@ pub proof fn compromise_keeps_all(first: Club, second: Club, rulings: Rulings, c
     it => not clash.first.has(it),
     it => it.topic() == topic and not ours.has(it),
   )
+}
+
+// Only a compromise can leave more on a topic than either club had.
+pub proof fn others_dont_grow(first: Club, second: Club, rulings: Rulings, topic: Topic) {
+  require not is_clash(first, second, topic) or rulings.get(topic) is some(:first | :second)
+
+  spec kept = surviving(first, second, rulings)
+  claim kept.count(it => it.topic() == topic) <= max(
+    first.traditions.count(it => it.topic() == topic),
+    second.traditions.count(it => it.topic() == topic),
+  )
+
+  if kept.all(it => it.topic() != topic or first.traditions.has(it)) {
+    count_within(kept, first.traditions, it => it.topic() == topic)
+  } else {
+    count_within(kept, second.traditions, it => it.topic() == topic)
+  }
 }
 
 fn is_overruled(tradition: Tradition, first: Club, second: Club, rulings: Rulings) -> Bool {

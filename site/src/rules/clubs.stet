@@ -3,7 +3,7 @@ import ./customs { Custom }
 import ./founders { Founder }
 import ./names { Name }
 import ./people { Person }
-import ./traditions { Occasion, Topic, Tradition }
+import ./traditions { Matter, Occasion, Topic, Tradition }
 
 pub type Club {
   pub readonly key id: Int,
@@ -18,6 +18,16 @@ pub type Club {
   // Nobody is kept in a club that has dropped more than they can bear.
   claim every member in @members { not member.would_leave(@traditions) }
   claim not @members.is_empty()
+  claim is_workable(@traditions)
+
+// A club can live by these. It has a night, a title and something for each occasion, nothing
+// twice, and at most three ways of doing any one thing.
+pub spec fn is_workable(kept: [Tradition]) -> Bool {
+  opaque
+  kept.all_distinct(it => it)
+    and (every matter: Matter { kept.any(it => it.matter == matter) })
+    and (every topic: Topic { kept.count(it => it.topic() == topic) <= 3 })
+}
 
 // Returns none if none of these people belongs to the founder.
 pub fn founding_club(id: Int, founder: Founder, townsfolk: [Person]) -> Club? {
@@ -55,7 +65,8 @@ pub fn Club.leavers(self, kept: [Tradition]) -> List<Person> {
 // The club that two others become when they keep these traditions.
 pub fn union(id: Int, name: Name, first: Club, second: Club, kept: [Tradition]) -> Club {
   proved require kept.all(it => first.traditions.has(it) or second.traditions.has(it))
-  proved require not first.stayers(kept).is_empty()
+  proved require not first.stayers(kept).is_empty() and not second.stayers(kept).is_empty()
+  proved require is_workable(kept)
 
   Club {
     id,

@@ -14,3 +14,15 @@ pub proof fn count_among<T: Exact>(
     count_among(items[..items.size - 1], is_chosen, is_counted, is_both)
   }
 }
+
+// A list with nothing twice can't have more of a kind than a list that has all of those.
+pub proof fn count_within<T: Exact>(some_of: [T], all_of: [T], is_counted: fn(T) -> Bool) {
+  require some_of.all_distinct(it => it)
+  require every item in some_of {
+    if is_counted(item) { all_of.has(item) }
+  }
+
+  claim some_of.count(is_counted) <= all_of.count(is_counted)
+
+  pigeonhole(some_of.filter(is_counted), it => it, all_of.filter(is_counted))
+}

@@ -97,6 +97,19 @@ spec fn is_compromise(first: Club, second: Club, rulings: Rulings, topic: Topic)
   clashes.is_clash(first, second, topic) and rulings.get(topic) == some(Ruling.both)
 }
 
+proof fn fair_terms_are_workable(first: Club, second: Club, rulings: Rulings) {
+  require is_all_settled(first, second, rulings) and is_firm_enough(first, second, rulings)
+
+  spec kept = clashes.surviving(first, second, rulings)
+  claim clubs.is_workable(kept)
+
+  prove every topic: Topic { kept.count(it => it.topic() == topic) <= 3 } by {
+    if not is_compromise(first, second, rulings, topic) {
+      clashes.others_dont_grow(first, second, rulings, topic)
+    }
+  }
+}
+
 pub fn society_name(first: Club, second: Club, named_after: Side, used: [Name]) -> Name {
   match named_after {
     :first => names.for_union(first.name, second.name, used)
@@ -159,6 +172,7 @@ pub fn merge(first: Club, second: Club, terms: Terms, used: [Name]) -> Merger {
 
   if objection(first, second, terms.rulings) is some(reason) { fail reason }
   traditions = clashes.surviving(first, second, terms.rulings)
+  proof fair_terms_are_workable(first, second, terms.rulings)
   name = society_name(first, second, terms.named_after, used)
   society = clubs.union(used.size, name, first, second, traditions)
 

@@ -43,6 +43,9 @@ pub proof fn what_competes(one: Tradition, other: Tradition) {
 }
 
 pub fn traditions_of(founder: Founder) -> List<Tradition> {
+  claim every tradition: Tradition { result.has(tradition) == (tradition.founder == founder) }
+  claim result.all_distinct(it => it.topic())
+
   matters.map(matter => Tradition { founder, matter })
 }
 
