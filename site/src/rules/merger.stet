@@ -123,7 +123,10 @@ pub fn merge(first: Club, second: Club, terms: Terms, used: [Name]) -> Merger {
   spec everyone = first.members + second.members
 
   claim succeeds == (objection(first, second, terms.rulings) is none)
-  claim if succeeds { result.first == first and result.second == second }
+  claim if succeeds {
+    result.first == first and result.second == second and identical(result.terms, terms)
+  }
+
   claim if succeeds { result.society.traditions == kept }
 
   // Nobody is lost or duplicated.
@@ -170,6 +173,22 @@ pub fn merge(first: Club, second: Club, terms: Terms, used: [Name]) -> Merger {
     every club in result.splinters { carries_on(club, first) or carries_on(club, second) }
   }
 
+  // Those who walk out of one club form one splinter, with nobody else in it.
+  claim if succeeds {
+    result.splinters.map(club => club.members) == walkout(first, kept) + walkout(second, kept)
+  }
+
+  // It's a merger, and not a takeover.
+  claim if succeeds {
+    first.members.any(it => result.society.members.has(it))
+      and second.members.any(it => result.society.members.has(it))
+  }
+
+  // The new clubs take the next ids.
+  claim if succeeds {
+    every i, club in result.successors() { club.id == used.size + i }
+  }
+
   if objection(first, second, terms.rulings) is some(reason) { fail reason }
   traditions = clashes.surviving(first, second, terms.rulings)
   proof fair_terms_are_workable(first, second, terms.rulings)
@@ -186,6 +205,12 @@ fn bud(edit splinters: List<Club>, edit used: List<Name>, parent: Club, kept: [T
   splinter = parent.splinter(used.size, names.for_splinter(parent.name, used), kept) else return
   used.push(splinter.name)
   splinters.push(splinter)
+}
+
+// The one party that walks out of a club, or no party if everyone stays.
+spec fn walkout(club: Club, kept: [Tradition]) -> [[Person]] {
+  party = club.members.filter(it => it.would_leave(kept))
+  if party.is_empty() { [] } else { [party] }
 }
 
 // How many times a person appears on these clubs' rolls.

@@ -39,6 +39,11 @@ test "both clubs can splinter at once" {
     == ["2 Bee Ringers: 1 2 3", "3 Real Bee Keepers: 0", "4 Continuing Bell Ringers: 4"]
 }
 
+test "people who leave one club for different reasons still leave together" {
+  expect rolls(bees_and_bells(terms(:second, :second, :second)))
+    == ["2 Bee Ringers: 2 3 4", "3 Real Bee Keepers: 0 1"]
+}
+
 test "either club's name can go in front" {
   agreed = Terms { ..terms(:both, :first, :second), named_after: :second }
   expect bees_and_bells(agreed).society.label() == "Bell Keepers"
