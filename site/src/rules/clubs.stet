@@ -32,7 +32,9 @@ pub spec fn is_workable(kept: [Tradition]) -> Bool {
 // Returns none if none of these people belongs to the founder.
 pub fn founding_club(id: Int, founder: Founder, townsfolk: [Person]) -> Club? {
   claim if result is some(club) {
-    club.founders == [founder] and club.members == townsfolk.filter(it => it.founder == founder)
+    club.id == id
+      and club.founders == [founder]
+      and club.members == townsfolk.filter(it => it.founder == founder)
   }
 
   members = townsfolk.filter(it => it.founder == founder)

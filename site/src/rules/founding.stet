@@ -35,6 +35,8 @@ const surnames = """
   """
 
 pub fn found(seed: u32) -> Town {
+  claim result.minutes.is_empty() and result.clubs.size == 8
+
   var rng = random.new(seed)
   name = "{pick(edit rng, town_prefixes)} {pick(edit rng, town_names)}"
   drawn = rng.sample(Founder.all.filter(it => not staples.has(it)), clubs_per_town - staples.size)
@@ -43,17 +45,37 @@ pub fn found(seed: u32) -> Town {
   var spare_surnames = surnames.words().list().map(word => "{word}")
   rng.shuffle(edit spare_surnames)
 
-  var townsfolk = List<Person>(), founding = List<Club>()
-  for founder in staples + drawn {
+  Town(name, recruit(edit rng, staples + drawn, spare_surnames))
+}
+
+fn recruit(edit rng: Rng, founders: [Founder], spare_surnames: [Text]) -> List<Club> {
+  proved require founders.all_distinct(it => it)
+  claim town.are_founding_clubs(result) and result.size == founders.size
+
+  var founding = List<Club>(), population = 0
+  for at, founder in founders {
+    invariant founding.size == at and population == town.roll(founding).size
+    invariant every i, club in founding { club.id == i and club.founders == [founders[i]] }
+    invariant every club in founding { club.members.all(it => club.founders == [it.founder]) }
+    invariant every i, member in town.roll(founding) { member.id == i }
+
+    var members = List<Person>()
     for _ in 0..5 + rng.below(4) {
-      townsfolk.push(person(edit rng, townsfolk.size, spare_surnames[townsfolk.size], founder))
+      invariant every i, member in members {
+        member.id == population + i and member.founder == founder
+      }
+
+      id = population + members.size
+      members.push(person(edit rng, id, spare_surnames[id], founder))
     }
 
-    club = clubs.founding_club(founding.size, founder, townsfolk) else panic("it has members")
+    club = clubs.founding_club(at, founder, members) else panic("it has members")
+    prove club.members == members
     founding.push(club)
+    population += members.size
   }
 
-  Town(name, founding)
+  founding
 }
 
 // Most people will bear the loss of any one thing. A few diehards won't give up their dearest.

@@ -3,5 +3,11 @@ test "a town has eight different clubs of five to eight, and no namesakes" (seed
   expect Set.of(town.clubs.flat_map(it => it.founders)).size == 8
   expect town.clubs[..3].map(it => it.label()) == ["Lawn Bowlers", "Bee Keepers", "Bell Ringers"]
   expect town.clubs.all(it => 5 <= it.members.size <= 8)
+  for person in town.census() {
+    expect person.attachments.map(it => it.hearts) == [3, 2, 1]
+    expect Set.of(person.attachments.map(it => it.matter)).size == 3
+    expect 2 <= person.tolerance <= 5
+  }
+
   expect Set.of(town.census().map(it => it.name)).size == town.census().size
 }

@@ -23,6 +23,16 @@ pub type Town {
 }
   // Everyone is on the rolls exactly as often as they were at the start.
   claim every person: Person { places_in(@clubs, person) == places_in(@founding, person) }
+  // So each of the townsfolk is in just one club, once, and nobody else is in any.
+  claim every person: Person {
+    places_in(@clubs, person) == Int(roll(@founding).has(person))
+  }
+  claim are_founding_clubs(@founding)
+  claim not @clubs.is_empty()
+  // No two clubs have ever shared an id.
+  claim every i, club in every_club(@founding, @minutes) { club.id == i }
+  claim @clubs.all_distinct(club => club.id)
+  claim every club in @clubs { every_club(@founding, @minutes).has(club) }
   // No club can trace itself, or a custom, to a founder that the town never had.
   claim every club in @clubs {
     every founder in club.founders { was_founded(@founding, founder) }
@@ -32,8 +42,45 @@ spec fn was_founded(founding: [Club], founder: Founder) -> Bool {
   founding.any(club => club.founders.has(founder))
 }
 
-// Each club's id should be its place in the list.
+spec fn every_club(founding: [Club], minutes: [Merger]) -> [Club] {
+  founding + minutes.flat_map(minute => [minute.society] + minute.splinters)
+}
+
+pub spec fn roll(listed: [Club]) -> [Person] { listed.flat_map(club => club.members) }
+
+// Clubs and people are numbered in order from 0, so nobody is listed twice, and the page can find
+// either by its id. Each club has a founder of its own, and nobody who came from another.
+pub spec fn are_founding_clubs(listed: [Club]) -> Bool {
+  opaque
+  (every i, club in listed { club.id == i and club.founders.size == 1 })
+    and (every i, person in roll(listed) { person.id == i })
+    and listed.all_distinct(club => club.founders)
+    and every club in listed { club.members.all(it => club.founders == [it.founder]) }
+}
+
+proof fn places_are_on_the_roll(listed: [Club], person: Person) {
+  claim places_in(listed, person) == roll(listed).count_of(person)
+}
+
+proof fn listed_once(listed: [Person], person: Person) {
+  require every i, each_one in listed { each_one.id == i }
+  claim listed.count_of(person) == Int(listed.has(person))
+
+  if listed.size > 0 { listed_once(listed[..listed.size - 1], person) }
+}
+
 pub fn Town.new(name: Str, founding: [Club]) -> Town {
+  proved require are_founding_clubs(founding) and not founding.is_empty()
+  claim result.name == name and result.founding == founding and result.clubs == founding
+  claim result.minutes.is_empty()
+
+  prove every person: Person {
+    places_in(founding, person) == Int(roll(founding).has(person))
+  } by {
+    places_are_on_the_roll(founding, person)
+    listed_once(roll(founding), person)
+  }
+
   Town { name, founding, clubs: founding, minutes: [] }
 }
 
@@ -74,11 +121,48 @@ pub fn Town.year(self) -> Int { first_year + @minutes.size }
 
 pub fn Town.is_settled(self) -> Bool { @clubs.size <= 1 or @minutes.size >= max_mergers }
 
-pub fn Town.census(self) -> List<Person> { @founding.flat_map(club => club.members) }
+// The register and the family tree rely on each person's id being their place here.
+pub fn Town.census(self) -> List<Person> {
+  claim every i, person in result { person.id == i }
+  claim every person: Person { places_in(@clubs, person) == Int(result.has(person)) }
 
-pub fn Town.club(self, id: Int) -> Club? { @clubs.first_where(it => it.id == id) }
+  @founding.flat_map(club => club.members)
+}
+
+pub fn Town.club(self, id: Int) -> Club? {
+  claim every club in @clubs {
+    if club.id == id { result == some(club) }
+  }
+
+  claim if result is some(club) { club.id == id and @clubs.has(club) }
+
+  @clubs.first_where(it => it.id == id)
+}
+
+// Look for someone by their number, and you find them in exactly one club.
+pub proof fn everyone_has_one_club(town: Town, id: Int) {
+  require 0 <= id < roll(town.founding).size
+  claim town.clubs.count(club => club.members.any(it => it.id == id)) == 1
+
+  spec person = roll(town.founding)[id]
+  prove places_in(town.clubs, person) == 1
+  prove every club in town.clubs {
+    every member in club.members { roll(town.founding).has(member) }
+  } by {
+    prove places_in(town.clubs, member) > 0
+  }
+
+  prove town.clubs.count(club => club.members.has(person)) == 1
+  count_same(
+    town.clubs,
+    club => club.members.any(it => it.id == id),
+    club => club.members.has(person),
+  )
+}
 
 pub fn Town.club_of(self, person: Person) -> Club {
+  claim @clubs.has(result) and result.members.has(person)
+
   @clubs.first_where(club => club.members.has(person)) else panic("nobody is ever lost")
 }
 
@@ -91,6 +175,9 @@ pub fn Town.used_names(self) -> List<Name> { @all_clubs().map(club => club.name)
 
 // A tie goes to the club with more founders behind it, and then to the younger.
 pub fn Town.largest(self) -> Club {
+  claim never panics
+  claim @clubs.has(result) and @clubs.all(it => it.members.size <= result.members.size)
+
   @clubs.max_by(club => (club.members.size, club.founders.size, club.id))
     else panic("a town always has a club")
 }
