@@ -1,6 +1,6 @@
 // Where two clubs disagree, and which traditions are left once that has been settled.
 import ./clubs { Club }
-import ./counting { count_among, count_within }
+import ./lists { count_among, count_within }
 import ./traditions { Occasion, Role, Topic, Tradition }
 
 // Whose way prevails. Keeping both is a compromise.

@@ -28,11 +28,7 @@ pub fn Merger.dropped(self) -> List<Tradition> {
 pub fn objection(first: Club, second: Club, rulings: Rulings) -> Objection? {
   spec left = clashes.surviving(first, second, rulings)
 
-  claim (result is none)
-    == (someone_stays(first, left)
-      and someone_stays(second, left)
-      and is_all_settled(first, second, rulings)
-      and is_firm_enough(first, second, rulings))
+  claim (result is none) == can_merge(first, second, rulings)
 
   // The reason that's given is a true one.
   claim match result {
@@ -69,6 +65,14 @@ pub fn objection(first: Club, second: Club, rulings: Rulings) -> Objection? {
 
   unsettled = agenda.count(clash => not rulings.has(clash.topic))
   if unsettled > 0 { :unsettled(unsettled) } else { none }
+}
+
+pub spec fn can_merge(first: Club, second: Club, rulings: Rulings) -> Bool {
+  kept = clashes.surviving(first, second, rulings)
+  someone_stays(first, kept)
+    and someone_stays(second, kept)
+    and is_all_settled(first, second, rulings)
+    and is_firm_enough(first, second, rulings)
 }
 
 spec fn someone_stays(club: Club, kept: [Tradition]) -> Bool {
@@ -123,6 +127,7 @@ pub fn merge(first: Club, second: Club, terms: Terms, used: [Name]) -> Merger {
   spec everyone = first.members + second.members
 
   claim succeeds == (objection(first, second, terms.rulings) is none)
+  claim succeeds == can_merge(first, second, terms.rulings)
   claim if succeeds {
     result.first == first and result.second == second and identical(result.terms, terms)
   }

@@ -1,5 +1,6 @@
 // A town's clubs, and the minutes of how they came to be.
 import ./clubs { Club }
+import ./lists { filter_drops_two }
 import ./founders { Founder }
 import ./merger { Merger, Terms, places_in }
 import ./names { Name }
@@ -28,7 +29,7 @@ pub type Town {
     places_in(@clubs, person) == Int(roll(@founding).has(person))
   }
   claim are_founding_clubs(@founding)
-  claim not @clubs.is_empty()
+  claim not @clubs.is_empty() and @minutes.size <= 10
   // No two clubs have ever shared an id.
   claim every i, club in every_club(@founding, @minutes) { club.id == i }
   claim @clubs.all_distinct(club => club.id)
@@ -84,10 +85,23 @@ pub fn Town.new(name: Str, founding: [Club]) -> Town {
   Town { name, founding, clubs: founding, minutes: [] }
 }
 
+// There's a year left, and the motion names two of today's clubs, on terms that they can accept.
+pub spec fn Town.allows(self, motion: Motion) -> Bool {
+  @minutes.size < 10 and motion.first != motion.second and any first in @clubs {
+    any second in @clubs {
+      first.id == motion.first
+        and second.id == motion.second
+        and merger.can_merge(first, second, motion.terms.rulings)
+    }
+  }
+}
+
 pub fn Town.carry(edit self, motion: Motion) {
+  claim succeeds == (old self).allows(motion)
   claim if fails { identical(self, old self) }
-  claim @founding == old @founding
+  claim @name == old @name and @founding == old @founding
   claim if succeeds { @minutes.size == old @minutes.size + 1 }
+  claim identical(@minutes[..old @minutes.size], old @minutes)
 
   // The year's minute is the merger of the two clubs named, and its clubs take their place.
   claim if succeeds {
@@ -105,15 +119,35 @@ pub fn Town.carry(edit self, motion: Motion) {
     club.id == motion.first or club.id == motion.second or @clubs.has(club)
   }
 
+  // No other club appears.
+  claim if succeeds {
+    @minutes.last() is some(minute)
+      and @clubs
+        == (old @clubs).filter(it => it.id != motion.first and it.id != motion.second)
+          + minute.successors()
+  }
+
   if @minutes.size >= max_mergers { fail OutOfOrder.no_years_left }
   first = @clubs.find_where(it => it.id == motion.first) else fail OutOfOrder.no_such_club
   second = @clubs.find_where(it => it.id == motion.second) else fail OutOfOrder.no_such_club
   if first == second { fail OutOfOrder.same_club }
 
   minute = merger.merge(@clubs[first], @clubs[second], motion.terms, @used_names())
+  proof filter_drops_two(
+    @clubs,
+    it => it.id != motion.first and it.id != motion.second,
+    min(first, second),
+    max(first, second),
+  )
   @clubs.remove(max(first, second))
   @clubs.remove(min(first, second))
   @clubs.append(minute.successors())
+  prove every_club(@founding, @minutes + [minute])
+    == every_club(@founding, @minutes) + ([minute.society] + minute.splinters)
+  prove every i, club in [minute.society] + minute.splinters {
+    club.id == every_club(@founding, @minutes).size + i
+  }
+
   @minutes.push(minute)
 }
 
@@ -168,10 +202,16 @@ pub fn Town.club_of(self, person: Person) -> Club {
 
 // Every club that there has ever been, oldest first.
 pub fn Town.all_clubs(self) -> List<Club> {
+  claim result == every_club(@founding, @minutes)
+
   @founding + @minutes.flat_map(minute => minute.successors())
 }
 
-pub fn Town.used_names(self) -> List<Name> { @all_clubs().map(club => club.name) }
+pub fn Town.used_names(self) -> List<Name> {
+  claim result == every_club(@founding, @minutes).map(club => club.name)
+
+  @all_clubs().map(club => club.name)
+}
 
 // A tie goes to the club with more founders behind it, and then to the younger.
 pub fn Town.largest(self) -> Club {

@@ -26,3 +26,17 @@ pub proof fn count_within<T: Exact>(some_of: [T], all_of: [T], is_counted: fn(T)
 
   pigeonhole(some_of.filter(is_counted), it => it, all_of.filter(is_counted))
 }
+
+// Where just two items fail a test, filtering by it is the same as removing those two.
+pub proof fn filter_drops_two<T: Exact>(items: [T], is_kept: fn(T) -> Bool, low: Int, high: Int) {
+  require 0 <= low < high < items.size
+  require every i, item in items { is_kept(item) == (i != low and i != high) }
+  claim identical(items.filter(is_kept), items.without(high).without(low))
+
+  (before, between, after) = (items[..low], items[low + 1..high], items[high + 1..])
+  prove identical(items, before + [items[low]] + between + [items[high]] + after)
+  filter_all(before, is_kept)
+  filter_all(between, is_kept)
+  filter_all(after, is_kept)
+  prove identical(items.filter(is_kept), before + between + after)
+}
