@@ -8,20 +8,133 @@ Record is Json
 
 // A record can be edited by hand, so it's only believed as far as its first impossible motion.
 pub fn Record.replay(self) -> Town {
+  claim founding.found(@seed) returns _ and leads_to(founding.found(@seed), @motions, result)
+
   var replayed = founding.found(@seed)
-  for motion in @motions {
-    replayed.carry(motion) catch _ { break }
+  spec start = replayed
+  for year, motion in @motions {
+    invariant replayed.minutes.size == year
+    invariant identical(start.after_all(@motions[..year]), some(replayed))
+
+    replayed = replayed.after(motion) else break
   }
 
   replayed
 }
 
-// A motion that's refused changes nothing.
+// The town has had these motions in order, up to the first that it doesn't allow.
+pub spec fn leads_to(start: Town, motions: [Motion], reached: Town) -> Bool {
+  years = reached.minutes.size
+  start.minutes.is_empty()
+    and years <= motions.size
+    and identical(start.after_all(motions[..years]), some(reached))
+    and (years == motions.size or not reached.allows(motions[years]))
+}
+
 pub fn Record.add(edit self, motion: Motion) {
+  spec before = (old self).replay()
+  claim succeeds == before.allows(motion)
+  claim if fails { identical(self, old self) }
+  claim @seed == old @seed
+  claim if succeeds {
+    identical(@motions, (old @motions)[..before.minutes.size] + [motion])
+  }
+
   var current = @replay()
   current.carry(motion)
   @motions.truncate(current.minutes.size - 1)
   @motions.push(motion)
 }
 
-pub fn Record.rescind(edit self) { @motions.truncate(max(0, @replay().minutes.size - 1)) }
+pub fn Record.rescind(edit self) {
+  claim @seed == old @seed
+  claim identical(@motions, (old @motions)[..max(0, (old self).replay().minutes.size - 1)])
+
+  @motions.truncate(max(0, @replay().minutes.size - 1))
+}
+
+// Saving a motion gives just the town that carrying it would, even if the record was damaged.
+pub proof fn adding_takes_one_year(record: Record, motion: Motion, before: Town, now: Town) {
+  require record.gives(before) and before.after(motion) is not none
+  require added(record, motion) returns longer and longer.gives(now)
+  claim identical(before.after(motion), some(now))
+
+  (motions, years) = (added(record, motion).motions, before.minutes.size)
+  prove identical(motions[..years + 1][..years], record.motions[..years])
+  prove identical(founding.found(record.seed).after_all(motions), before.after(motion))
+  goes_all_the_way(founding.found(record.seed), motions, now)
+}
+
+// Undo gives back exactly the town as it was before the last motion.
+pub proof fn undo_gives_back_the_year_before(
+  record: Record,
+  motion: Motion,
+  before: Town,
+  now: Town,
+) {
+  require record.gives(before) and before.after(motion) is not none
+  require added(record, motion) returns longer
+    and rescinded(longer) returns _
+    and rescinded(longer).gives(now)
+  claim identical(now, before)
+
+  (longer, years) = (added(record, motion), before.minutes.size)
+  adding_takes_one_year(record, motion, before, longer.replay())
+  prove identical(rescinded(longer).motions, record.motions[..years])
+  goes_all_the_way(founding.found(record.seed), rescinded(longer).motions, now)
+}
+
+// However a record came to be, Undo takes back its last year and no more.
+pub proof fn undo_takes_back_one_year(record: Record, before: Town, now: Town) {
+  require record.gives(before)
+  require rescinded(record) returns _ and rescinded(record).gives(now)
+
+  spec years = before.minutes.size
+  claim if years == 0 {
+    identical(now, before)
+  } else {
+    identical(now.after(record.motions[years - 1]), some(before))
+  }
+
+  if years > 0 {
+    prove identical(record.motions[..years][..years - 1], rescinded(record).motions)
+  }
+
+  goes_all_the_way(founding.found(record.seed), rescinded(record).motions, now)
+}
+
+pub spec fn Record.gives(self, expected: Town) -> Bool {
+  @replay() returns _ and identical(@replay(), expected)
+}
+
+// A claim can't call a function that edits, so it calls these.
+fn added(take record: Record, motion: Motion) -> Record {
+  record.add(motion)
+  record
+}
+
+fn rescinded(take record: Record) -> Record {
+  record.rescind()
+  record
+}
+
+// A replay doesn't stop short of motions that can all be carried.
+proof fn goes_all_the_way(start: Town, motions: [Motion], reached: Town) {
+  require leads_to(start, motions, reached) and start.after_all(motions) is not none
+  claim identical(start.after_all(motions), some(reached))
+
+  prove identical(motions[..motions.size], motions)
+
+  reaches_at_least(start, motions, reached, motions.size)
+}
+
+proof fn reaches_at_least(start: Town, motions: [Motion], reached: Town, years: Int) {
+  require leads_to(start, motions, reached)
+  require 0 <= years <= motions.size and start.after_all(motions[..years]) is not none
+  claim reached.minutes.size >= years
+
+  if years > 0 {
+    prove identical(motions[..years][..years - 1], motions[..years - 1])
+    reaches_at_least(start, motions, reached, years - 1)
+  }
+}

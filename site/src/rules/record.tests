@@ -15,6 +15,21 @@ test "rescinding goes back a year at a time, and stops at the start" {
   expect record.motions.is_empty()
 }
 
+test "a refused motion leaves even a damaged record as it was" {
+  var record = playing.record_of(3)
+  record.motions[2].second = 99
+  before = copy record
+  expect record.add(before.motions[0]) fails town.OutOfOrder.no_such_club
+  expect record == before
+}
+
+test "rescinding a damaged record takes back the last year that was shown" {
+  var record = playing.record_of(3)
+  record.motions[2].second = 99
+  record.rescind()
+  expect record.replay() == playing.random_game(3)[1] and record.motions.size == 1
+}
+
 test "a damaged record is played as far as it makes sense, and goes on from there" {
   var record = playing.record_of(3)
   third = copy record.motions[2]

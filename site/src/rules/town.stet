@@ -151,6 +151,24 @@ pub fn Town.carry(edit self, motion: Motion) {
   @minutes.push(minute)
 }
 
+// The town a year on, or none if the motion is refused.
+pub fn Town.after(self, motion: Motion) -> Town? {
+  claim (result is not none) == @allows(motion)
+  claim if result is some(next) { next.minutes.size == @minutes.size + 1 }
+
+  var next = copy self
+  next.carry(motion) catch _ { return none }
+  next
+}
+
+// The town after all of these motions, or none if any of them is refused.
+pub spec fn Town.after_all(self, motions: [Motion]) -> Town? {
+  claim if result is some(later) { later.minutes.size == @minutes.size + motions.size }
+
+  last = motions.last() else return self
+  (try @after_all(motions[..motions.size - 1])).after(last)
+}
+
 pub fn Town.year(self) -> Int { first_year + @minutes.size }
 
 pub fn Town.is_settled(self) -> Bool { @clubs.size <= 1 or @minutes.size >= max_mergers }
