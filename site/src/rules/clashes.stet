@@ -163,6 +163,21 @@ pub proof fn others_dont_grow(first: Club, second: Club, rulings: Rulings, topic
   }
 }
 
+// A ruling on something that isn't in dispute makes no difference.
+pub proof fn only_clashes_count(first: Club, second: Club, one: Rulings, other: Rulings) {
+  require every topic: Topic {
+    if is_clash(first, second, topic) { one.get(topic) == other.get(topic) }
+  }
+
+  claim surviving(first, second, one) == surviving(first, second, other)
+
+  filter_same(
+    first.traditions + second.traditions.filter(it => not first.traditions.has(it)),
+    it => not is_overruled(it, first, second, one),
+    it => not is_overruled(it, first, second, other),
+  )
+}
+
 fn is_overruled(tradition: Tradition, first: Club, second: Club, rulings: Rulings) -> Bool {
   ruling = rulings.get(tradition.topic()) else return false
   is_clash(first, second, tradition.topic()) and match ruling {

@@ -194,16 +194,40 @@ pub fn merge(first: Club, second: Club, terms: Terms, used: [Name]) -> Merger {
     every i, club in result.successors() { club.id == used.size + i }
   }
 
+  // The rulings matter only for what they keep.
+  claim if succeeds {
+    regroup(first, second, kept, terms.named_after, used) returns _
+      and (result.society, result.splinters)
+        == regroup(first, second, kept, terms.named_after, used)
+  }
+
   if objection(first, second, terms.rulings) is some(reason) { fail reason }
   traditions = clashes.surviving(first, second, terms.rulings)
   proof fair_terms_are_workable(first, second, terms.rulings)
-  name = society_name(first, second, terms.named_after, used)
-  society = clubs.union(used.size, name, first, second, traditions)
+  (society, splinters) = regroup(first, second, traditions, terms.named_after, used)
+  Merger { first, second, terms, society, splinters }
+}
+
+// The society and the splinters that two clubs become when they keep these traditions.
+fn regroup(
+  first: Club,
+  second: Club,
+  kept: [Tradition],
+  named_after: Side,
+  used: [Name],
+) -> (Club, List<Club>) {
+  proved require kept.all(it => first.traditions.has(it) or second.traditions.has(it))
+  proved require someone_stays(first, kept)
+    and someone_stays(second, kept)
+    and clubs.is_workable(kept)
+
+  name = society_name(first, second, named_after, used)
+  society = clubs.union(used.size, name, first, second, kept)
 
   var taken = used + [name], splinters = List<Club>()
-  bud(edit splinters, edit taken, first, traditions)
-  bud(edit splinters, edit taken, second, traditions)
-  Merger { first, second, terms, society, splinters }
+  bud(edit splinters, edit taken, first, kept)
+  bud(edit splinters, edit taken, second, kept)
+  (society, splinters)
 }
 
 fn bud(edit splinters: List<Club>, edit used: List<Name>, parent: Club, kept: [Tradition]) {

@@ -53,6 +53,13 @@ pub fn Record.rescind(edit self) {
   @motions.truncate(max(0, @replay().minutes.size - 1))
 }
 
+// What's saved is what's loaded.
+pub proof fn a_save_loads(record: Record) {
+  claim identical(json.try_decode<Record>(json.encode(record)), some(record))
+
+  maps_go_by_entries()
+}
+
 // Saving a motion gives just the town that carrying it would, even if the record was damaged.
 pub proof fn adding_takes_one_year(record: Record, motion: Motion, before: Town, now: Town) {
   require record.gives(before) and before.after(motion) is not none

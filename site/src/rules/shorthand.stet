@@ -4,6 +4,7 @@ import ./clashes { Ruling }
 import ./founding
 import ./merger { Merger, Side, Terms }
 import ./record { Record }
+import ./sameness
 import ./town { Motion, Town }
 
 pub fn write(record: Record) -> Text {

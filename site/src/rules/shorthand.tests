@@ -4,6 +4,18 @@ test "a game reads back from its shorthand" (seed: u32) {
   expect read_game(write(playing.record_of(seed))) == playing.finished_game(seed)
 }
 
+test "a ruling that was never needed is left out of a link, and changes nothing" (seed: u32) {
+  var record = playing.record_of(seed)
+  for i, minute in record.replay().minutes {
+    for topic in minute.society.traditions.map(it => it.topic()) {
+      if not minute.terms.rulings.has(topic) { record.motions[i].terms.rulings[topic] = :second }
+    }
+  }
+
+  expect record.replay().clubs == playing.finished_game(seed).clubs
+  expect write(record) == write(playing.record_of(seed))
+}
+
 // Links that have been sent, and games that have been saved, rely on this never changing.
 test "everyone in Much Dwindling can be brought into one society" {
   played = read_game(playing.perfect_game) else panic("it's a legal game")

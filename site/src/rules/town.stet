@@ -96,35 +96,34 @@ pub spec fn Town.allows(self, motion: Motion) -> Bool {
   }
 }
 
+// There's one more minute, which is the merger of the two clubs named. Its clubs take their place,
+// and nothing else changes.
+pub spec fn Town.follows(self, before: Town, motion: Motion) -> Bool {
+  minute = @minutes.last() else return false
+  @name == before.name
+    and @founding == before.founding
+    and identical(@minutes, before.minutes + [minute])
+    and before.clubs.has(minute.first)
+    and minute.first.id == motion.first
+    and before.clubs.has(minute.second)
+    and minute.second.id == motion.second
+    and before.used_names() returns _
+    and merger.merge(minute.first, minute.second, motion.terms, before.used_names()) returns merged
+    and identical(minute, merged)
+    and @clubs
+      == before.clubs.filter(it => it.id != motion.first and it.id != motion.second)
+        + [minute.society]
+        + minute.splinters
+}
+
 pub fn Town.carry(edit self, motion: Motion) {
   claim succeeds == (old self).allows(motion)
   claim if fails { identical(self, old self) }
-  claim @name == old @name and @founding == old @founding
-  claim if succeeds { @minutes.size == old @minutes.size + 1 }
-  claim identical(@minutes[..old @minutes.size], old @minutes)
-
-  // The year's minute is the merger of the two clubs named, and its clubs take their place.
-  claim if succeeds {
-    @minutes.last() is some(minute)
-      and (old @clubs).has(minute.first)
-      and minute.first.id == motion.first
-      and (old @clubs).has(minute.second)
-      and minute.second.id == motion.second
-      and minute == merger.merge(minute.first, minute.second, motion.terms, old @used_names())
-      and minute.successors().all(club => @clubs.has(club))
-  }
+  claim if succeeds { @follows(old self, motion) }
 
   // The clubs that weren't party to the motion go on just as they were.
   claim every club in old @clubs {
     club.id == motion.first or club.id == motion.second or @clubs.has(club)
-  }
-
-  // No other club appears.
-  claim if succeeds {
-    @minutes.last() is some(minute)
-      and @clubs
-        == (old @clubs).filter(it => it.id != motion.first and it.id != motion.second)
-          + minute.successors()
   }
 
   if @minutes.size >= max_mergers { fail OutOfOrder.no_years_left }
@@ -154,7 +153,7 @@ pub fn Town.carry(edit self, motion: Motion) {
 // The town a year on, or none if the motion is refused.
 pub fn Town.after(self, motion: Motion) -> Town? {
   claim (result is not none) == @allows(motion)
-  claim if result is some(next) { next.minutes.size == @minutes.size + 1 }
+  claim if result is some(next) { next.follows(self, motion) }
 
   var next = copy self
   next.carry(motion) catch _ { return none }
