@@ -37,6 +37,7 @@ pub fn between(first: Club, second: Club) -> List<Clash> {
   }
 
   claim result.all_distinct(it => it.topic)
+  claim result.map(it => it.topic) == disputes(first, second)
   claim every clash in result {
     clash.first == first.traditions.filter(it => it.topic() == clash.topic)
       and clash.second == second.traditions.filter(it => it.topic() == clash.topic)
@@ -47,6 +48,10 @@ pub fn between(first: Club, second: Club) -> List<Clash> {
     first: first.traditions_on(topic),
     second: second.traditions_on(topic),
   })
+}
+
+pub spec fn disputes(first: Club, second: Club) -> [Topic] {
+  all_topics().filter(topic => is_clash(first, second, topic))
 }
 
 fn all_topics() -> List<Topic> {
@@ -116,6 +121,11 @@ pub proof fn outcome_comes_true(first: Club, second: Club, rulings: Rulings, cla
     clash.outcome(ruling).has(tradition)
       == (kept.has(tradition) and tradition.topic() == clash.topic)
   }
+
+  prove is_clash(first, second, clash.topic)
+  prove clash.first == first.traditions.filter(it => it.topic() == clash.topic)
+  prove clash.second == second.traditions.filter(it => it.topic() == clash.topic)
+  cases ruling
 }
 
 // A compromise leaves every way that either club had.

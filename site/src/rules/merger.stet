@@ -79,7 +79,7 @@ spec fn someone_stays(club: Club, kept: [Tradition]) -> Bool {
   any member in club.members { not member.would_leave(kept) }
 }
 
-spec fn is_all_settled(first: Club, second: Club, rulings: Rulings) -> Bool {
+pub spec fn is_all_settled(first: Club, second: Club, rulings: Rulings) -> Bool {
   every topic: Topic {
     if clashes.is_clash(first, second, topic) { rulings.has(topic) }
   }

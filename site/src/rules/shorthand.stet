@@ -1,18 +1,35 @@
 // A whole game in a few characters, for a link. It's the town's number and then each motion, as in
 // "11-1.2.ffbf". A motion has two ids, and then a letter for the name and one for each clash.
 import ./clashes { Ruling }
+import ./clubs { Club }
 import ./founding
 import ./merger { Merger, Side, Terms }
 import ./record { Record }
-import ./sameness
+import ./sameness { is_motion_of, is_same_game }
+import ./spelling { are_spelled, ends_with, letters_for, word_for }
 import ./town { Motion, Town }
 
+// A game's link is never refused, and gives the same town as the game, with the same minutes.
+pub proof fn a_link_gives_the_same_town(record: Record) {
+  claim if record.replay() returns town
+      and write(record) returns text
+      and read_game(text) returns found {
+    found is some(played) and is_same_game(played, town)
+  }
+}
+
 pub fn write(record: Record) -> Text {
+  claim record.replay() returns _ and result == spelling.link(record.seed, record.replay().minutes)
+
   words = record.replay().minutes.map(minute => write_motion(minute))
   (["{record.seed}"] + words).join("-")
 }
 
 fn write_motion(minute: Merger) -> Text {
+  proved require merger.is_all_settled(minute.first, minute.second, minute.terms.rulings)
+  claim result == word_for(minute)
+  claim never panics
+
   var word = "{minute.first.id}.{minute.second.id}.{Char(side_letter(minute.terms.named_after))}"
   for clash in clashes.between(minute.first, minute.second) {
     ruling = minute.terms.rulings.get(clash.topic) else panic("it was carried, so it was settled")
@@ -24,36 +41,112 @@ fn write_motion(minute: Merger) -> Text {
 
 // Returns none unless it's a game that could have been played.
 pub fn read_game(text: Str) -> Town? {
+  claim every record: Record {
+    every town: Town {
+      if spelling.is_link_to(text, record, town) { keeps_up(result, town) }
+    }
+  } by {
+    spelling.link_spells_the_record(text, record, town)
+  }
+
   words = text.split('-').list()
-  var played = founding.found(try u32.of(try words[0].to_int()))
-  for word in words[1..] {
-    played.carry(try read_motion(word, played)) catch _ { return none }
+  play(founding.found(try u32.of(try words[0].to_int())), words[1..])
+}
+
+fn play(start: Town, words: [Str]) -> Town? {
+  claim every motions: List<Motion> {
+    if are_spelled(start, motions, words) { keeps_up(result, start.after_all(motions)) }
+  }
+
+  var played = copy start
+  for year, word in words {
+    invariant every motions: List<Motion> {
+      if are_spelled(start, motions, words) { keeps_up(played, start.after_all(motions[..year])) }
+    }
+
+    next = play_year(played, word)
+    prove every motions: List<Motion> {
+      if are_spelled(start, motions, words) { keeps_up(next, start.after_all(motions[..year + 1])) }
+    } by {
+      prove identical(motions[..year + 1][..year], motions[..year])
+      prove start.after_all(motions[..year]) is some(model)
+        and identical(model.after(motions[year]), start.after_all(motions[..year + 1]))
+    }
+
+    played = try next
   }
 
   played
 }
 
+fn play_year(played: Town, word: Str) -> Town? {
+  claim every model: Town {
+    every carried: Motion {
+      if is_same_game(played, model) and ends_with(model.after(carried), word) {
+        keeps_up(result, model.after(carried))
+      }
+    }
+  } by {
+    if model.after(carried) is some(next) and read_motion(word, played) is some(motion) {
+      sameness.same_games_stay_the_same(model, carried, next, played, motion)
+    }
+  }
+
+  played.after(try read_motion(word, played))
+}
+
+spec fn keeps_up(follower: Town?, model: Town?) -> Bool {
+  follower is some(one) and model is some(other) and is_same_game(one, other)
+}
+
 fn read_motion(word: Str, played: Town) -> Motion? {
+  claim every minute: Merger {
+    if word == word_for(minute)
+        and played.clubs.has(minute.first)
+        and played.clubs.has(minute.second)
+        and merger.is_all_settled(minute.first, minute.second, minute.terms.rulings) {
+      result is some(motion) and is_motion_of(motion, minute)
+    }
+  }
+
   [first_id, second_id, letters] = word.split('.').list() else return none
   (first, second) =
     (try played.club(try first_id.to_int()), try played.club(try second_id.to_int()))
+  Motion { first: first.id, second: second.id, terms: try read_terms(letters, first, second) }
+}
+
+fn read_terms(letters: Str, first: Club, second: Club) -> Terms? {
+  claim every minute: Merger {
+    if letters == letters_for(minute)
+        and minute.first == first
+        and minute.second == second
+        and merger.is_all_settled(first, second, minute.terms.rulings) {
+      result is some(terms) and sameness.are_same_terms(first, second, terms, minute.terms)
+    }
+  }
+
   agenda = clashes.between(first, second)
   if letters.size != agenda.size + 1 { return none }
 
   var terms = Terms { named_after: try Side.all.first_where(it => side_letter(it) == letters[0]) }
   for i, clash in agenda {
+    invariant side_letter(terms.named_after) == letters[0]
+    invariant every j in 0..i {
+      terms.rulings.get(agenda[j].topic) is some(ruling) and ruling_letter(ruling) == letters[j + 1]
+    }
+
     terms.rulings[clash.topic] =
       try Ruling.all.first_where(it => ruling_letter(it) == letters[i + 1])
   }
 
-  Motion { first: first.id, second: second.id, terms }
+  terms
 }
 
-fn side_letter(side: Side) -> Ascii {
+pub fn side_letter(side: Side) -> Ascii {
   if side == :first { 'f' } else { 's' }
 }
 
-table ruling_letter(ruling: Ruling) -> Ascii {
+pub table ruling_letter(ruling: Ruling) -> Ascii {
   :first  => 'f'
   :second => 's'
   :both   => 'b'

@@ -34,6 +34,10 @@ pub type Town {
   claim every i, club in every_club(@founding, @minutes) { club.id == i }
   claim @clubs.all_distinct(club => club.id)
   claim every club in @clubs { every_club(@founding, @minutes).has(club) }
+  claim every minute in @minutes { minute.first.id >= 0 and minute.second.id >= 0 }
+  claim every minute in @minutes {
+    merger.is_all_settled(minute.first, minute.second, minute.terms.rulings)
+  }
   // No club can trace itself, or a custom, to a founder that the town never had.
   claim every club in @clubs {
     every founder in club.founders { was_founded(@founding, founder) }
