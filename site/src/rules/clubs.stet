@@ -37,6 +37,12 @@ pub fn founding_club(id: Int, founder: Founder, townsfolk: [Person]) -> Club? {
       and club.members == townsfolk.filter(it => it.founder == founder)
   }
 
+  claim if result is some(club) {
+    every tradition: Tradition {
+      club.traditions.has(tradition) == (tradition.founder == founder)
+    }
+  }
+
   members = townsfolk.filter(it => it.founder == founder)
   if members.is_empty() { return none }
   Club {

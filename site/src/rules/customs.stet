@@ -22,6 +22,12 @@ pub fn Custom.phrases(self) -> List<Phrase> {
   claim every part in @parts { part.matter != :custom(@occasion) or credits(result, part) }
   claim every phrase in result { @is_fair(phrase) }
 
+  // No part is told twice.
+  claim every founder: Founder {
+    result.count(it => it.source == some(founder))
+      == @parts.count_of(Tradition { founder, matter: :custom(@occasion) })
+  }
+
   var phrases = @phrases_for(:deed)
   if phrases.is_empty() { phrases.push(Phrase { words: plain_deed(@occasion) }) }
   if @occasion == :initiation { phrases.push(Phrase { words: "newcomers" }) }
@@ -32,8 +38,27 @@ spec fn credits(phrases: [Phrase], part: Tradition) -> Bool {
   phrases.any(it => it.source == some(part.founder))
 }
 
+// A club is credited only beside the words of the part that it supplied, and all other words are
+// padding.
 spec fn Custom.is_fair(self, phrase: Phrase) -> Bool {
-  phrase.source is none or @parts.any(it => phrase.source == some(it.founder))
+  founder = phrase.source else return padding.has(phrase.words)
+  @parts.has(Tradition { founder, matter: :custom(@occasion) })
+    and tells_of(phrase.words, @occasion, founder)
+}
+
+// A second costume loses its "in".
+spec fn tells_of(words: Str, occasion: Occasion, founder: Founder) -> Bool {
+  part = traditions.part_of(occasion, founder)
+  words == part.words or (part.role == :dress and "in " + words == part.words)
+}
+
+const padding: List<Text> = ["meeting", "swearing in", "dining", "newcomers", "over", "or", "and"]
+
+// So a credit can't be swapped: the words that tell of one club's part never tell of another's.
+pub proof fn words_have_one_source(words: Str, occasion: Occasion, one: Founder, other: Founder) {
+  require tells_of(words, occasion, one)
+  claim not padding.has(words)
+  claim tells_of(words, occasion, other) == (other == one)
 }
 
 pub fn Custom.description(self) -> Text { @phrases().map(phrase => phrase.words).join(" ") }
@@ -45,6 +70,14 @@ pub fn Custom.phrases_for(self, role: Role) -> List<Phrase> {
   }
 
   claim every phrase in result { @is_fair(phrase) }
+  claim every founder: Founder {
+    result.count(it => it.source == some(founder))
+      == if traditions.part_of(@occasion, founder).role == role {
+        @parts.count_of(Tradition { founder, matter: :custom(@occasion) })
+      } else {
+        0
+      }
+  }
 
   var phrases = List<Phrase>()
   for part in @parts {

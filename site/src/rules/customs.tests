@@ -24,6 +24,16 @@ test "parts that share a role are joined" {
     == "dining in the pavilion or aboard a punt"
 }
 
+test "each credit is beside its own words, even after a compromise" {
+  phrases = fused(:club_night, [:players, :bowlers, :beekeepers]).phrases()
+  expect phrases == [
+    Phrase { words: "bowling", source: :bowlers },
+    Phrase { words: "in false beards", source: :players },
+    Phrase { words: "over" },
+    Phrase { words: "veils", source: :beekeepers },
+  ]
+}
+
 test "a description credits each part once, to its own founder" (
   occasion: Occasion,
   founders: Set<Founder>,

@@ -5,6 +5,7 @@ import ./founders { Founder }
 import ./merger { Merger, Terms, places_in }
 import ./names { Name }
 import ./people { Person }
+import ./traditions { Occasion, Tradition }
 
 pub const first_year = 1927
 pub const max_mergers = 10
@@ -54,13 +55,16 @@ spec fn every_club(founding: [Club], minutes: [Merger]) -> [Club] {
 pub spec fn roll(listed: [Club]) -> [Person] { listed.flat_map(club => club.members) }
 
 // Clubs and people are numbered in order from 0, so nobody is listed twice, and the page can find
-// either by its id. Each club has a founder of its own, and nobody who came from another.
+// either by its id. Each club has a founder of its own, and just that founder's people and ways.
 pub spec fn are_founding_clubs(listed: [Club]) -> Bool {
   opaque
   (every i, club in listed { club.id == i and club.founders.size == 1 })
     and (every i, person in roll(listed) { person.id == i })
     and listed.all_distinct(club => club.founders)
-    and every club in listed { club.members.all(it => club.founders == [it.founder]) }
+    and (every club in listed { club.members.all(it => club.founders == [it.founder]) })
+    and every club in listed {
+      every it: Tradition { club.traditions.has(it) == (club.founders == [it.founder]) }
+    }
 }
 
 proof fn places_are_on_the_roll(listed: [Club], person: Person) {
@@ -213,6 +217,19 @@ pub proof fn everyone_has_one_club(town: Town, id: Int) {
     club => club.members.any(it => it.id == id),
     club => club.members.has(person),
   )
+}
+
+// Each credit in any club's custom names a club that the town began with, and which had that part.
+pub proof fn every_credit_is_to_a_founding_club(town: Town, club: Club, occasion: Occasion) {
+  require town.clubs.has(club)
+  claim every phrase in club.custom(occasion).phrases() {
+    if phrase.source is some(founder) {
+      club.founders.has(founder) and any origin in town.founding {
+        origin.founders == [founder]
+          and origin.traditions.has(Tradition { founder, matter: :custom(occasion) })
+      }
+    }
+  }
 }
 
 pub fn Town.club_of(self, person: Person) -> Club {
