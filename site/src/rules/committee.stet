@@ -1,7 +1,7 @@
 // A club's offices are combined from its traditions, and go to whoever cares most for those.
 import ./clubs { Club }
 import ./people { Person }
-import ./traditions { Occasion, Tradition }
+import ./traditions { Matter, Occasion, Tradition }
 
 pub type Office = chair | custodian(Occasion)
 
@@ -15,9 +15,29 @@ const offices: List<Office> = [
 pub fn of(club: Club) -> List<Officer> {
   claim every officer in result { club.members.has(officer.holder) }
   claim result.size == 4
+  claim result.map(it => it.office) == offices
+
+  // Each office goes to whoever cares most for it, of those who so far have the fewest.
+  claim every i, officer in result {
+    every member in club.members { not has_better_claim(club, result[..i], officer, member) }
+  }
+
+  claim every officer in result {
+    offices_of(result, officer.holder) == 1 or club.members.all(it => offices_of(result, it) > 0)
+  }
 
   var officers = List<Officer>()
-  for office in offices {
+  for at, office in offices {
+    invariant officers.map(it => it.office) == offices[..at]
+    invariant every i, officer in officers {
+      every member in club.members { not has_better_claim(club, officers[..i], officer, member) }
+    }
+
+    invariant every officer in officers {
+      offices_of(officers, officer.holder) == 1
+        or club.members.all(it => offices_of(officers, it) > 0)
+    }
+
     duties = charges(club, office)
     holder = club.members.min_by(member => {
       offices_held = officers.count(it => it.holder.id == member.id)
@@ -30,8 +50,32 @@ pub fn of(club: Club) -> List<Officer> {
   officers
 }
 
+spec fn offices_of(officers: [Officer], person: Person) -> Int {
+  officers.count(it => it.holder.id == person.id)
+}
+
+spec fn has_better_claim(club: Club, earlier: [Officer], officer: Officer, rival: Person) -> Bool {
+  (theirs, holders) = (offices_of(earlier, rival), offices_of(earlier, officer.holder))
+  theirs < holders
+    or (theirs == holders
+      and care(club, officer.office, rival) > care(club, officer.office, officer.holder))
+}
+
+spec fn care(club: Club, office: Office, person: Person) -> Int {
+  charges(club, office).sum(it => person.hearts_for(it))
+}
+
 // The traditions that an office is in charge of.
 pub fn charges(club: Club, office: Office) -> List<Tradition> {
+  claim every tradition: Tradition {
+    result.has(tradition)
+      == (club.traditions.has(tradition)
+        and tradition.matter == match office {
+          :chair => Matter.title
+          :custodian(occasion) => Matter.custom(occasion)
+        })
+  }
+
   match office {
     :chair => club.traditions_on(:title)
     :custodian(occasion) => club.custom(occasion).parts

@@ -15,7 +15,12 @@ pub fn Meeting.kept(self) -> List<Tradition> { clashes.surviving(@first, @second
 
 pub fn Meeting.attendance(self) -> List<Person> { @first.members + @second.members }
 
-pub fn Meeting.leavers(self) -> List<Person> { @first.leavers(@kept()) + @second.leavers(@kept()) }
+pub fn Meeting.leavers(self) -> List<Person> {
+  claim @kept() returns _
+    and result == (@first.members + @second.members).filter(it => it.would_leave(@kept()))
+
+  @first.leavers(@kept()) + @second.leavers(@kept())
+}
 
 pub fn Meeting.objection(self) -> Objection? { merger.objection(@first, @second, @terms.rulings) }
 
@@ -26,15 +31,41 @@ pub proof fn forecast_comes_true(meeting: Meeting, used: [names.Name], person: P
     != merger.merge(meeting.first, meeting.second, meeting.terms, used).society.members.has(person)
 }
 
-// How many people this ruling would drive out, besides those whom the other rulings do.
-pub fn Meeting.cost_of(self, topic: Topic, ruling: Ruling) -> Int {
-  @leavers_if(topic, ruling) - @leavers_if(topic, :both)
+// The list is the splinters' rolls, so its count is right too, and it has no stranger on it.
+pub proof fn forecast_is_the_splinters(meeting: Meeting, used: [names.Name]) {
+  claim if merger.merge(meeting.first, meeting.second, meeting.terms, used) returns minute {
+    meeting.leavers() == minute.leavers()
+  }
 }
 
-fn Meeting.leavers_if(self, topic: Topic, ruling: Ruling) -> Int {
+// How many people this ruling would drive out, besides those whom the other rulings do.
+pub fn Meeting.cost_of(self, topic: Topic, ruling: Ruling) -> Int {
+  spec ruled = @supposing(topic, ruling).kept()
+  spec spared = @supposing(topic, :both).kept()
+  claim result == (@first.members + @second.members).count(
+    it => it.would_leave(ruled) and not it.would_leave(spared)
+  )
+
+  cost = @supposing(topic, ruling).leavers().size - @supposing(topic, :both).leavers().size
+  prove every person in @first.members + @second.members {
+    if person.would_leave(spared) { person.would_leave(ruled) }
+  } by {
+    people.more_kept_is_less_lost(person, ruled, spared)
+  }
+
+  cost
+}
+
+fn Meeting.supposing(self, topic: Topic, ruling: Ruling) -> Meeting {
+  claim result.first == @first and result.second == @second
+  claim every other: Topic {
+    result.terms.rulings.get(other)
+      == if other == topic { some(ruling) } else { @terms.rulings.get(other) }
+  }
+
   var supposed = copy self
   supposed.terms.rulings[topic] = ruling
-  supposed.leavers().size
+  supposed
 }
 
 // Whether the year's one compromise has gone to some other topic.

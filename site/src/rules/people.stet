@@ -43,6 +43,12 @@ pub fn Person.would_leave(self, kept: [Tradition]) -> Bool {
   @loss(kept) > @tolerance
 }
 
+// Nobody is ever driven out by a tradition being kept.
+pub proof fn more_kept_is_less_lost(person: Person, fewer: [Tradition], more: [Tradition]) {
+  require fewer.all(it => more.has(it))
+  claim person.loss(more) <= person.loss(fewer)
+}
+
 // What they miss, with the dearest first.
 pub fn Person.grievances(self, kept: [Tradition]) -> List<Tradition> {
   missed = @attachments.filter(it => not kept.has(@tradition(it)))
