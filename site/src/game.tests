@@ -1,0 +1,69 @@
+// The rules prove what a record does. These check that the page saves, loads and links the right
+// one.
+import test_tabs { BrowserTab, css, open_tab }
+import ./views/steps { merge, merge_bees_and_bells }
+
+with test_tabs
+
+// All that the game's screen says about the town.
+fn standing(tab: BrowserTab) -> List<Text> {
+  tab.texts(css("h1, .masthead dd, .bubble .name, .bubble .count, .minute"))
+}
+
+fn years(tab: BrowserTab) -> List<Text> { tab.texts(css(".minute h4")) }
+
+fn merge_in_bowlers(tab: BrowserTab) {
+  merge(tab, "Bee Ringers", "Lawn Bowlers", ["Tuesdays", "Hivemaster-Captain-Skip"])
+}
+
+test "Undo gives back each year as it was shown, before a reload and after one" {
+  tab = open_tab("/")
+  at_first = standing(tab)
+  merge_bees_and_bells(tab)
+  after_one_year = standing(tab)
+  merge_in_bowlers(tab)
+  expect years(tab) == ["1928: The Bee Bowlers", "1927: The Bee Ringers"]
+
+  for earlier in [after_one_year, at_first] {
+    tab.reload()
+    tab.click("Undo a year")
+    expect standing(tab) == earlier
+    tab.reload()
+    expect standing(tab) == earlier
+  }
+
+  expect tab.is_disabled("Undo a year")
+}
+
+test "two tabs that both merge and undo are playing one game" {
+  (tab, other) = (open_tab("/"), open_tab("/"))
+  steps.propose(tab, "Bee Keepers", "Lawn Bowlers", choices: ["Mondays"])
+  merge_bees_and_bells(other)
+  merge_in_bowlers(tab)
+  expect years(other) == ["1928: The Bee Bowlers", "1927: The Bee Ringers"]
+
+  // The Bee Bowlers' id is about to go to another club, which this meeting mustn't be taken for.
+  steps.propose(tab, "Bee Bowlers", "Panto Players")
+  other.click("Undo a year")
+  merge(other, "Bee Ringers", "Real Bell Ringers", ["Tuesdays", "Fumigating and hoisting"])
+  expect tab.count(css(".agenda")) == 0
+  expect years(tab) == ["1928: The United Bee Ringers", "1927: The Bee Ringers"]
+
+  tab.click("Undo a year")
+  expect years(other) == ["1927: The Bee Ringers"] and standing(tab) == standing(other)
+}
+
+test "a link leaves out a year that was undone, and shows a friend the same history" {
+  tab = open_tab("/")
+  merge(tab, "Lawn Bowlers", "Bee Keepers", ["Mondays and Tuesdays by turns", "Skip"])
+  tab.click("Undo a year")
+  merge_bees_and_bells(tab)
+  played = tab.texts(css(".minute"))
+  tab.click("Skip to the centenary")
+  expect tab.address() == "/?history=11-1.2.ffbf"
+
+  friend = open_tab(tab.address(), browser: "friend")
+  expect friend.texts(css(".minute")) == played
+  expect friend.texts(css("main")) == tab.texts(css("main"))
+  expect friend.stored_keys(:local).is_empty()
+}
