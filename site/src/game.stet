@@ -56,16 +56,23 @@ pub fn name_after(side: Side) {
 
 pub fn carry() {
   :motion(motion) = copy @desk else return
-  @saved.change(it => it.add(motion))
-  clear_desk()
+  make_move(it => it.add(motion))
 }
 
-pub fn rescind() {
-  @saved.change(it => it.rescind())
-  clear_desk()
-}
+pub fn rescind() { make_move(it => it.rescind()) }
 
 pub fn move_to_new_town() {
-  @saved.set(Record { seed: u32(Random.below(1_000_000)) })
+  seed = u32(Random.below(1_000_000))
+  make_move(it => { it = Record { seed } })
+}
+
+// A tab that was frozen may have missed another tab's move. Then it only catches up, because the
+// player chose this move for a town that's no longer there.
+fn make_move<E>(move: pure fn(edit Record) fails E) fails E {
+  shown = copy @saved.value
+  @saved.change(it => {
+    if it == shown { move(edit it) }
+  })
+
   clear_desk()
 }

@@ -1,6 +1,6 @@
 // The rules prove what a record does. These check that the page saves, loads and links the right
 // one.
-import test_tabs { BrowserTab, css, open_tab }
+import test_tabs { BrowserTab, css, open_tab, role }
 import ./views/steps { merge, merge_bees_and_bells }
 
 with test_tabs
@@ -66,4 +66,79 @@ test "a link leaves out a year that was undone, and shows a friend the same hist
   expect friend.texts(css(".minute")) == played
   expect friend.texts(css("main")) == tab.texts(css("main"))
   expect friend.stored_keys(:local).is_empty()
+}
+
+// A tab that's frozen, or in the back/forward cache, isn't told what another tab has saved.
+fn save_unheard(tab: BrowserTab, save: Str?) { tab.store(:local, "game", save, is_heard: false) }
+
+fn agree_to_bowl_in_veils(tab: BrowserTab) {
+  choices: List<Text> = ["Mondays and Tuesdays by turns", "Skip"]
+  steps.propose(tab, "Lawn Bowlers", "Bee Keepers", choices: choices)
+}
+
+test "a motion isn't carried in a town that it wasn't debated in" {
+  tab = open_tab("/")
+  agree_to_bowl_in_veils(tab)
+  save_unheard(tab, `{"seed":12,"motions":[]}`)
+  tab.click("Carry the motion")
+  expect tab.texts(css("h1")) == ["The Amalgamated Society of Little Arrears"]
+  expect years(tab).is_empty() and tab.count(css(".agenda")) == 0
+}
+
+test "a motion about a club that another tab has ended is called off" {
+  tab = open_tab("/")
+  merge_bees_and_bells(tab)
+  later = tab.stored(:local, "game")
+  tab.click("Undo a year")
+  agree_to_bowl_in_veils(tab)
+  save_unheard(tab, later)
+  tab.click("Carry the motion")
+  expect years(tab) == ["1927: The Bee Ringers"] and tab.count(css(".agenda")) == 0
+  expect tab.texts(role(:alert)).all(it => it.is_empty())
+}
+
+test "Undo doesn't take back a year that this tab hasn't shown" {
+  tab = open_tab("/")
+  merge_bees_and_bells(tab)
+  merge_in_bowlers(tab)
+  later = tab.stored(:local, "game")
+  tab.click("Undo a year")
+  save_unheard(tab, later)
+  tab.click("Undo a year")
+  expect years(tab) == ["1928: The Bee Bowlers", "1927: The Bee Ringers"]
+  tab.click("Undo a year")
+  expect years(tab) == ["1927: The Bee Ringers"]
+}
+
+test "New town doesn't throw away minutes that this tab hasn't shown" {
+  tab = open_tab("/")
+  merge_bees_and_bells(tab)
+  later = tab.stored(:local, "game")
+  tab.click("Undo a year")
+  save_unheard(tab, later)
+  tab.click("New town")
+  expect years(tab) == ["1927: The Bee Ringers"]
+}
+
+test "years that couldn't be saved can still be added to and undone" {
+  tab = open_tab("/")
+  merge_bees_and_bells(tab)
+  tab.set_storage_full(true)
+  merge_in_bowlers(tab)
+  expect years(tab) == ["1928: The Bee Bowlers", "1927: The Bee Ringers"]
+  tab.click("Undo a year")
+  expect years(tab) == ["1927: The Bee Ringers"]
+  tab.click("Undo a year")
+  merge_bees_and_bells(tab)
+  expect years(tab) == ["1927: The Bee Ringers"]
+}
+
+test "a new town takes the place of a save that can't be read" {
+  tab = open_tab("/")
+  at_first = standing(tab)
+  tab.store(:local, "game", "not a game")
+  tab.click("New town")
+  moved = standing(tab)
+  tab.reload()
+  expect standing(tab) == moved and moved != at_first
 }
