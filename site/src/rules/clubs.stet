@@ -60,7 +60,11 @@ pub fn Club.traditions_on(self, topic: Topic) -> List<Tradition> {
   @traditions.filter(it => it.topic() == topic)
 }
 
-pub fn Club.custom(self, occasion: Occasion) -> Custom { customs.custom_for(occasion, @traditions) }
+pub fn Club.custom(self, occasion: Occasion) -> Custom {
+  claim not result.parts.is_empty()
+
+  customs.custom_for(occasion, @traditions)
+}
 
 pub fn Club.stayers(self, kept: [Tradition]) -> List<Person> {
   @members.filter(member => not member.would_leave(kept))

@@ -72,6 +72,14 @@ test "a merger that one side would desert can't be carried" {
   expect forecast_in(tab) == "All 13 would stay."
 }
 
+test "a deserted side is named when it was picked first, too" {
+  tab = open_tab("/")
+  merge_bees_and_bells(tab)
+  propose(tab, "Real Bell Ringers", "Bee Ringers", choices: ["Tuesdays", "Fumigating"])
+  expect forecast_in(tab) == "None of the Real Bell Ringers would stay. Give them something."
+  expect tab.is_disabled("Carry the motion")
+}
+
 test "a withdrawn motion changes nothing, and its rulings are forgotten" {
   tab = open_tab("/")
   propose(tab, "Bee Keepers", "Bell Ringers", choices: ["Tuesdays"])

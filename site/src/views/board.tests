@@ -38,6 +38,13 @@ test "a merged bubble bears both emblems, and no face is lost" {
   expect tab.count(css(".board .face")) == 51
 }
 
+test "bubbles can be picked from the keyboard" {
+  tab = open_tab("/")
+  tab.press_in("Carp Anglers", "space")
+  tab.press_in("Bee Keepers", "enter")
+  expect tab.texts(css(".agenda h2")) == ["The Carp Anglers and the Bee Keepers"]
+}
+
 test "dragging one bubble onto another proposes their merger" {
   tab = open_tab("/")
   settle(tab)

@@ -7,6 +7,14 @@ test "the verdict counts the largest club" {
   expect judged.remark.starts_with("The Lawn Ringers hold 6 of the town's 7 members.")
 }
 
+test "each verdict begins and ends where it should" {
+  expect [0, 39, 40, 69, 70, 89, 90, 99, 100].map(percent => "{judgement(percent).0}") == [
+    "A Town of Strong Opinions", "A Town of Strong Opinions", "An Uneasy Truce", "An Uneasy Truce",
+    "A Working Majority", "A Working Majority", "A Triumph, With Apologies for Absence",
+    "A Triumph, With Apologies for Absence", "A Perfect Union",
+  ]
+}
+
 test "a union, a splinter and a club that never merged each tell it their own way" {
   town = samples.two_years()
   expect foreword(town, town.clubs[0])
