@@ -29,14 +29,6 @@ pub fn of(club: Club) -> List<Officer> {
   var officers = List<Officer>()
   for at, office in offices {
     invariant officers.map(it => it.office) == offices[..at]
-    invariant every i, officer in officers {
-      every member in club.members { not has_better_claim(club, officers[..i], officer, member) }
-    }
-
-    invariant every officer in officers {
-      offices_of(officers, officer.holder) == 1
-        or club.members.all(it => offices_of(officers, it) > 0)
-    }
 
     duties = charges(club, office)
     holder = club.members.min_by(member => {

@@ -35,6 +35,8 @@ pub proof fn filter_drops_two<T: Exact>(items: [T], is_kept: fn(T) -> Bool, low:
 
   (before, between, after) = (items[..low], items[low + 1..high], items[high + 1..])
   prove identical(items, before + [items[low]] + between + [items[high]] + after)
+
+  // The three runs around the two items are each kept whole.
   filter_all(before, is_kept)
   filter_all(between, is_kept)
   filter_all(after, is_kept)

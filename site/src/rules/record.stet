@@ -67,6 +67,8 @@ pub proof fn adding_takes_one_year(record: Record, motion: Motion, before: Town,
   claim identical(before.after(motion), some(now))
 
   (motions, years) = (added(record, motion).motions, before.minutes.size)
+
+  // The new record begins with just the years that the old one replayed.
   prove identical(motions[..years + 1][..years], record.motions[..years])
   prove identical(founding.found(record.seed).after_all(motions), before.after(motion))
   goes_all_the_way(founding.found(record.seed), motions, now)
@@ -129,19 +131,4 @@ fn rescinded(take record: Record) -> Record {
 proof fn goes_all_the_way(start: Town, motions: [Motion], reached: Town) {
   require leads_to(start, motions, reached) and start.after_all(motions) is not none
   claim identical(start.after_all(motions), some(reached))
-
-  prove identical(motions[..motions.size], motions)
-
-  reaches_at_least(start, motions, reached, motions.size)
-}
-
-proof fn reaches_at_least(start: Town, motions: [Motion], reached: Town, years: Int) {
-  require leads_to(start, motions, reached)
-  require 0 <= years <= motions.size and start.after_all(motions[..years]) is not none
-  claim reached.minutes.size >= years
-
-  if years > 0 {
-    prove identical(motions[..years][..years - 1], motions[..years - 1])
-    reaches_at_least(start, motions, reached, years - 1)
-  }
 }

@@ -67,10 +67,6 @@ fn play(start: Town, words: [Str]) -> Town? {
     next = play_year(played, word)
     prove every motions: List<Motion> {
       if are_spelled(start, motions, words) { keeps_up(next, start.after_all(motions[..year + 1])) }
-    } by {
-      prove identical(motions[..year + 1][..year], motions[..year])
-      prove start.after_all(motions[..year]) is some(model)
-        and identical(model.after(motions[year]), start.after_all(motions[..year + 1]))
     }
 
     played = try next

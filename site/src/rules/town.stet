@@ -71,13 +71,6 @@ proof fn places_are_on_the_roll(listed: [Club], person: Person) {
   claim places_in(listed, person) == roll(listed).count_of(person)
 }
 
-proof fn listed_once(listed: [Person], person: Person) {
-  require every i, each_one in listed { each_one.id == i }
-  claim listed.count_of(person) == Int(listed.has(person))
-
-  if listed.size > 0 { listed_once(listed[..listed.size - 1], person) }
-}
-
 pub fn Town.new(name: Str, founding: [Club]) -> Town {
   proved require are_founding_clubs(founding) and not founding.is_empty()
   claim result.name == name and result.founding == founding and result.clubs == founding
@@ -87,7 +80,6 @@ pub fn Town.new(name: Str, founding: [Club]) -> Town {
     places_in(founding, person) == Int(roll(founding).has(person))
   } by {
     places_are_on_the_roll(founding, person)
-    listed_once(roll(founding), person)
   }
 
   Town { name, founding, clubs: founding, minutes: [] }
@@ -203,12 +195,11 @@ pub proof fn everyone_has_one_club(town: Town, id: Int) {
   require 0 <= id < roll(town.founding).size
   claim town.clubs.count(club => club.members.any(it => it.id == id)) == 1
 
+  // The person has one place, and nobody else in any club has their number.
   spec person = roll(town.founding)[id]
   prove places_in(town.clubs, person) == 1
   prove every club in town.clubs {
     every member in club.members { roll(town.founding).has(member) }
-  } by {
-    prove places_in(town.clubs, member) > 0
   }
 
   prove town.clubs.count(club => club.members.has(person)) == 1
