@@ -120,6 +120,23 @@ test "New town doesn't throw away minutes that this tab hasn't shown" {
   expect years(tab) == ["1927: The Bee Ringers"]
 }
 
+test "New town doesn't throw away a game that was begun while it was asking about another" {
+  (tab, other) = (open_tab("/"), open_tab("/"))
+  merge_bees_and_bells(tab)
+  tab.click("New town")
+
+  other.click("New town")
+  other.click("Move on")
+  agree_to_bowl_in_veils(other)
+  other.click("Carry the motion")
+  played = standing(other)
+
+  expect tab.is_visible("The minutes of Much Dwindling will be thrown away.")
+  tab.click("Move on")
+  expect years(other) == ["1927: The Lawn Keepers"]
+  expect standing(other) == played and standing(tab) == played
+}
+
 test "years that couldn't be saved can still be added to and undone" {
   tab = open_tab("/")
   merge_bees_and_bells(tab)
