@@ -1,6 +1,8 @@
 // The rules prove what a record does. These check that the page saves, loads and links the right
 // one.
+import json
 import test_tabs { BrowserTab, css, open_tab, role }
+import ./rules/playing
 import ./views/steps { merge, merge_bees_and_bells }
 
 with test_tabs
@@ -135,6 +137,26 @@ test "New town doesn't throw away a game that was begun while it was asking abou
   tab.click("Move on")
   expect years(other) == ["1927: The Lawn Keepers"]
   expect standing(other) == played and standing(tab) == played
+}
+
+// Games in two towns, with no minutes, a year's and two years'.
+fn sample_save(number: Int) -> Text {
+  var record = playing.record_of(u32(11 + number / 3))
+  record.motions.truncate(number % 3)
+  json.encode(record)
+}
+
+test "a yes to New town throws away the game that was asked about, and never another" {
+  set_time_limit(120s)
+  asked_about = sample_save(each(1, 2))
+  latest = sample_save(each(0..6))
+
+  tab = open_tab("/")
+  tab.store(:local, "game", asked_about)
+  tab.click("New town")
+  tab.store(:local, "game", latest, is_heard: each(true, false))
+  tab.click("Move on")
+  expect (tab.stored(:local, "game") != some(latest)) == (latest == asked_about)
 }
 
 test "years that couldn't be saved can still be added to and undone" {
