@@ -14,6 +14,7 @@ const first_seed: u32 = 11
 // Another tab's move may end the clubs that are on this tab's desk.
 live saved = storage.slot("game", Record { seed: first_seed }, on.outside_change: clear_desk())
 
+pub live so_far = @saved.value
 pub live town = @saved.value.replay()
 pub live in_shorthand = shorthand.write(@saved.value)
 
@@ -56,22 +57,21 @@ pub fn name_after(side: Side) {
 
 pub fn carry() {
   :motion(motion) = copy @desk else return
-  make_move(it => it.add(motion))
+  make_move(@so_far, it => it.add(motion))
 }
 
-pub fn rescind() { make_move(it => it.rescind()) }
+pub fn rescind() { make_move(@so_far, it => it.rescind()) }
 
-pub fn move_to_new_town() {
+pub fn move_to_new_town(leaving: Record) {
   seed = u32(Random.below(1_000_000))
-  make_move(it => { it = Record { seed } })
+  make_move(leaving, it => { it = Record { seed } })
 }
 
-// A tab that was frozen may have missed another tab's move. Then it only catches up, because the
-// player chose this move for a town that's no longer there.
-fn make_move<E>(move: pure fn(edit Record) fails E) fails E {
-  shown = copy @saved.value
+// Another tab may have moved while this one was frozen, or was asking a question. Then it only
+// catches up, because the player chose this move for a game that's no longer there.
+fn make_move<E>(take chosen_for: Record, move: pure fn(edit Record) fails E) fails E {
   @saved.change(it => {
-    if it == shown { move(edit it) }
+    if it == chosen_for { move(edit it) }
   })
 
   clear_desk()

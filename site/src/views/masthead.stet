@@ -2,6 +2,7 @@
 import icons { Icon }
 import widgets/dialog
 import ../game
+import ../rules/record { Record }
 import ../rules/town { max_mergers }
 
 pub view Masthead() {
@@ -29,16 +30,16 @@ pub view Masthead() {
 }
 
 fn ask_to_move() {
-  if not game.town.minutes.is_empty() {
-    detail = "The minutes of {game.town.name} will be thrown away."
-    is_sure = await dialog.confirm(
-      "Start again in a new town?",
-      detail: detail,
-      accept: "Move on",
-      decline: "Stay",
-    )
-    if not is_sure { return }
-  }
+  leaving = copy game.so_far
+  if await may_throw_away(leaving) { game.move_to_new_town(leaving) }
+}
 
-  game.move_to_new_town()
+fn may_throw_away(record: Record) -> Bool {
+  if record.motions.is_empty() { return true }
+  await dialog.confirm(
+    "Start again in a new town?",
+    detail: "The minutes of {record.replay().name} will be thrown away.",
+    accept: "Move on",
+    decline: "Stay",
+  )
 }
