@@ -34,7 +34,9 @@ fn ask_to_move() {
   if await may_throw_away(leaving) { game.move_to_new_town(leaving) }
 }
 
-fn may_throw_away(record: Record) -> Bool {
+pub fn may_throw_away(record: Record) -> Bool {
+  claim if result and not record.motions.is_empty() { dialog.confirm returned true }
+
   if record.motions.is_empty() { return true }
   await dialog.confirm(
     "Start again in a new town?",
