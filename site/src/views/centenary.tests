@@ -1,4 +1,4 @@
-import test_tabs { BrowserTab, css, open_tab }
+import test_tabs { BrowserTab, css, open_tab, wait }
 import ../rules/playing
 import ./steps { merge_bees_and_bells }
 
@@ -98,4 +98,14 @@ test "the dotted thread is the reader's own" {
   // The threads come in order of id, after one line for the year, and Mrs Oddie's id is 10.
   thread = tab.attribute(css(".thread:nth-of-type(12)"), "d")
   expect thread is not none and tab.attribute(css(".marked"), "d") == thread
+}
+
+test "a family tree that's zoomed in is printed whole, without its buttons" {
+  tab = after_one_year()
+  tab.click("Zoom in")
+  tab.set_printing(true)
+  wait(1s)
+  expect tab.bounding_box(css(".family-tree [role=img]")).width
+    == tab.bounding_box(css(".family-tree")).width
+  expect not tab.is_visible("Zoom in")
 }
