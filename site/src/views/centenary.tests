@@ -1,4 +1,4 @@
-import test_tabs { BrowserTab, css, open_tab, wait }
+import test_tabs { BoundingBox, BrowserTab, css, open_tab, wait }
 import ../rules/playing
 import ./steps { merge_bees_and_bells }
 
@@ -108,4 +108,31 @@ test "a family tree that's zoomed in is printed whole, without its buttons" {
   expect tab.bounding_box(css(".family-tree [role=img]")).width
     == tab.bounding_box(css(".family-tree")).width
   expect not tab.is_visible("Zoom in")
+}
+
+// Where each part of the history would be on paper.
+fn printout(tab: BrowserTab) -> List<BoundingBox> {
+  tab.set_printing(true)
+  wait(1s)
+  controls = css("a, button, select")
+  expect not tab.is_visible(controls)
+  boxes = tab.bounding_boxes(css(".cover, .bookplate, .chapter, .knot, .thread"))
+  top = boxes[0].y
+  tab.set_printing(false)
+  expect tab.is_visible(controls)
+  boxes.map(box => BoundingBox { ..box, y: (box.y - top).round(), height: box.height.round() })
+}
+
+test "a printout has no controls, and is the same whatever was done to read it on the screen" {
+  set_time_limit(120s)
+  tab = open_tab("/?history={playing.perfect_game}")
+  tab.resize(each(390, 1200), 800)
+  untouched = printout(tab)
+  for key in ["+", "+", "left", "down", "-"] {
+    tab.press_in(css(".zoomable-frame"), key)
+    expect printout(tab) == untouched
+  }
+
+  tab.click("Copy link")
+  expect printout(tab) == untouched
 }
