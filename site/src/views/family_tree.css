@@ -54,3 +54,14 @@ figcaption {
   font-style: italic;
   text-align: center;
 }
+
+/* Paper can't be panned, so it gets the whole tree. The zoom is an inline style. */
+@media print {
+  .family-tree :global(.zoomable-picture) {
+    translate: none !important;
+    scale: none !important;
+    transition: none;
+  }
+
+  .family-tree :global(.zoomable-buttons) { display: none }
+}
