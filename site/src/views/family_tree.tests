@@ -12,3 +12,14 @@ test "the family tree has a thread for each person, and a knot for each club the
   expect tab.texts(css(".knot"))[..2] == ["Bee Ringers", "Real Bell Ringers"]
   expect tab.count(css(".knot")) == 10
 }
+
+test "someone's thread can be found without a pointer" {
+  tab = open_tab("/")
+  merge_bees_and_bells(tab)
+  tab.click("Family tree")
+  expect tab.count(css(".marked")) == 0
+  tab.type("Whose thread?", "Mr Catchpole")
+  expect tab.has_text(css("figcaption"), "The dotted one is Mr Catchpole.")
+  tab.type("Whose thread?", "Nobody's")
+  expect tab.count(css(".marked")) == 0
+}
