@@ -1,4 +1,5 @@
 import test_tabs { css, open_tab }
+import ../rules/founding
 import ./steps { merge_bees_and_bells }
 
 with test_tabs
@@ -22,4 +23,16 @@ test "someone's thread can be found without a pointer" {
   expect tab.has_text(css("figcaption"), "The dotted one is Mr Catchpole.")
   tab.type("Whose thread?", "Nobody's")
   expect tab.count(css(".marked")) == 0
+}
+
+test "anyone in the town can be chosen, and gets their own thread" {
+  tab = open_tab("/")
+  merge_bees_and_bells(tab)
+  tab.click("Family tree")
+  for person in founding.found(11).census() {
+    // The threads come in order of id, after one line for the year.
+    thread = ".thread:nth-of-type({person.id + 2})"
+    tab.type("Whose thread?", person.name)
+    expect tab.attribute(css(".marked"), "d") == tab.attribute(css(thread), "d")
+  }
 }
