@@ -3,9 +3,20 @@
   break-inside: avoid;
 }
 
+label {
+  display: flex;
+  align-items: center;
+  gap: 0.5rem;
+  width: fit-content;
+  margin: 0 auto 0.5rem;
+  white-space: nowrap;
+}
+
 svg {
   display: block;
   width: 100%;
+  /* On a phone, a young tree is shorter than the zoom buttons. */
+  min-height: 7rem;
 }
 
 .thread, .marked {

@@ -40,6 +40,27 @@ pub view FamilyTree(town: Town, marked: Int? = none) {
   </figure>
 }
 
+// A pointer names a thread by resting on it. This does as much for a keyboard or a finger.
+pub view ThreadFinder(town: Town) {
+  // It's a name and not an id, since the town may change while this is showing.
+  var sought = ""
+  live census = town.census()
+  live found = @census.first_where(it => it.name == @sought)
+
+  <label>
+    "Whose thread?"
+    <select value={@found?.name else ""} on.change={@sought = value}>
+      <option value="">"Nobody's"</option>
+      for club in town.founding {
+        <optgroup label={club.label()}>
+          for person in club.members { <option value={person.name}>{person.name}</option> }
+        </optgroup>
+      }
+    </select>
+  </label>
+  <FamilyTree town={town} marked={@found?.id}/>
+}
+
 view KnotLabel(knot: Knot) {
   live name = knot.club.name
   live half_height = if @name.prefix.is_empty() { 12.0 } else { 18.0 }

@@ -36,3 +36,12 @@ test "anyone in the town can be chosen, and gets their own thread" {
     expect tab.attribute(css(".marked"), "d") == tab.attribute(css(thread), "d")
   }
 }
+
+test "a chosen thread is let go in a town that hasn't got that person" {
+  tab = open_tab("/")
+  tab.click("Family tree")
+  tab.type("Whose thread?", founding.found(11).census()[50].name)
+  tab.click("New town")
+  expect tab.texts(css(".masthead dd"))[2] == "8 of 50"
+  expect tab.count(css(".marked")) == 0 and tab.value("Whose thread?") == ""
+}

@@ -6,7 +6,7 @@ import ../game
 import ./agenda { Agenda }
 import ./board { Board }
 import ./club_card { ClubCard }
-import ./family_tree { FamilyTree }
+import ./family_tree { ThreadFinder }
 import ./masthead { Masthead }
 import ./minute_book { MinuteBook }
 import ./register { Register }
@@ -45,7 +45,7 @@ view Outlooks() {
     <tabs.Panel id="outlook" class="outlook">
       match @outlook {
         :green => <Board/>
-        :tree => <div class="padded"><FamilyTree town={game.town}/></div>
+        :tree => <div class="padded"><ThreadFinder town={game.town}/></div>
         :register => <Register town={game.town}/>
       }
     </tabs.Panel>
