@@ -44,3 +44,11 @@ test "any club's history can be written, and just the veterans have honours" (se
 
   expect town.census().filter(it => not honours(town, it).is_empty()) == lineage.veterans(town)
 }
+
+test "a club of one isn't spoken of as several" {
+  town = samples.two_years()
+  expect foreword(town, town.clubs[0]).contains("we have 6 members, all of whom were present")
+  expect foreword(town, town.clubs[1]).contains("we have 1 member, who was present")
+  expect quiet_years(town.clubs[0])[1].1.contains("members were seen")
+  expect quiet_years(town.clubs[1])[1].1.contains("our member was seen")
+}
