@@ -52,3 +52,13 @@ test "a club of one isn't spoken of as several" {
   expect quiet_years(town.clubs[0])[1].1.contains("members were seen")
   expect quiet_years(town.clubs[1])[1].1.contains("our member was seen")
 }
+
+test "a history speaks of several members just where there are several" (seed: u32) {
+  town = playing.finished_game(seed)
+  for club in town.clubs {
+    prose = foreword(town, club) + quiet_years(club).map(it => it.1).join(" ")
+    for plural in ["members", "all of whom"] {
+      expect prose.contains(plural) == (club.members.size > 1)
+    }
+  }
+}
