@@ -28,8 +28,9 @@ table judgement(percent: Int) -> (Literal, Literal) {
 }
 
 pub fn foreword(town: Town, club: Club) -> Text {
+  who_were = if club.members.size == 1 { "who was" } else { "all of whom were" }
   "{origins(town, club)} Today we have {club.members.size.with_noun("member", "members")},"
-    + " all of whom were present in {first_year}, the Rules making no provision for old age."
+    + " {who_were} present in {first_year}, the Rules making no provision for old age."
     + " We meet on {wording.nights(club)}, and visitors are always welcome, though none has come twice."
 }
 
@@ -48,6 +49,7 @@ fn origins(town: Town, club: Club) -> Text {
 pub fn quiet_years(club: Club) -> List<(Int, Text)> {
   officers = committee.of(club)
   (chair, warden) = (officers[0].holder, officers[2].holder)
+  members_were = if club.members.size == 1 { "our member was" } else { "members were" }
   slack = club.id % 4
   [
     (
@@ -56,7 +58,7 @@ pub fn quiet_years(club: Club) -> List<(Int, Text)> {
     ),
     (
       1953,
-      "For the Coronation, members were seen {club.custom(:club_night).description()}. The Palace has not replied.",
+      "For the Coronation, {members_were} seen {club.custom(:club_night).description()}. The Palace has not replied.",
     ),
     (
       1966 + slack,
