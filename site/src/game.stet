@@ -1,5 +1,6 @@
 // The game that's being played. Only its record is saved, and the town is replayed from that.
 import storage
+import widgets/toasts
 import ./rules/clashes { Ruling }
 import ./rules/meeting { Meeting }
 import ./rules/merger { Side, Terms }
@@ -70,9 +71,15 @@ pub fn move_to_new_town(leaving: Record) {
 // Another tab may have moved while this one was frozen, or was asking a question. Then it only
 // catches up, because the player chose this move for a game that's no longer there.
 fn make_move<E>(take chosen_for: Record, move: pure fn(edit Record) fails E) fails E {
-  @saved.change(it => {
-    if it == chosen_for { move(edit it) }
+  was_made = @saved.change(it => {
+    is_same_game = it == chosen_for
+    if is_same_game { move(edit it) }
+    is_same_game
   })
+
+  if not was_made {
+    toasts.show("That wasn't done, because the game has changed in another tab.")
+  }
 
   clear_desk()
 }

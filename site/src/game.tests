@@ -159,6 +159,22 @@ test "a yes to New town throws away the game that was asked about, and never ano
   expect (tab.stored(:local, "game") != some(latest)) == (latest == asked_about)
 }
 
+test "a player is told when a move isn't made, and only then" {
+  tab = open_tab("/")
+  merge_bees_and_bells(tab)
+  steps.propose(tab, "Bee Ringers", "Lawn Bowlers", choices: [
+    "Tuesdays", "Hivemaster-Captain-Skip",
+  ])
+  is_stale = each(true, false)
+  if is_stale { save_unheard(tab, sample_save(3)) }
+
+  move = each("Carry the motion", "Undo a year", "New town")
+  tab.click(move)
+  if move == "New town" { tab.click("Move on") }
+  expect tab.is_visible("That wasn't done, because the game has changed in another tab.")
+    == is_stale
+}
+
 test "years that couldn't be saved can still be added to and undone" {
   tab = open_tab("/")
   merge_bees_and_bells(tab)

@@ -1,6 +1,7 @@
 // The screen on which the game is played.
 import widgets/dialog
 import widgets/tabs
+import widgets/toasts
 import widgets/tooltips
 import ../game
 import ./agenda { Agenda }
@@ -19,6 +20,7 @@ pub view GameScreen() {
       <Desk/>
     </main>
     <tooltips.Tooltips/>
+    <toasts.ToastList/>
     <dialog.ConfirmDialog/>
   </div>
 }
