@@ -16,13 +16,18 @@ pub fn Meeting.kept(self) -> List<Tradition> { clashes.surviving(@first, @second
 pub fn Meeting.attendance(self) -> List<Person> { @first.members + @second.members }
 
 pub fn Meeting.leavers(self) -> List<Person> {
-  claim @kept() returns _
-    and result == (@first.members + @second.members).filter(it => it.would_leave(@kept()))
+  spec left = clashes.surviving(@first, @second, @terms.rulings)
+  claim result == (@first.members + @second.members).filter(it => it.would_leave(left))
 
   @first.leavers(@kept()) + @second.leavers(@kept())
 }
 
-pub fn Meeting.objection(self) -> Objection? { merger.objection(@first, @second, @terms.rulings) }
+pub fn Meeting.objection(self) -> Objection? {
+  // The page goes by this, so it never bars a merger that the rules allow.
+  claim (result is none) == merger.can_merge(@first, @second, @terms.rulings)
+
+  merger.objection(@first, @second, @terms.rulings)
+}
 
 // The forecast names just the people who go when the motion is carried.
 pub proof fn forecast_comes_true(meeting: Meeting, used: [names.Name], person: Person) {
@@ -40,8 +45,8 @@ pub proof fn forecast_is_the_splinters(meeting: Meeting, used: [names.Name]) {
 
 // How many people this ruling would drive out, besides those whom the other rulings do.
 pub fn Meeting.cost_of(self, topic: Topic, ruling: Ruling) -> Int {
-  spec ruled = @supposing(topic, ruling).kept()
-  spec spared = @supposing(topic, :both).kept()
+  spec ruled = clashes.surviving(@first, @second, @supposing(topic, ruling).terms.rulings)
+  spec spared = clashes.surviving(@first, @second, @supposing(topic, :both).terms.rulings)
   claim result == (@first.members + @second.members).count(
     it => it.would_leave(ruled) and not it.would_leave(spared)
   )
@@ -75,8 +80,24 @@ pub fn Meeting.is_compromise_spent(self, topic: Topic) -> Bool {
 
 // Those present who cherish something that this ruling would save and its opposite would drop.
 pub fn Meeting.supporters(self, clash: Clash, ruling: Ruling) -> List<Person> {
+  claim every person: Person {
+    result.has(person)
+      == ((@first.members + @second.members).has(person) and match ruling {
+        :first => would_miss(person, clash.first, clash.second)
+        :second => would_miss(person, clash.second, clash.first)
+        :both => would_miss(person, clash.first, clash.second)
+          or would_miss(person, clash.second, clash.first)
+      })
+  }
+
   at_stake = clash.outcome(ruling).filter(it => not (clash.first.has(it) and clash.second.has(it)))
   @attendance().filter(person => at_stake.any(it => person.hearts_for(it) > 0))
+}
+
+spec fn would_miss(person: Person, ways: [Tradition], instead: [Tradition]) -> Bool {
+  any attachment in person.attachments {
+    ways.has(person.tradition(attachment)) and not instead.has(person.tradition(attachment))
+  }
 }
 
 // The custom as it stands, without the parts that are still in dispute.

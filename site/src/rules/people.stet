@@ -21,6 +21,8 @@ pub fn Person.tradition(self, attachment: Attachment) -> Tradition {
 }
 
 pub fn Person.hearts_for(self, tradition: Tradition) -> Int {
+  claim (result > 0) == @attachments.any(it => @tradition(it) == tradition)
+
   @attachments.sum(it => if @tradition(it) == tradition { it.hearts } else { 0 })
 }
 
