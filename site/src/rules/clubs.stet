@@ -15,6 +15,7 @@ pub type Club {
 }
   // Every tradition, and so every part of every custom, came from one of its own founders.
   claim every tradition in @traditions { @founders.has(tradition.founder) }
+  claim @founders.all_distinct(it => it)
   // Nobody is kept in a club that has dropped more than they can bear.
   claim every member in @members { not member.would_leave(@traditions) }
   claim not @members.is_empty()

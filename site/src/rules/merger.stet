@@ -20,6 +20,14 @@ pub fn Merger.successors(self) -> List<Club> { [@society] + @splinters }
 pub fn Merger.leavers(self) -> List<Person> { @splinters.flat_map(club => club.members) }
 
 pub fn Merger.dropped(self) -> List<Tradition> {
+  claim every tradition: Tradition {
+    result.has(tradition)
+      == ((@first.traditions.has(tradition) or @second.traditions.has(tradition))
+        and not @society.traditions.has(tradition))
+  }
+
+  claim result.all_distinct(it => it)
+
   pooled = clashes.surviving(@first, @second, Map())
   pooled.filter(it => not @society.traditions.has(it))
 }

@@ -170,7 +170,14 @@ pub spec fn Town.after_all(self, motions: [Motion]) -> Town? {
 
 pub fn Town.year(self) -> Int { first_year + @minutes.size }
 
-pub fn Town.is_settled(self) -> Bool { @clubs.size <= 1 or @minutes.size >= max_mergers }
+pub fn Town.is_settled(self) -> Bool {
+  // The game isn't over while a motion could be carried, and goes on only with a year and two
+  // clubs.
+  claim every motion: Motion { not (result and @allows(motion)) }
+  claim result or (@clubs.size >= 2 and @minutes.size < 10)
+
+  @clubs.size <= 1 or @minutes.size >= max_mergers
+}
 
 // The register and the family tree rely on each person's id being their place here.
 pub fn Town.census(self) -> List<Person> {
