@@ -11,3 +11,8 @@ test "a town has eight different clubs of five to eight, and no namesakes" (seed
 
   expect Set.of(town.census().map(it => it.name)).size == town.census().size
 }
+
+// Only one town in 65,536 is this large, so the test above would hardly ever meet one.
+test "there are surnames enough for a town whose clubs are all full" {
+  expect Set.of(surnames.words().list().map(it => "{it}")).size >= clubs_per_town * 8
+}
