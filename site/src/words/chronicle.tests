@@ -43,3 +43,13 @@ test "every walkout in a game is written up by name" (seed: u32) {
     }
   }
 }
+
+// Miss Kettle had long done without starlight, which the other club still had. She went over the
+// title.
+test "nobody walks out over something that only the other club gave up" {
+  dissent = playing.finished_game(8).minutes.flat_map(it => entry(it).dissent)
+  expect dissent.filter(it => it.contains("Free Pigeon Ringers")) == [
+    "Miss Kettle and Dr Voysey walked out to form the Free Pigeon Ringers."
+      + " “My family went through a great deal for the title of Luminary,” said Miss Kettle.",
+  ]
+}
