@@ -53,3 +53,18 @@ test "nobody walks out over something that only the other club gave up" {
       + " “My family went through a great deal for the title of Luminary,” said Miss Kettle.",
   ]
 }
+
+test "whoever walks out complains of the dearest thing that they've only just lost" (seed: u32) {
+  for minute in playing.finished_game(seed).minutes {
+    for i, splinter in minute.splinters {
+      person = splinter.members[0]
+      just_lost = person.attachments.filter(it => {
+        splinter.traditions.has(person.tradition(it))
+          and not minute.society.traditions.has(person.tradition(it))
+      })
+
+      dearest = just_lost.max_by(it => it.hearts) else panic("they had no reason to go")
+      expect entry(minute).dissent[i].contains(wording.keepsake(person.tradition(dearest)))
+    }
+  }
+}
