@@ -96,8 +96,8 @@ fn walkout(splinter: Club, minute: Merger) -> Text {
 // Its first member complains of the dearest thing that this very merger took from them.
 fn parting_words(splinter: Club, minute: Merger) -> Text {
   person = splinter.members[0]
-  dropped = minute.dropped()
-  grievance = person.grievances(minute.society.traditions).first_where(it => dropped.has(it))
+  missed = person.grievances(minute.society.traditions)
+  grievance = missed.first_where(it => splinter.traditions.has(it))
     else panic("they were content until something was dropped")
   thing = wording.keepsake(grievance)
   words = match splinter.id % 6 {
