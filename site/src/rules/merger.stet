@@ -71,7 +71,10 @@ pub fn objection(first: Club, second: Club, rulings: Rulings) -> Objection? {
     return :too_many_compromises
   }
 
+  // These are the two halves of can_merge that are left. The search is unsteady with both at once.
   unsettled = agenda.count(clash => not rulings.has(clash.topic))
+  prove is_firm_enough(first, second, rulings)
+  prove (unsettled == 0) == is_all_settled(first, second, rulings)
   if unsettled > 0 { :unsettled(unsettled) } else { none }
 }
 
