@@ -3,7 +3,7 @@
 import json
 import test_tabs { BrowserTab, css, open_tab, role }
 import ./rules/playing
-import ./views/steps { merge, merge_bees_and_bells }
+import ./views/steps { merge, merge_bees_and_bells, merge_in_bowlers }
 
 with test_tabs
 
@@ -13,10 +13,6 @@ fn standing(tab: BrowserTab) -> List<Text> {
 }
 
 fn years(tab: BrowserTab) -> List<Text> { tab.texts(css(".minute h4")) }
-
-fn merge_in_bowlers(tab: BrowserTab) {
-  merge(tab, "Bee Ringers", "Lawn Bowlers", ["Tuesdays", "Hivemaster-Captain-Skip"])
-}
 
 test "Undo gives back each year as it was shown, before a reload and after one" {
   tab = open_tab("/")

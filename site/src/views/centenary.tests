@@ -1,6 +1,6 @@
 import test_tabs { BoundingBox, BrowserTab, css, open_tab, wait }
 import ../rules/playing
-import ./steps { merge_bees_and_bells }
+import ./steps { merge_bees_and_bells, play_two_years }
 
 with test_tabs
 
@@ -73,6 +73,42 @@ test "a broken link says so" {
   expect tab.is_visible("These minutes are illegible")
   tab.click("Go to the game")
   expect tab.count(css(".bubble")) == 8
+}
+
+// The link that "Copy link" gives, from its query on.
+fn copy_query(tab: BrowserTab) -> Text {
+  tab.click("Copy link")
+  link = tab.copied() else panic("nothing was copied")
+  link[(link.find('?') else panic("it has no query"))..]
+}
+
+test "the Bee Bowlers' link is illegible wherever its game is cut short" {
+  set_time_limit(120s)
+  tab = open_tab("/")
+  play_two_years(tab)
+  tab.click("Skip to the centenary")
+  query = copy_query(tab)
+
+  friend = open_tab("/{query}", browser: "friend")
+  expect friend.texts(css("h1")) == ["A Hundred Years of The Bee Bowlers"]
+  for size in reverse "?history=".size + 1..query.size {
+    friend.visit("/{query[..size]}")
+    expect friend.texts(css("h1")) == ["These minutes are illegible"]
+  }
+}
+
+test "links that have already been sent open as they always have" {
+  (link, heading) = each(
+    ("11-1.2.ffbf-8.0.ffb", "A Hundred Years of The Bee Bowlers"),
+    ("11-1.2.ffbf", "A Hundred Years of The Bee Ringers"),
+    ("11-1.2.ffbf&reader=13", "A Hundred Years of The Real Bell Ringers"),
+    ("11-1.2.ffbf&reader=x", "A Hundred Years of The Bee Ringers"),
+    ("11-1.2.ffbf-8.0", "These minutes are illegible"),
+    ("", "The Amalgamated Society of Much Dwindling"),
+  )
+
+  tab = open_tab("/?history={link}")
+  expect tab.texts(css("h1")) == [heading] and tab.address() == "/?history={link}"
 }
 
 test "the chapters are about the reader's club, and not the largest" {

@@ -29,3 +29,13 @@ pub fn merge(tab: BrowserTab, first: Str, second: Str, choices: [Str]) {
 pub fn merge_bees_and_bells(tab: BrowserTab) {
   merge(tab, "Bee Keepers", "Bell Ringers", ["Tuesdays", "Hivemaster-Captain", "Fumigating"])
 }
+
+// A year later, this makes the Bee Bowlers.
+pub fn merge_in_bowlers(tab: BrowserTab) {
+  merge(tab, "Bee Ringers", "Lawn Bowlers", ["Tuesdays", "Hivemaster-Captain-Skip"])
+}
+
+pub fn play_two_years(tab: BrowserTab) {
+  merge_bees_and_bells(tab)
+  merge_in_bowlers(tab)
+}
