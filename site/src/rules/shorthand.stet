@@ -18,6 +18,16 @@ pub proof fn a_link_gives_the_same_town(record: Record) {
   }
 }
 
+// However little is lost from the end of a game's link, what's left is never taken for a game.
+pub proof fn a_cut_link_gives_no_town(record: Record, cut: Str) {
+  claim if write(record) returns link
+      and link.starts_with(cut)
+      and cut.size < link.size
+      and read_game(cut) returns found {
+    found is none
+  }
+}
+
 pub fn write(record: Record) -> Text {
   claim record.replay() returns _ and result == spelling.link(record.seed, record.replay().minutes)
 

@@ -1,4 +1,4 @@
-import test_tabs { BoundingBox, BrowserTab, css, open_tab, wait }
+import test_tabs { BoundingBox, BrowserTab, css, open_blank_tab, open_tab, wait }
 import ../rules/playing
 import ./steps { merge_bees_and_bells, play_two_years }
 
@@ -94,6 +94,39 @@ test "the Bee Bowlers' link is illegible wherever its game is cut short" {
   for size in reverse "?history=".size + 1..query.size {
     friend.visit("/{query[..size]}")
     expect friend.texts(css("h1")) == ["These minutes are illegible"]
+  }
+}
+
+// The ways to be given a link to the Bee Ringers. A player may pass on one that they were sent.
+type Giving = played | chosen_copy | passed_on | passed_on_chosen_copy | passed_on_by_hand
+
+fn give_link(giving: Giving) -> Text {
+  is_own = giving is :played | :chosen_copy
+  tab = if is_own { after_one_year() } else { open_tab("/?reader=13&history=11-1.2.ffbf") }
+  if giving is :chosen_copy | :passed_on_chosen_copy { tab.type("Whose copy?", "Mr Lovibond") }
+
+  // Where the browser won't copy, the player is sent to the address bar.
+  if giving is :passed_on | :passed_on_by_hand {
+    copied = copy_query(tab)
+    if giving == :passed_on { return "/{copied}" }
+  }
+
+  tab.address()
+}
+
+test "however a link is given and cut, it shows its own game or is illegible" {
+  set_time_limit(120s)
+  link = give_link(Giving.all[each(0..Giving.all.size)])
+  (game, _) = link.cut('&')
+  expect game.starts_with("/?history=")
+
+  friend = open_blank_tab(browser: "friend")
+  for size in "/?history=".size + 1..=link.size {
+    friend.visit(link[..size])
+    expect friend.is_visible("These minutes are illegible") == (size < game.size)
+    if size >= game.size {
+      expect friend.has_text(css(".verdict"), "The Bee Ringers hold 12 of the town's 51 members.")
+    }
   }
 }
 
