@@ -10,6 +10,6 @@ claim never uses Storage.set except [game.carry, game.rescind, game.move_to_new_
 claim before game.move_to_new_town(leaving) { masthead.may_throw_away(leaving) returned true }
 
 // Both screens are at the top of the site, so that any host of plain files can serve them.
-view Page(history: Text? = none, edit reader: Int? = none) at "/" {
-  if history is some(link) { <Centenary game={link} reader={edit @reader}/> } else { <GameScreen/> }
+view Page(history: Text? = none, reader: Int? = none) at "/" {
+  if history is some(link) { <Centenary game={link} reader={reader}/> } else { <GameScreen/> }
 }

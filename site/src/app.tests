@@ -31,7 +31,7 @@ test "a perfect game can be played from the first screen to the centenary" {
   expect tab.texts(css(".masthead dd")) == ["2", "1", "51 of 51"]
   expect tab.is_visible("A Perfect Union") and tab.is_visible("There is nobody left to merge with")
   tab.click("Read the centenary history")
-  expect tab.address() == "/?history={playing.perfect_game}"
+  expect tab.address() == "/?history=n85-{playing.perfect_game}"
 }
 
 test "after ten years, clubs can still be looked at but not merged" {

@@ -58,7 +58,7 @@ test "a link leaves out a year that was undone, and shows a friend the same hist
   merge_bees_and_bells(tab)
   played = tab.texts(css(".minute"))
   tab.click("Skip to the centenary")
-  expect tab.address() == "/?history=11-1.2.ffbf"
+  expect tab.address() == "/?history=n11-11-1.2.ffbf"
 
   friend = open_tab(tab.address(), browser: "friend")
   expect friend.texts(css(".minute")) == played

@@ -1,7 +1,9 @@
 // A whole game in a few characters, for a link. It's the town's number and then each motion, as in
 // "11-1.2.ffbf". A motion has two ids, and then a letter for the name and one for each clash.
+// A link has that in an envelope.
 import ./clashes { Ruling }
 import ./clubs { Club }
+import ./envelope
 import ./founding
 import ./merger { Merger, Side, Terms }
 import ./record { Record }
@@ -16,6 +18,8 @@ pub proof fn a_link_gives_the_same_town(record: Record) {
       and read_game(text) returns found {
     found is some(played) and is_same_game(played, town)
   }
+
+  if spell_out(record) returns spelled { envelope.what_is_sealed_opens(spelled) }
 }
 
 // However little is lost from the end of a game's link, what's left is never taken for a game.
@@ -26,9 +30,42 @@ pub proof fn a_cut_link_gives_no_town(record: Record, cut: Str) {
       and read_game(cut) returns found {
     found is none
   }
+
+  if spell_out(record) returns spelled { envelope.a_cut_envelope_never_opens(spelled, cut) }
 }
 
-pub fn write(record: Record) -> Text {
+// A link that's passed on gives the same town as it did, and can't be cut even if it's an old one.
+pub proof fn a_renewed_link_is_as_good_as_new(link: Str, cut: Str) {
+  claim if read_game(link) returns some(sent)
+      and renew(link) returns renewed
+      and read_game(renewed) returns found {
+    identical(found, some(sent))
+  }
+
+  claim if renew(link) returns renewed
+      and renewed.starts_with(cut)
+      and cut.size < renewed.size
+      and read_game(cut) returns found {
+    found is none
+  }
+
+  if envelope.open(link) is some(spelled) {
+    envelope.what_is_sealed_opens(spelled)
+    envelope.a_cut_envelope_never_opens(spelled, cut)
+  }
+}
+
+pub fn write(record: Record) -> Text { envelope.seal(spell_out(record)) }
+
+// The same link in an envelope, whether or not it came in one.
+pub fn renew(link: Str) -> Text {
+  envelope.seal(envelope.open(link) else panic("only a legible link is passed on"))
+}
+
+// Returns none unless it's a game that could have been played.
+pub fn read_game(link: Str) -> Town? { read_words(try envelope.open(link)) }
+
+fn spell_out(record: Record) -> Text {
   claim record.replay() returns _ and result == spelling.link(record.seed, record.replay().minutes)
 
   words = record.replay().minutes.map(minute => write_motion(minute))
@@ -49,8 +86,7 @@ fn write_motion(minute: Merger) -> Text {
   word
 }
 
-// Returns none unless it's a game that could have been played.
-pub fn read_game(text: Str) -> Town? {
+fn read_words(text: Str) -> Town? {
   claim every record: Record {
     every town: Town {
       if spelling.is_link_to(text, record, town) { keeps_up(result, town) }

@@ -29,6 +29,13 @@ test "a link that's mangled or cheats isn't read" {
     "", "x", "-1", "4294967296", "11-", "11-1.2", "11-1.2.ffb", "11-1.2.ffbff", "11-1.2.bfbf",
     "11-1.2.fféf", "11-1.1.f", "11-1.9.ffbf", "11-1.2.fbbb",
   ] {
+    expect read_game(text) is none and read_game(envelope.seal(text)) is none
+  }
+}
+
+test "a link is read only if its envelope gives its true length" {
+  expect read_game("n11-11-1.2.ffbf") == read_game("11-1.2.ffbf")
+  for text in ["n", "n11", "n11-", "n11-11", "n2-11-1.2.ffbf", "n-11", "n6-n2-11"] {
     expect read_game(text) is none
   }
 }

@@ -1,6 +1,7 @@
 // The centenary, which is drawn from the address alone so that it can be sent to a friend.
 import browser
 import icons { Icon }
+import router
 import widgets/toasts
 import ../rules/committee
 import ../rules/lineage
@@ -9,12 +10,12 @@ import ../rules/town { Town }
 import ./booklet { Booklet }
 
 // `reader` is the id of the person whose copy it is.
-pub view Centenary(game: Str, edit reader: Int?) {
+pub view Centenary(game: Str, reader: Int?) {
   live played = shorthand.read_game(game)
 
   <main class="centenary">
     if @played is some(town) {
-      <Presentation town={town} reader={edit @reader}/>
+      <Presentation town={town} game={game} reader={reader}/>
     } else {
       <div class="sheet illegible">
         <h1>"These minutes are illegible"</h1>
@@ -27,16 +28,16 @@ pub view Centenary(game: Str, edit reader: Int?) {
   </main>
 }
 
-view Presentation(town: Town, edit reader: Int?) {
+view Presentation(town: Town, game: Str, reader: Int?) {
   live veterans = lineage.veterans(town)
   live chosen =
-    @veterans.first_where(it => some(it.id) == @reader) else committee.of(town.largest())[0].holder
+    @veterans.first_where(it => some(it.id) == reader) else committee.of(town.largest())[0].holder
 
   <nav aria-label="The centenary">
     <a class="button" href="/"><Icon name={icons.arrow_left}/>"Go to the game"</a>
     <label>
       "Whose copy?"
-      <select value={@chosen.id} on.change={@reader = value}>
+      <select value={@chosen.id} on.change={put_in_address(game, value)}>
         for club in town.clubs {
           <optgroup label={club.label()}>
             for person in @veterans if club.members.has(person) {
@@ -46,13 +47,21 @@ view Presentation(town: Town, edit reader: Int?) {
         }
       </select>
     </label>
-    <button on.click={await copy_link()}><Icon name={icons.link}/>"Copy link"</button>
+    <button on.click={await copy_link(game, reader)}><Icon name={icons.link}/>"Copy link"</button>
     <button on.click={Window.print()}><Icon name={icons.printer}/>"Print"</button>
   </nav>
   <Booklet town={town} reader={@chosen}/>
 }
 
-fn copy_link() {
+// The game is renewed because it may have come by an old link, which could be cut unnoticed. It
+// goes first, so that losing whose copy it is does no harm.
+fn put_in_address(game: Str, reader: Int?) {
+  link = shorthand.renew(game)
+  router.replace(if reader is some(id) { "?history={link}&reader={id}" } else { "?history={link}" })
+}
+
+fn copy_link(game: Str, reader: Int?) {
+  put_in_address(game, reader)
   if await Clipboard.write(browser.document.url) {
     toasts.show("The link is copied.", kind: :success)
   } else {

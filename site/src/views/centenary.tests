@@ -44,6 +44,16 @@ test "someone who never served has no copy, even by editing the address" {
   expect tab.texts(css(".bookplate h2")) == ["Mrs Oddie"]
 }
 
+test "choosing a copy keeps the focus, and adds no step for Back" {
+  tab = after_one_year()
+  tab.focus("Whose copy?")
+  tab.type("Whose copy?", "Mr Catchpole")
+  expect tab.is_focused("Whose copy?")
+  expect copy_query(tab) == "?history=n11-11-1.2.ffbf&reader=13"
+  tab.back()
+  expect tab.is_visible("It is 1928. Pick two more bubbles.")
+}
+
 test "looking ahead doesn't end the game" {
   tab = after_one_year()
   tab.click("Go to the game")
@@ -55,7 +65,7 @@ test "the copied link is the history's address" {
   tab.click("Copy link")
   expect tab.is_visible("The link is copied.")
   link = tab.copied() else panic("nothing was copied")
-  expect link.starts_with("http") and link.ends_with("/?history=11-1.2.ffbf")
+  expect link.starts_with("http") and link.ends_with("/?history=n11-11-1.2.ffbf")
 }
 
 test "a friend's link shows their history, and leaves one's own game alone" {
