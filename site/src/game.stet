@@ -12,8 +12,12 @@ import ./rules/traditions { Topic }
 // This is Much Dwindling, where it's possible to keep everyone.
 const first_seed: u32 = 11
 
-// Another tab's move may end the clubs that are on this tab's desk.
-live saved = storage.slot("game", Record { seed: first_seed }, on.outside_change: clear_desk())
+live saved = storage.slot("game", Record { seed: first_seed }, on.outside_change: catch_up())
+
+// The motions that this tab has undone, with the next to be redone last.
+var undone: List<Motion> = []
+
+pub live can_redo = not @undone.is_empty()
 
 pub live so_far = @saved.value
 pub live town = @saved.value.replay()
@@ -58,19 +62,28 @@ pub fn name_after(side: Side) {
 
 pub fn carry() {
   :motion(motion) = copy @desk else return
-  make_move(@so_far, it => it.add(motion))
+  if make_move(@so_far, it => it.add(motion)) { @undone.clear() }
 }
 
-pub fn rescind() { make_move(@so_far, it => it.rescind()) }
+pub fn rescind() {
+  motion = @so_far.last_carried() else return
+  if make_move(@so_far, it => it.rescind()) { @undone.push(motion) }
+}
+
+pub fn redo() {
+  motion = copy @undone.last() else return
+  if make_move(@so_far, it => it.add(motion)) { _ = @undone.pop() }
+}
 
 pub fn move_to_new_town(leaving: Record) {
   seed = u32(Random.below(1_000_000))
-  make_move(leaving, it => { it = Record { seed } })
+  if make_move(leaving, it => { it = Record { seed } }) { @undone.clear() }
 }
 
 // Another tab may have moved while this one was frozen, or was asking a question. Then it only
-// catches up, because the player chose this move for a game that's no longer there.
-fn make_move<E>(take chosen_for: Record, move: pure fn(edit Record) fails E) fails E {
+// catches up and returns false, because the player chose this move for a game that's no longer
+// there.
+fn make_move<E>(take chosen_for: Record, move: pure fn(edit Record) fails E) -> Bool fails E {
   was_made = @saved.change(it => {
     is_same_game = it == chosen_for
     if is_same_game { move(edit it) }
@@ -82,4 +95,11 @@ fn make_move<E>(take chosen_for: Record, move: pure fn(edit Record) fails E) fai
   }
 
   clear_desk()
+  was_made
+}
+
+// Another tab's move may end the clubs that are on this tab's desk, or in the years that it undid.
+fn catch_up() {
+  clear_desk()
+  @undone.clear()
 }

@@ -1,9 +1,10 @@
 // The rules prove what a record does. These check that the page saves, loads and links the right
 // one.
 import json
+import random
 import test_tabs { BrowserTab, css, open_tab, role }
 import ./rules/playing
-import ./views/steps { merge, merge_bees_and_bells, merge_in_bowlers }
+import ./views/steps { figures, merge, merge_bees_and_bells, merge_in_bowlers, play_two_years }
 
 with test_tabs
 
@@ -49,6 +50,31 @@ test "two tabs that both merge and undo are playing one game" {
 
   tab.click("Undo a year")
   expect years(other) == ["1927: The Bee Ringers"] and standing(tab) == standing(other)
+}
+
+test "each tab redoes only what it undid since the other moved" {
+  tab = open_tab("/")
+  play_two_years(tab)
+  tab.click("Undo a year")
+  other = open_tab("/")
+  other.click("Undo a year")
+  expect figures(tab) == ["10", "8", "8 of 51"] and figures(other) == figures(tab)
+  expect tab.is_disabled("Redo a year")
+
+  other.click("Redo a year")
+  expect years(other) == ["1927: The Bee Ringers"] and standing(tab) == standing(other)
+  expect other.is_disabled("Redo a year") and tab.is_disabled("Redo a year")
+}
+
+test "another tab's move forgets the undone years of a tab that's at the centenary" {
+  (tab, other) = (open_tab("/"), open_tab("/"))
+  play_two_years(tab)
+  tab.click("Undo a year")
+  tab.click("Skip to the centenary")
+  other.click("Undo a year")
+  if each(true, false) { other.click("Redo a year") }
+  tab.click("Go to the game")
+  expect standing(tab) == standing(other) and tab.is_disabled("Redo a year")
 }
 
 test "a link leaves out a year that was undone, and shows a friend the same history" {
@@ -171,6 +197,47 @@ test "a player is told when a move isn't made, and only then" {
     == is_stale
 }
 
+test "a tab that has missed a move only catches up, and forgets its undone years" {
+  tab = open_tab("/")
+  play_two_years(tab)
+  tab.click("Undo a year")
+  latest = sample_save(each(0, 4))
+  save_unheard(tab, latest)
+  tab.click(each("Redo a year", "Undo a year"))
+  expect tab.is_visible("That wasn't done, because the game has changed in another tab.")
+  expect tab.stored(:local, "game") == some(latest) and tab.is_disabled("Redo a year")
+}
+
+test "Undo and Redo in two tabs only ever show and save the years that were played" {
+  set_time_limit(120s)
+  var played = playing.record_of(11)
+  played.motions.truncate(3)
+  tabs = [open_tab("/"), open_tab("/")]
+  tabs[0].store(:local, "game", json.encode(played))
+  tabs[1].reload()
+
+  // How many years there are, and how many more each tab could bring back.
+  var count = 3, spare = [0, 0]
+  var rng = random.new(each(1, 2, 3)), at = 0
+  for _ in 0..30 {
+    if rng.below(8) == 0 { at = 1 - at }
+    is_redo = rng.below(2) == 0
+    button = if is_redo { "Redo a year" } else { "Undo a year" }
+    available = if is_redo { spare[at] } else { count }
+    expect tabs[at].is_enabled(button) == (available > 0)
+    if tabs[at].is_disabled(button) { continue }
+
+    tabs[at].click(button)
+    step = if is_redo { 1 } else { -1 }
+    count += step
+    spare[at] -= step
+    spare[1 - at] = 0
+    expect years(tabs[at]).size == count and standing(tabs[0]) == standing(tabs[1])
+    expect tabs[at].stored(:local, "game")
+      == json.encode(Record { seed: 11, motions: played.motions[..count] })
+  }
+}
+
 test "years that couldn't be saved can still be added to and undone" {
   tab = open_tab("/")
   merge_bees_and_bells(tab)
@@ -182,6 +249,17 @@ test "years that couldn't be saved can still be added to and undone" {
   tab.click("Undo a year")
   merge_bees_and_bells(tab)
   expect years(tab) == ["1927: The Bee Ringers"]
+}
+
+test "a year can be undone and redone when the browser can't save" {
+  tab = open_tab("/")
+  merge_bees_and_bells(tab)
+  tab.set_storage_full(true)
+  merge_in_bowlers(tab)
+  played = standing(tab)
+  tab.double_click("Undo a year")
+  tab.double_click("Redo a year")
+  expect standing(tab) == played
 }
 
 test "a new town takes the place of a save that can't be read" {

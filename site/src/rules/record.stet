@@ -46,6 +46,13 @@ pub fn Record.add(edit self, motion: Motion) {
   @motions.push(motion)
 }
 
+// The motion that Undo would take back.
+pub fn Record.last_carried(self) -> Motion? {
+  claim (result is none) == @replay().minutes.is_empty()
+
+  @motions[..@replay().minutes.size].last()
+}
+
 pub fn Record.rescind(edit self) {
   claim @seed == old @seed
   claim identical(@motions, (old @motions)[..max(0, (old self).replay().minutes.size - 1)])
@@ -110,6 +117,33 @@ pub proof fn undo_takes_back_one_year(record: Record, before: Town, now: Town) {
   }
 
   goes_all_the_way(founding.found(record.seed), rescinded(record).motions, now)
+}
+
+// Adding back the motion that Undo took is never refused, and gives exactly the game that there
+// was. A sound record comes back whole, so the same goes for any number of years.
+pub proof fn redo_gives_back_the_game(record: Record, motion: Motion, before: Town, undone: Town) {
+  require record.gives(before) and identical(record.last_carried(), some(motion))
+  require rescinded(record) returns _ and rescinded(record).gives(undone)
+
+  spec years = before.minutes.size
+  claim undone.after(motion) is not none
+  claim if added(rescinded(record), motion) returns redone {
+    redone.seed == record.seed and identical(redone.motions, record.motions[..years])
+  }
+
+  claim if added(rescinded(record), motion) returns redone and redone.replay() returns now {
+    identical(now, before)
+  }
+
+  undo_takes_back_one_year(record, before, undone)
+  prove years > 0 and identical(motion, record.motions[years - 1])
+  prove identical(record.motions[..years][..years - 1], rescinded(record).motions)
+  goes_all_the_way(founding.found(record.seed), rescinded(record).motions, undone)
+  prove undone.minutes.size == years - 1
+  prove identical(record.motions[..years - 1][..years - 1] + [motion], record.motions[..years])
+  if added(rescinded(record), motion) returns redone and redone.replay() returns now {
+    adding_takes_one_year(rescinded(record), motion, undone, now)
+  }
 }
 
 pub spec fn Record.gives(self, expected: Town) -> Bool {

@@ -38,3 +38,17 @@ test "a damaged record is played as far as it makes sense, and goes on from ther
   record.add(third)
   expect record.replay() == playing.random_game(3)[3] and record.motions.size == 3
 }
+
+test "every year can be undone and added back, apart from any that were damaged" (seed: u32) {
+  sound = playing.record_of(seed)
+  var record = copy sound, undone = List<Motion>()
+  record.motions.push(Motion { ..sound.motions[0], second: 99 })
+  while record.last_carried() is some(motion) {
+    undone.push(motion)
+    record.rescind()
+  }
+
+  expect record.motions.is_empty()
+  for motion in reverse undone { record.add(motion) }
+  expect record == sound
+}

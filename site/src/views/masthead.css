@@ -66,7 +66,7 @@ button:focus-visible { outline-color: var(--gilt) }
 
 @media (max-width: 600px) {
   .masthead {
-    gap: 0.4rem 0.75rem;
+    gap: 0.4rem 0.5rem;
     padding: 0.6rem 0.9rem;
   }
 
@@ -75,9 +75,11 @@ button:focus-visible { outline-color: var(--gilt) }
     font-size: 1.2rem;
   }
 
-  dl { gap: 0.9rem }
+  dl { gap: 0.6rem }
   dt { letter-spacing: 0.02em }
   dd { font-size: 1.05rem }
+  .actions { gap: 0.25rem }
+  button { padding-inline: 0.45rem }
 
   /* Only the icons are left, though screen readers still have the words. */
   button span {

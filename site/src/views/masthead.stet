@@ -22,6 +22,9 @@ pub view Masthead() {
       <button disabled={game.town.minutes.is_empty()} on.click={game.rescind()}>
         <Icon name={icons.undo_2}/><span>"Undo a year"</span>
       </button>
+      <button disabled={not game.can_redo} on.click={game.redo()}>
+        <Icon name={icons.redo_2}/><span>"Redo a year"</span>
+      </button>
       <button on.click={await ask_to_move()}>
         <Icon name={icons.signpost}/><span>"New town"</span>
       </button>

@@ -1,9 +1,7 @@
-import test_tabs { BrowserTab, css, open_tab }
-import ./steps { merge, merge_bees_and_bells, propose }
+import test_tabs { css, open_tab, wait }
+import ./steps { figures, merge, merge_bees_and_bells, play_two_years, propose }
 
 with test_tabs
-
-fn figures(tab: BrowserTab) -> List<Text> { tab.texts(css(".masthead dd")) }
 
 test "the figures and the minutes follow each merger, and go back with Undo" {
   tab = open_tab("/")
@@ -21,6 +19,82 @@ test "the figures and the minutes follow each merger, and go back with Undo" {
   tab.click("Undo a year")
   expect figures(tab) == ["9", "8", "12 of 51"]
   expect tab.texts(css(".minute h4")) == ["1927: The Bee Ringers"]
+}
+
+test "Redo brings back both years that a double click undid, and they're saved" {
+  tab = open_tab("/")
+  play_two_years(tab)
+  minutes = tab.texts(css(".minute"))
+  expect tab.is_disabled("Redo a year")
+  tab.double_click("Undo a year")
+  expect figures(tab) == ["10", "8", "8 of 51"]
+
+  tab.click("Redo a year")
+  expect figures(tab) == ["9", "8", "12 of 51"]
+  expect tab.texts(css(".walkout"))[0]
+    .starts_with("Mr Catchpole walked out to form the Real Bell Ringers.")
+
+  tab.click("Redo a year")
+  expect figures(tab) == ["8", "7", "18 of 51"] and tab.is_disabled("Redo a year")
+  tab.reload()
+  expect figures(tab) == ["8", "7", "18 of 51"] and tab.texts(css(".minute")) == minutes
+}
+
+test "withdrawing a motion leaves the undone years, and carrying one forgets them" {
+  tab = open_tab("/")
+  play_two_years(tab)
+  tab.double_click("Undo a year")
+  propose(tab, "Lawn Bowlers", "Bee Keepers")
+  tab.click("Withdraw")
+  expect tab.is_enabled("Redo a year")
+  merge(tab, "Lawn Bowlers", "Bee Keepers", ["Mondays and Tuesdays by turns", "Skip"])
+  expect tab.is_disabled("Redo a year")
+  expect tab.texts(css(".minute h4")) == ["1927: The Lawn Keepers"]
+}
+
+test "an undone year outlasts the centenary and a no to New town, but not a yes or a reload" {
+  tab = open_tab("/")
+  play_two_years(tab)
+  tab.click("Undo a year")
+  tab.click("Skip to the centenary")
+  tab.type("Whose copy?", "Mr Catchpole")
+  tab.click("Go to the game")
+  tab.click("New town")
+  tab.click("Stay")
+  expect tab.is_enabled("Redo a year")
+
+  if each(true, false) {
+    tab.reload()
+  } else {
+    tab.click("New town")
+    tab.click("Move on")
+  }
+
+  expect tab.is_disabled("Redo a year")
+}
+
+test "redoing in the middle of a meeting calls it off" {
+  tab = open_tab("/")
+  play_two_years(tab)
+  tab.click("Undo a year")
+  propose(tab, "Bee Ringers", "Panto Players")
+  expect tab.count(css(".agenda")) == 1
+  tab.click("Redo a year")
+  expect tab.count(css(".agenda")) == 0 and figures(tab) == ["8", "7", "18 of 51"]
+  tab.click("Panto Players")
+  expect tab.is_visible("The Panto Players")
+}
+
+test "the heading and its three buttons fit a phone" {
+  tab = open_tab("/")
+  tab.resize(360, 740)
+  play_two_years(tab)
+  wait(1s)
+  expect not tab.overflows_horizontally(css("html"))
+  figures_box = tab.bounding_box(css(".masthead dl"))
+  buttons = tab.bounding_boxes(css(".masthead button"))
+  expect buttons.size == 3 and buttons.all(it => it.x + it.width <= 360.0)
+  expect buttons.all(it => it.x >= figures_box.x + figures_box.width and it.y == buttons[0].y)
 }
 
 test "undoing in the middle of a meeting calls it off" {

@@ -12,7 +12,10 @@
 //   Inchbald    5  Tuesdays, veils, Hivemaster     Mossop      3  peal, tower, Wednesdays
 //   Whipple     4  toast, Tuesdays, fumigating     Voysey      4  peal, Wednesdays, tower
 //   Bunce       3  veils, fumigating, toast
-import test_tabs { BrowserTab }
+import test_tabs { BrowserTab, css }
+
+// The years left, the clubs, and those in the largest.
+pub fn figures(tab: BrowserTab) -> List<Text> { tab.texts(css(".masthead dd")) }
 
 pub fn propose(tab: BrowserTab, first: Str, second: Str, choices: [Str] = []) {
   tab.click(first)
