@@ -23,6 +23,11 @@ pub live so_far = @saved.value
 pub live town = @saved.value.replay()
 pub live in_shorthand = shorthand.write(@saved.value)
 
+// Every move leaves a sound record, so these last just until the next one. A tab that has a game
+// keeps it, even while what's stored can't be read.
+pub live has_begun_again = @saved.is_unreadable and @saved.found is none
+pub live damaged_from = @saved.value.damaged_from()
+
 // What lies on the desk beside the board.
 pub type Desk = clear | club(Int) | motion(Motion)
 

@@ -22,6 +22,20 @@ pub fn Record.replay(self) -> Town {
   replayed
 }
 
+// The year of the first impossible motion, or none if the record is sound.
+pub fn Record.damaged_from(self) -> Int? {
+  spec start = founding.found(@seed)
+  claim (result is none) == (start.after_all(@motions) is not none)
+  claim if result is some(year) {
+    0 <= year - 1927 < @motions.size
+      and start.after_all(@motions[..year - 1927]) is some(reached)
+      and not reached.allows(@motions[year - 1927])
+  }
+
+  replayed = @replay()
+  if replayed.minutes.size < @motions.size { replayed.year() } else { none }
+}
+
 // The town has had these motions in order, up to the first that it doesn't allow.
 pub spec fn leads_to(start: Town, motions: [Motion], reached: Town) -> Bool {
   years = reached.minutes.size

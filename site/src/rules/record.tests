@@ -52,3 +52,17 @@ test "every year can be undone and added back, apart from any that were damaged"
   for motion in reverse undone { record.add(motion) }
   expect record == sound
 }
+
+test "damage is dated by the first impossible motion, and any move mends it" (seed: u32, at: u8) {
+  var record = playing.record_of(seed)
+  expect record.damaged_from() is none
+
+  year = Int(at) % record.motions.size
+  motion = copy record.motions[year]
+  record.motions[year].second = 99
+  record.motions.push(record.motions[year])
+  expect record.damaged_from() == 1927 + year
+
+  if each(true, false) { record.add(motion) } else { record.rescind() }
+  expect record.damaged_from() is none
+}

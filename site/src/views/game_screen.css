@@ -1,7 +1,14 @@
 .game {
   display: grid;
-  grid-template-rows: auto minmax(0, 1fr);
+  grid-template-rows: auto auto minmax(0, 1fr);
   height: 100dvh;
+}
+
+.damage p {
+  margin: 0;
+  padding: 0.5rem 1.5rem;
+  background: var(--claret);
+  color: var(--paper);
 }
 
 main {

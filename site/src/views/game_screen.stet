@@ -15,6 +15,7 @@ import ./register { Register }
 pub view GameScreen() {
   <div class="game" on.keydown.escape={if not event.in_text_field { game.clear_desk() }}>
     <Masthead/>
+    <DamageNotice/>
     <main>
       <Outlooks/>
       <Desk/>
@@ -22,6 +23,17 @@ pub view GameScreen() {
     <tooltips.Tooltips/>
     <toasts.ToastList/>
     <dialog.ConfirmDialog/>
+  </div>
+}
+
+// The element is always there, so that a screen reader hears of damage that's done later.
+view DamageNotice() {
+  <div class="damage" role="status">
+    if game.has_begun_again {
+      <p>"The saved minutes couldn't be read, so the game has begun again."</p>
+    } else if game.damaged_from is some(year) {
+      <p>"The saved minutes are damaged from {year} on, so the game goes on from there."</p>
+    }
   </div>
 }
 

@@ -1,0 +1,124 @@
+import test_tabs { BrowserTab, css, open_blank_tab, open_tab }
+import ./steps { figures, merge_bees_and_bells, merge_in_bowlers, play_two_years, propose }
+
+with test_tabs
+
+const unreadable = "The saved minutes couldn't be read, so the game has begun again."
+
+fn damaged_from(year: Int) -> Text {
+  "The saved minutes are damaged from {year} on, so the game goes on from there."
+}
+
+fn notices(tab: BrowserTab) -> List<Text> { tab.texts(css(".damage p")) }
+
+fn open_with(save: Str) -> BrowserTab {
+  tab = open_blank_tab()
+  tab.store(:local, "game", save)
+  tab.visit("/")
+  tab
+}
+
+// The two years' save, with club 99 in place of one that a motion names first.
+fn spoiled_save(club: Int) -> Text {
+  tab = open_tab("/", browser: "earlier")
+  play_two_years(tab)
+  save = tab.stored(:local, "game") else panic("it was saved")
+  save.replace(`{"first":` + "{club},", `{"first":99,`)
+}
+
+test "a first visit and a sound save show no notice" {
+  tab = open_tab("/")
+  expect notices(tab).is_empty()
+  play_two_years(tab)
+  tab.reload()
+  expect notices(tab).is_empty()
+}
+
+test "a save that can't be read has a notice until a motion is carried" {
+  tab = open_with("not a game")
+  expect tab.texts(css("h1")) == ["The Amalgamated Society of Much Dwindling"]
+  expect figures(tab) == ["10", "8", "8 of 51"] and notices(tab) == [unreadable]
+
+  propose(tab, "Bee Keepers", "Bell Ringers")
+  tab.click("Withdraw")
+  expect notices(tab) == [unreadable] and tab.stored(:local, "game") == "not a game"
+
+  merge_bees_and_bells(tab)
+  expect notices(tab).is_empty() and tab.stored(:local, "game.unread") == "not a game"
+  tab.reload()
+  expect notices(tab).is_empty()
+}
+
+test "a save with an impossible motion has a notice of its year until any move is made" {
+  set_time_limit(60s)
+  save = spoiled_save(8)
+  tab = open_with(save)
+  expect figures(tab) == ["9", "8", "12 of 51"] and notices(tab) == [damaged_from(1928)]
+
+  tab.click("Skip to the centenary")
+  tab.click("Go to the game")
+  tab.reload()
+  expect notices(tab) == [damaged_from(1928)] and tab.stored(:local, "game") == save
+
+  match each("carry", "undo", "new town") {
+    "carry" => merge_in_bowlers(tab)
+    "undo" => tab.click("Undo a year")
+    else => {
+      tab.click("New town")
+      tab.click("Move on")
+    }
+  }
+
+  expect notices(tab).is_empty()
+  tab.reload()
+  expect notices(tab).is_empty()
+}
+
+test "a save whose first motion is impossible is damaged from 1927" {
+  tab = open_with(spoiled_save(1))
+  expect figures(tab) == ["10", "8", "8 of 51"] and notices(tab) == [damaged_from(1927)]
+}
+
+test "Redo brings back the year that was shown, and not the impossible one" {
+  tab = open_with(spoiled_save(8))
+  tab.click("Undo a year")
+  tab.click("Redo a year")
+  expect figures(tab) == ["9", "8", "12 of 51"]
+  expect notices(tab).is_empty() and tab.is_disabled("Redo a year")
+}
+
+test "a notice goes at the next move even if that can't be saved" {
+  is_readable = each(true, false)
+  tab = open_with(if is_readable { spoiled_save(1) } else { "not a game" })
+  tab.set_storage_full(true)
+  expect notices(tab).size == 1
+  merge_bees_and_bells(tab)
+  expect figures(tab) == ["9", "8", "12 of 51"] and notices(tab).is_empty()
+}
+
+test "an open game outlasts the spoiling of its save, so it isn't said to have begun again" {
+  tab = open_tab("/")
+  merge_bees_and_bells(tab)
+  tab.store(:local, "game", "not a game", is_heard: each(true, false))
+  expect figures(tab) == ["9", "8", "12 of 51"] and notices(tab).is_empty()
+  tab.reload()
+  expect figures(tab) == ["10", "8", "8 of 51"] and notices(tab) == [unreadable]
+}
+
+test "an impossible motion that's saved while the game is open has a notice" {
+  save = spoiled_save(8)
+  tab = open_tab("/")
+  play_two_years(tab)
+  is_heard = each(true, false)
+  tab.store(:local, "game", save, is_heard: is_heard)
+
+  // A move that only catches the tab up isn't made, so the notice stays.
+  if not is_heard { tab.click("Undo a year") }
+  expect figures(tab) == ["9", "8", "12 of 51"] and notices(tab) == [damaged_from(1928)]
+}
+
+test "a move in another tab ends the notice" {
+  tab = open_with("not a game")
+  merge_bees_and_bells(open_tab("/"))
+  expect notices(tab).is_empty()
+}
