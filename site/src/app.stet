@@ -1,3 +1,5 @@
+import router
+import site
 import ./game
 import ./views/centenary { Centenary }
 import ./views/game_screen { GameScreen }
@@ -9,7 +11,14 @@ claim never uses Storage.set except [game.carry, game.rescind, game.redo, game.m
 // Nothing throws a game away without leave to throw away that very game.
 claim before game.move_to_new_town(leaving) { masthead.may_throw_away(leaving) returned true }
 
-// Both screens are at the top of the site, so that any host of plain files can serve them.
-view Page(history: Text? = none, reader: Int? = none) at "/" {
-  if history is some(link) { <Centenary game={link} reader={reader}/> } else { <GameScreen/> }
+// The screens differ only in the query, and no link leaves the path that the page was opened by. So
+// the site works in any folder of a plain file host.
+const config = site.Config { base: "./" }
+
+view Page() {
+  if router.query("history") is some(link) and not link.is_empty() {
+    <Centenary game={link} reader={router.query("reader")?.to_int()}/>
+  } else {
+    <GameScreen/>
+  }
 }

@@ -3,7 +3,7 @@ import ./rules/clashes
 import ./rules/merger { Merger }
 import ./rules/playing
 import ./rules/shorthand
-import ./views/steps { merge_bees_and_bells, propose }
+import ./views/steps { figures, merge_bees_and_bells, play_two_years, propose }
 
 with test_tabs
 
@@ -51,6 +51,22 @@ test "the game goes on when the browser can't save it" {
   tab.set_storage_full(true)
   merge_bees_and_bells(tab)
   expect tab.texts(css(".minute h4")) == ["1927: The Bee Ringers"]
+}
+
+// A page test can't serve the site from a folder, so site/test/any_folder.mjs does that.
+test "opened by index.html, the game and its links stay there" {
+  tab = open_tab("/index.html")
+  play_two_years(tab)
+  tab.click("Skip to the centenary")
+  expect tab.address() == "/index.html?history=n19-11-1.2.ffbf-8.0.ffb"
+  tab.type("Whose copy?", "Mr Catchpole")
+  tab.click("Copy link")
+  link = tab.copied() else panic("nothing was copied")
+  expect link.ends_with("/index.html?history=n19-11-1.2.ffbf-8.0.ffb&reader=13")
+
+  if each(true, false) { tab.visit("/index.html?history=n19-11") }
+  tab.click("Go to the game")
+  expect tab.address() == "/index.html" and figures(tab) == ["8", "7", "18 of 51"]
 }
 
 test "on a phone, each screen fits and begins where the eye is" {

@@ -9,6 +9,10 @@ import ../rules/shorthand
 import ../rules/town { Town }
 import ./booklet { Booklet }
 
+// The game is at this same address, without the query. A path that begins with two slashes can't be
+// linked to, and so gets an empty query.
+live game_address: Href = Href.on_this_site(router.url.cut('?').0) else "?"
+
 // `reader` is the id of the person whose copy it is.
 pub view Centenary(game: Str, reader: Int?) {
   live played = shorthand.read_game(game)
@@ -20,7 +24,8 @@ pub view Centenary(game: Str, reader: Int?) {
       <div class="sheet illegible">
         <h1>"These minutes are illegible"</h1>
         <p>
-          "Part of the link may have been lost in the post. " <a href="/">"Go to the game"</a>"."
+          "Part of the link may have been lost in the post. "
+          <a href={@game_address}>"Go to the game"</a>"."
         </p>
       </div>
     }
@@ -34,7 +39,7 @@ view Presentation(town: Town, game: Str, reader: Int?) {
     @veterans.first_where(it => some(it.id) == reader) else committee.of(town.largest())[0].holder
 
   <nav aria-label="The centenary">
-    <a class="button" href="/"><Icon name={icons.arrow_left}/>"Go to the game"</a>
+    <a class="button" href={@game_address}><Icon name={icons.arrow_left}/>"Go to the game"</a>
     <label>
       "Whose copy?"
       <select value={@chosen.id} on.change={put_in_address(game, value)}>

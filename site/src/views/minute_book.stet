@@ -57,7 +57,7 @@ view Introduction() {
 view NextYear() {
   <p class="prompt next-year">
     <span role="status">"It is {game.town.year()}. Pick two more bubbles."</span>
-    <a href="/?history={game.in_shorthand}">"Skip to the centenary"</a>
+    <a href="?history={game.in_shorthand}">"Skip to the centenary"</a>
   </p>
 }
 
@@ -75,6 +75,6 @@ view Adjournment() {
     </p>
     <h2>{@verdict.title}</h2>
     <p role="status">{@verdict.remark}</p>
-    <a class="button primary" href="/?history={game.in_shorthand}">"Read the centenary history"</a>
+    <a class="button primary" href="?history={game.in_shorthand}">"Read the centenary history"</a>
   </header>
 }
