@@ -24,16 +24,8 @@ pub proof fn a_cut_envelope_never_opens(contents: Str, cut: Str) {
 
   // A cut either loses the dash, or leaves the whole length before too few contents.
   spec length = signed_decimal(contents.size)
-  if seal(contents) returns link and link.starts_with(cut) and 0 < cut.size < link.size {
-    prove not length.has('-')
-    if cut.size <= length.size + 1 {
-      prove cut.bytes[1..] == length[..cut.size - 1]
-      prove not cut.bytes[1..].has('-')
-    } else {
-      spec left = contents.bytes[..cut.size - length.size - 2]
-      prove cut.bytes[1..] == length + "-" + left
-      prove cut.bytes[1..].cut('-').0 == length
-      prove signed_decimal(left.size) != length
-    }
+  spec header_size = length.size + 2
+  if seal(contents) returns link and link.starts_with(cut) and header_size <= cut.size < link.size {
+    prove cut.bytes[1..] == length + "-" + contents.bytes[..cut.size - header_size]
   }
 }

@@ -153,8 +153,6 @@ pub proof fn redo_gives_back_the_game(record: Record, motion: Motion, before: To
   prove years > 0 and identical(motion, record.motions[years - 1])
   prove identical(record.motions[..years][..years - 1], rescinded(record).motions)
   goes_all_the_way(founding.found(record.seed), rescinded(record).motions, undone)
-  prove undone.minutes.size == years - 1
-  prove identical(record.motions[..years - 1][..years - 1] + [motion], record.motions[..years])
   if added(rescinded(record), motion) returns redone and redone.replay() returns now {
     adding_takes_one_year(rescinded(record), motion, undone, now)
   }

@@ -1,4 +1,5 @@
-// What a link should say, for the proofs in shorthand.stet. None of this is ever run.
+// What a link should say inside its envelope, for the proofs in shorthand.stet. None of this is
+// ever run.
 import ./clashes
 import ./founding
 import ./merger { Merger }
