@@ -37,6 +37,7 @@ const flags = ["--headless", "--remote-debugging-pipe", `--user-data-dir=${profi
 if (process.env.STET_NO_BROWSER_SANDBOX) flags.push("--no-sandbox");
 const chromium = spawn(process.env.CHROME_PATH ?? "chromium", flags, {
   stdio: ["ignore", "ignore", "ignore", "pipe", "pipe"],
+  detached: true,
   timeout: 300_000,
 });
 
@@ -132,7 +133,8 @@ try {
     for (const file of ["index.html", ""]) await play(folder, file);
   }
 } finally {
-  chromium.kill();
+  // The whole group is ended, since its helpers would go on writing the profile as it's removed.
+  process.kill(-chromium.pid, "SIGKILL");
   await once(chromium, "close");
   rmSync(profile, { recursive: true, force: true, maxRetries: 10 });
 }
