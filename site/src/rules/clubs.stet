@@ -1,4 +1,5 @@
-// A club never changes. A merger ends two clubs, and begins one, two or three others.
+// A club never changes. A merger ends two clubs, and begins one, two or three others. Even a club
+// that revives a tradition ends, and is followed by another of the same name.
 import ./customs { Custom }
 import ./founders { Founder }
 import ./names { Name }
@@ -61,6 +62,10 @@ pub fn Club.traditions_on(self, topic: Topic) -> List<Tradition> {
   @traditions.filter(it => it.topic() == topic)
 }
 
+pub fn Club.has_lapsed(self, tradition: Tradition) -> Bool {
+  @founders.has(tradition.founder) and not @traditions.has(tradition)
+}
+
 pub fn Club.custom(self, occasion: Occasion) -> Custom {
   claim not result.parts.is_empty()
 
@@ -88,6 +93,14 @@ pub fn union(id: Int, name: Name, first: Club, second: Club, kept: [Tradition]) 
     traditions: kept,
     members: first.stayers(kept) + second.stayers(kept),
   }
+}
+
+// The club as it goes on when it keeps these traditions, and takes in these newcomers.
+pub fn Club.renewed(self, id: Int, kept: [Tradition], newcomers: [Person]) -> Club {
+  proved require kept.all(it => @founders.has(it.founder)) and is_workable(kept)
+  proved require not @stayers(kept).is_empty() and newcomers.all(it => not it.would_leave(kept))
+
+  Club { ..self, id, traditions: kept, members: @stayers(kept) + newcomers }
 }
 
 // Those who can't bear to keep only `kept` carry on exactly as before, under another name.

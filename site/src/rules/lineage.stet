@@ -27,6 +27,8 @@ pub fn ancestry(town: Town, club: Club) -> List<(Int, Merger)> {
 
 // What a club's founders used to do, and it doesn't.
 pub fn lapsed_traditions(club: Club) -> List<Tradition> {
+  claim every tradition: Tradition { result.has(tradition) == club.has_lapsed(tradition) }
+
   club.founders
     .flat_map(it => traditions.traditions_of(it))
     .filter(it => not club.traditions.has(it))

@@ -86,7 +86,7 @@ pub spec fn can_merge(first: Club, second: Club, rulings: Rulings) -> Bool {
     and is_firm_enough(first, second, rulings)
 }
 
-spec fn someone_stays(club: Club, kept: [Tradition]) -> Bool {
+pub spec fn someone_stays(club: Club, kept: [Tradition]) -> Bool {
   any member in club.members { not member.would_leave(kept) }
 }
 
@@ -241,14 +241,14 @@ fn regroup(
   (society, splinters)
 }
 
-fn bud(edit splinters: List<Club>, edit used: List<Name>, parent: Club, kept: [Tradition]) {
+pub fn bud(edit splinters: List<Club>, edit used: List<Name>, parent: Club, kept: [Tradition]) {
   splinter = parent.splinter(used.size, names.for_splinter(parent.name, used), kept) else return
   used.push(splinter.name)
   splinters.push(splinter)
 }
 
 // The one party that walks out of a club, or no party if everyone stays.
-spec fn walkout(club: Club, kept: [Tradition]) -> [[Person]] {
+pub spec fn walkout(club: Club, kept: [Tradition]) -> [[Person]] {
   party = club.members.filter(it => it.would_leave(kept))
   if party.is_empty() { [] } else { [party] }
 }
@@ -258,7 +258,7 @@ pub spec fn places_in(listed: [Club], person: Person) -> Int {
   listed.sum(club => club.members.count_of(person))
 }
 
-spec fn carries_on(splinter: Club, parent: Club) -> Bool {
+pub spec fn carries_on(splinter: Club, parent: Club) -> Bool {
   splinter.founders == parent.founders
     and splinter.traditions == parent.traditions
     and splinter.members.all(it => parent.members.has(it))

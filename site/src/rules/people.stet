@@ -26,6 +26,14 @@ pub fn Person.hearts_for(self, tradition: Tradition) -> Int {
   @attachments.sum(it => if @tradition(it) == tradition { it.hearts } else { 0 })
 }
 
+pub fn Person.cherishes(self, tradition: Tradition) -> Bool {
+  claim result == any attachment in @attachments {
+    tradition == Tradition { founder: @founder, matter: attachment.matter }
+  }
+
+  @attachments.any(it => @tradition(it) == tradition)
+}
+
 // The hearts that they lose in a club that keeps just these traditions.
 pub fn Person.loss(self, kept: [Tradition]) -> Int {
   @attachments.sum(it => if kept.has(@tradition(it)) { 0 } else { it.hearts })

@@ -5,7 +5,7 @@ import ./founders { Founder }
 import ./merger { Terms }
 import ./people { Attachment, Hearts, Person }
 import ./town { Motion, Town }
-import ./traditions { Matter, Topic }
+import ./traditions { Matter, Topic, Tradition }
 
 pub fn person(id: Int, founder: Founder, cares: [(Matter, Hearts)], tolerance: Size) -> Person {
   attachments = cares.map(((matter, hearts)) => Attachment { matter, hearts })
@@ -51,4 +51,32 @@ pub fn two_years() -> Town {
 
 fn motion(first: Int, second: Int, rulings: [(Topic, Ruling)]) -> Motion {
   Motion { first, second, terms: Terms { rulings: Map.of(rulings, it => it) } }
+}
+
+pub fn night(founder: Founder) -> Tradition { Tradition { founder, matter: :night } }
+
+// A club of all these people, in which the first three of their founders keep their nights, and the
+// first wins every other clash. Anyone who can't bear that is left out.
+pub fn amalgam(people: [Person]) -> Club {
+  var society = club(0, people.filter(it => it.founder == people[0].founder))
+  for person in people {
+    if society.founders.has(person.founder) { continue }
+    next = club(1, people.filter(it => it.founder == person.founder))
+    var rulings = Map.of(clashes.between(society, next), it => (it.topic, Ruling.first))
+    if society.founders.size < 3 { rulings[:night] = :both }
+    society = merger.merge(society, next, Terms { rulings }, []).society
+  }
+
+  society
+}
+
+// They meet on Tuesdays, Mondays and wet Saturdays, and Wednesdays have lapsed. Member 0 insists on
+// Tuesdays, and member 1 would only miss Mondays.
+pub fn three_nights() -> Club {
+  amalgam([
+    person(0, :beekeepers, [(:night, 3)], 2),
+    person(1, :bowlers, [(:night, 2)], 2),
+    person(2, :anglers, [], 0),
+    person(3, :ringers, [(:night, 1)], 2),
+  ])
 }

@@ -1,0 +1,153 @@
+// The other way to spend a year: a club brings back a lapsed tradition, and those who missed it
+// may come home.
+import ./clashes { max_per_topic }
+import ./clubs { Club }
+import ./merger { carries_on, places_in, someone_stays, walkout }
+import ./names { Name }
+import ./people { Person }
+import ./traditions { Tradition }
+
+pub data Plan { revived: Tradition, given_up: Tradition? = none }
+
+pub type Objection = not_lapsed | no_room | cant_be_given_up | deserted
+
+// `society` is `club` as it goes on, and `homecomers` are the clubs that ended by joining it.
+pub data Revival {
+  club: Club,
+  plan: Plan,
+  homecomers: List<Club>,
+  society: Club,
+  splinters: List<Club>,
+}
+
+// What the club has once the plan is carried.
+pub fn Plan.kept_by(self, club: Club) -> List<Tradition> {
+  claim every tradition: Tradition {
+    result.has(tradition)
+      == (tradition == @revived
+        or (club.traditions.has(tradition) and @given_up != some(tradition)))
+  }
+
+  // It comes after all that the club had, which stays in its order.
+  claim result == club.traditions.filter(it => @given_up != some(it)) + [@revived]
+
+  club.traditions.filter(it => @given_up != some(it)) + [@revived]
+}
+
+// The traditions of which one has to go to make room, or none of them if there's room already.
+pub fn choices(club: Club, revived: Tradition) -> List<Tradition> {
+  claim every tradition: Tradition {
+    result.has(tradition) == must_choose_among(club, revived, tradition)
+  }
+
+  claim result.is_empty() == has_room(club, revived)
+
+  rivals = club.traditions_on(revived.topic())
+  if rivals.size < max_per_topic { [] } else { rivals }
+}
+
+spec fn has_room(club: Club, revived: Tradition) -> Bool {
+  club.traditions.count(it => it.topic() == revived.topic()) < 3
+}
+
+spec fn must_choose_among(club: Club, revived: Tradition, rival: Tradition) -> Bool {
+  not has_room(club, revived) and club.traditions.has(rival) and rival.topic() == revived.topic()
+}
+
+pub spec fn can_revive(club: Club, plan: Plan) -> Bool {
+  club.founders.has(plan.revived.founder)
+    and not club.traditions.has(plan.revived)
+    and someone_stays(club, plan.kept_by(club))
+    and match plan.given_up {
+      none => has_room(club, plan.revived)
+      some(rival) => must_choose_among(club, plan.revived, rival)
+    }
+}
+
+// Why this plan can't be carried, if it can't.
+pub fn objection(club: Club, plan: Plan) -> Objection? {
+  claim (result is none) == can_revive(club, plan)
+
+  // The reason that's given is a true one.
+  claim match result {
+    none => true
+    some(:not_lapsed) => not club.has_lapsed(plan.revived)
+    some(:no_room) => plan.given_up is none and not has_room(club, plan.revived)
+    some(:cant_be_given_up) =>
+      plan.given_up is some(rival) and not must_choose_among(club, plan.revived, rival)
+    some(:deserted) => not someone_stays(club, plan.kept_by(club))
+  }
+
+  if not club.has_lapsed(plan.revived) { return :not_lapsed }
+  rivals = choices(club, plan.revived)
+  if plan.given_up is none and not rivals.is_empty() { return :no_room }
+  if plan.given_up is some(rival) and not rivals.has(rival) { return :cant_be_given_up }
+  if club.stayers(plan.kept_by(club)).is_empty() { :deserted } else { none }
+}
+
+pub fn comes_home(other: Club, revived: Tradition, kept: [Tradition]) -> Bool {
+  claim result
+    == ((any member in other.members { member.cherishes(revived) })
+      and every member in other.members { not member.would_leave(kept) })
+
+  other.members.any(it => it.cherishes(revived)) and other.leavers(kept).is_empty()
+}
+
+// `others` are the town's other clubs. `used` has the name of every club so far, and a club's id is
+// its place in that list.
+pub fn revive(club: Club, plan: Plan, others: [Club], used: [Name]) -> Revival {
+  spec left = plan.kept_by(club)
+
+  claim succeeds == can_revive(club, plan)
+  claim if succeeds { result.club == club and result.plan == plan }
+
+  // It keeps its name and its badge, and those who come home bring nothing with them.
+  claim if succeeds {
+    result.society.name == club.name
+      and result.society.founders == club.founders
+      and result.society.traditions == left
+  }
+
+  // A club comes home exactly when the rule says, and then all of it joins those who stay.
+  claim if succeeds {
+    result.homecomers == others.filter(it => comes_home(it, plan.revived, left))
+      and result.society.members
+        == club.members.filter(it => not it.would_leave(left))
+          + result.homecomers.flat_map(it => it.members)
+  }
+
+  // Nobody is lost or duplicated.
+  claim if succeeds {
+    every person: Person {
+      places_in([result.society] + result.splinters, person)
+        == club.members.count_of(person) + places_in(result.homecomers, person)
+    }
+  }
+
+  // Those who can't bear it form one splinter, with nobody else in it, and carry on as before.
+  claim if succeeds {
+    result.splinters.map(it => it.members) == walkout(club, left)
+      and result.splinters.all(it => carries_on(it, club))
+  }
+
+  // Nobody is driven out by what comes back, but only by giving up something that they cherish.
+  claim if succeeds {
+    every splinter in result.splinters {
+      every person in splinter.members { plan.given_up is some(lost) and person.cherishes(lost) }
+    }
+  }
+
+  // The new clubs take the next ids.
+  claim if succeeds {
+    every i, it in [result.society] + result.splinters { it.id == used.size + i }
+  }
+
+  if objection(club, plan) is some(reason) { fail reason }
+  kept = plan.kept_by(club)
+  homecomers = others.filter(it => comes_home(it, plan.revived, kept))
+  society = club.renewed(used.size, kept, homecomers.flat_map(it => it.members))
+
+  var taken = used + [club.name], splinters = List<Club>()
+  merger.bud(edit splinters, edit taken, club, kept)
+  Revival { club, plan, homecomers, society, splinters }
+}
