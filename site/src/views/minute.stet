@@ -11,7 +11,7 @@ pub view Minute(minute: Merger, year: Int) {
       <Seal founders={minute.society.founders}/>
       "{year}: The {minute.society.label()}"
     </h4>
-    <p>{@entry.union}</p>
+    <p>{@entry.opening}</p>
     if @entry.customs is some(customs) { <p class="novelties">{customs}</p> }
     if @entry.losses is some(losses) { <p>{losses}</p> }
     for i, dissent in @entry.dissent key i {

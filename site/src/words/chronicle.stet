@@ -7,11 +7,17 @@ import ../rules/traditions { Occasion }
 import ./english { listing }
 import ./wording
 
-pub data Entry { union: Text, customs: Text?, losses: Text?, dissent: List<Text> }
+pub data Entry {
+  opening: Text,
+  customs: Text?,
+  losses: Text?,
+  homecoming: Text? = none,
+  dissent: List<Text>,
+}
 
 pub fn entry(minute: Merger) -> Entry {
   Entry {
-    union: union(minute),
+    opening: union(minute),
     customs: new_customs(minute),
     losses: losses(minute),
     dissent: dissent(minute),
@@ -36,10 +42,14 @@ const circumstances: List<Text> = [
 
 fn union(minute: Merger) -> Text {
   society = minute.society
-  chair = committee.of(society)[0].holder
   circumstance = circumstances[society.id % circumstances.size]
   "The {minute.first.label()} and the {minute.second.label()} became the {society.label()}, {circumstance}."
-    + " They were to meet on {wording.nights(society)},"
+    + " {arrangements(society)}"
+}
+
+pub fn arrangements(society: Club) -> Text {
+  chair = committee.of(society)[0].holder
+  "They were to meet on {wording.nights(society)},"
     + " under {chair.name} as {wording.office_title(society, :chair)}."
 }
 
@@ -66,7 +76,9 @@ fn losses(minute: Merger) -> Text? {
 }
 
 fn dissent(minute: Merger) -> List<Text> {
-  if not minute.splinters.is_empty() { return minute.splinters.map(it => walkout(it, minute)) }
+  if not minute.splinters.is_empty() {
+    return minute.splinters.map(it => walkout(it, minute.society))
+  }
 
   dropped = minute.dropped()
   hurt = minute.society.members.count(person => dropped.any(it => person.hearts_for(it) > 0))
@@ -88,15 +100,15 @@ const sulks: List<Text> = [
   "took no raffle tickets",
 ]
 
-fn walkout(splinter: Club, minute: Merger) -> Text {
+pub fn walkout(splinter: Club, society: Club) -> Text {
   names = listing(splinter.members.map(it => it.name))
-  "{names} walked out to form the {splinter.label()}. {parting_words(splinter, minute)}"
+  "{names} walked out to form the {splinter.label()}. {parting_words(splinter, society)}"
 }
 
-// Its first member complains of the dearest thing that this very merger took from them.
-fn parting_words(splinter: Club, minute: Merger) -> Text {
+// Its first member complains of the dearest thing that this very motion took from them.
+fn parting_words(splinter: Club, society: Club) -> Text {
   person = splinter.members[0]
-  missed = person.grievances(minute.society.traditions)
+  missed = person.grievances(society.traditions)
   grievance = missed.first_where(it => splinter.traditions.has(it))
     else panic("they were content until something was dropped")
   thing = wording.keepsake(grievance)

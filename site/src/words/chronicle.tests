@@ -16,7 +16,7 @@ fn bees_and_bells(night: Ruling, title: Ruling, deed: Ruling) -> Entry {
 
 test "an entry has the union, the new customs, the losses and the sighs" {
   written = bees_and_bells(:both, :first, :second)
-  expect written.union
+  expect written.opening
     == "The Bee Keepers and the Bell Ringers became the Bee Ringers, after four hours"
       + " and two urns of tea. They were to meet on Tuesdays and Wednesdays by turns, under Member 1 as Hivemaster."
   expect written.customs
