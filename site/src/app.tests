@@ -23,7 +23,7 @@ test "a perfect game can be played from the first screen to the centenary" {
   set_time_limit(60s)
   tab = open_tab("/")
   perfect = shorthand.read_game(playing.perfect_game) else panic("it's a legal game")
-  for minute in perfect.minutes {
+  for minute in playing.mergers_of(perfect) {
     reenact(tab, minute)
     expect tab.count(css(".board .face")) == 51
   }
@@ -38,7 +38,7 @@ test "after ten years, clubs can still be looked at but not merged" {
   set_time_limit(60s)
   tab = open_tab("/")
   ended = playing.finished_game(11)
-  for minute in ended.minutes { reenact(tab, minute) }
+  for minute in playing.mergers_of(ended) { reenact(tab, minute) }
   expect tab.is_visible("The 10 years are up")
 
   propose(tab, ended.clubs[0].label(), ended.clubs[1].label())

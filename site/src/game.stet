@@ -5,28 +5,29 @@ import ./rules/clashes { Ruling }
 import ./rules/meeting { Meeting }
 import ./rules/merger { Side, Terms }
 import ./rules/record { Record }
+import ./rules/save { Save }
 import ./rules/shorthand
-import ./rules/town { Motion }
+import ./rules/town { MergerMotion, Motion }
 import ./rules/traditions { Topic }
 
 // This is Much Dwindling, where it's possible to keep everyone.
 const first_seed: u32 = 11
 
-live saved = storage.slot("game", Record { seed: first_seed }, on.outside_change: catch_up())
+live saved = storage.slot("game", Save { seed: first_seed }, on.outside_change: catch_up())
 
 // The motions that this tab has undone, with the next to be redone last.
 var undone: List<Motion> = []
 
 pub live can_redo = not @undone.is_empty()
 
-pub live so_far = @saved.value
-pub live town = @saved.value.replay()
-pub live in_shorthand = shorthand.write(@saved.value)
+pub live so_far = @saved.value.record()
+pub live town = @so_far.replay()
+pub live in_shorthand = shorthand.write(@so_far)
 
 // Every move leaves a sound record, so these last just until the next one. A tab that has a game
 // keeps it, even while what's stored can't be read.
 pub live has_begun_again = @saved.is_unreadable and @saved.found is none
-pub live damaged_from = @saved.value.damaged_from()
+pub live damaged_from = @so_far.damaged_from()
 
 // What lies on the desk beside the board.
 pub type Desk = clear | club(Int) | motion(Motion)
@@ -36,7 +37,7 @@ pub var desk = Desk.clear
 pub live meeting = meeting_on_desk()
 
 fn meeting_on_desk() -> Meeting? {
-  :motion(motion) = @desk else return none
+  :motion(:merger(motion)) = @desk else return none
   first = try @town.club(motion.first)
   Meeting { first, second: try @town.club(motion.second), terms: motion.terms }
 }
@@ -54,15 +55,15 @@ pub fn pick(club: Int) {
 }
 
 pub fn propose(first: Int, second: Int) {
-  @desk = :motion(Motion { first, second, terms: Terms {} })
+  @desk = :motion(:merger(MergerMotion { first, second, terms: Terms {} }))
 }
 
 pub fn rule(topic: Topic, ruling: Ruling) {
-  if edit @desk is :motion(motion) { motion.terms.rulings[topic] = ruling }
+  if edit @desk is :motion(:merger(motion)) { motion.terms.rulings[topic] = ruling }
 }
 
 pub fn name_after(side: Side) {
-  if edit @desk is :motion(motion) { motion.terms.named_after = side }
+  if edit @desk is :motion(:merger(motion)) { motion.terms.named_after = side }
 }
 
 pub fn carry() {
@@ -90,9 +91,11 @@ pub fn move_to_new_town(leaving: Record) {
 // there.
 fn make_move<E>(take chosen_for: Record, move: pure fn(edit Record) fails E) -> Bool fails E {
   was_made = @saved.change(it => {
-    is_same_game = it == chosen_for
-    if is_same_game { move(edit it) }
-    is_same_game
+    var record = it.record()
+    if record != chosen_for { return false }
+    move(edit record)
+    it = save.of(record)
+    true
   })
 
   if not was_made {

@@ -1,6 +1,5 @@
 // The rules prove what a record does. These check that the page saves, loads and links the right
 // one.
-import json
 import random
 import test_tabs { BrowserTab, css, open_tab, role }
 import ./rules/playing
@@ -165,7 +164,7 @@ test "New town doesn't throw away a game that was begun while it was asking abou
 fn sample_save(number: Int) -> Text {
   var record = playing.record_of(u32(11 + number / 3))
   record.motions.truncate(number % 3)
-  json.encode(record)
+  playing.saved(record)
 }
 
 test "a yes to New town throws away the game that was asked about, and never another" {
@@ -213,7 +212,7 @@ test "Undo and Redo in two tabs only ever show and save the years that were play
   var played = playing.record_of(11)
   played.motions.truncate(3)
   tabs = [open_tab("/"), open_tab("/")]
-  tabs[0].store(:local, "game", json.encode(played))
+  tabs[0].store(:local, "game", playing.saved(played))
   tabs[1].reload()
 
   // How many years there are, and how many more each tab could bring back.
@@ -234,7 +233,7 @@ test "Undo and Redo in two tabs only ever show and save the years that were play
     spare[1 - at] = 0
     expect years(tabs[at]).size == count and standing(tabs[0]) == standing(tabs[1])
     expect tabs[at].stored(:local, "game")
-      == json.encode(Record { seed: 11, motions: played.motions[..count] })
+      == playing.saved(Record { seed: 11, motions: played.motions[..count] })
   }
 }
 

@@ -16,7 +16,7 @@ test "everyone is drawn once, inside their own club's bubble" (seed: u32) {
 
 test "at a meeting, just those who would leave stand outside" (seed: u32, is_wide: Bool) {
   years = playing.random_game(seed)
-  for i, minute in playing.finished_game(seed).minutes {
+  for i, minute in playing.mergers_of(playing.finished_game(seed)) {
     before = at_large(years[i], if is_wide { bubbles.wide_field } else { bubbles.tall_field })
     scene = in_meeting(before, Meeting {
       first: minute.first,

@@ -1,20 +1,20 @@
 // Looking back through the minutes, from a club or from a person.
+import ./business { Business }
 import ./clubs { Club }
 import ./committee { Office }
-import ./merger { Merger }
 import ./people { Person }
 import ./town { Town, first_year }
 import ./traditions { Tradition }
 
-// The mergers that led to this club, with their years, oldest first.
-pub fn ancestry(town: Town, club: Club) -> List<(Int, Merger)> {
-  var wanted: List<Int> = [club.id], found = List<(Int, Merger)>()
+// The mergers and revivals that led to this club, with their years, oldest first.
+pub fn ancestry(town: Town, club: Club) -> List<(Int, Business)> {
+  var wanted: List<Int> = [club.id], found = List<(Int, Business)>()
   for i, minute in reverse town.minutes {
     offspring = minute.successors().filter(it => wanted.has(it.id))
     if offspring.is_empty() { continue }
 
     found.insert(0, (first_year + i, minute))
-    for parent in [minute.first, minute.second] {
+    for parent in minute.parties() {
       // A splinter descends only from the club that its members came from.
       if offspring.any(child => child.members.any(it => parent.members.has(it))) {
         wanted.push(parent.id)

@@ -4,7 +4,8 @@ import crc
 import json
 import ./founders { Founder }
 import ./founding
-import ./record { Record }
+import ./playing
+import ./save { Save }
 import ./shorthand
 import ./town { Town }
 import ./traditions { Occasion }
@@ -75,6 +76,23 @@ test "an old link to the last town of all ends as it did" {
 test "an old save loads as it did" {
   rulings = `[["night","first"],["title","both"],[{"part":["initiation","deed"]},"first"]]`
   motion = `{"first":1,"second":2,"terms":{"rulings":` + rulings + `,"named_after":"second"}}`
-  played = json.decode<Record>(`{"seed":11,"motions":[` + motion + `]}`).replay()
-  expect standings(played)[6..] == ["8 Bell Keepers: 12", "9 Real Bell Ringers: 1"]
+  text = `{"seed":11,"motions":[` + motion + `]}`
+  record = json.decode<Save>(text).record()
+  expect standings(record.replay())[6..] == ["8 Bell Keepers: 12", "9 Real Bell Ringers: 1"]
+  expect json.encode(save.of(record)) == text
+}
+
+// These two are what the first release with revivals gave.
+test "a revival's link and its save mean what they did" {
+  played = read_link("n18-11-1.2.ffbf-8.r.cn")
+  expect standings(played)[6..] == ["10 Bee Ringers: 13"]
+
+  revival = `{"revival":{"club":8,"plan":{"revived":{"founder":"ringers","matter":"night"}}}}`
+  loaded = json.decode<Save>(`{"seed":11,"motions":[` + revival + `]}`).record()
+  expect loaded.motions == [playing.motion_of(played.minutes[1])]
+}
+
+test "each founder and each matter keeps its letter" {
+  expect Founder.all.map(it => "{Char(shorthand.founder_letter(it))}").join("") == "abcdefghijkl"
+  expect traditions.matters.map(it => "{Char(shorthand.matter_letter(it))}").join("") == "ntcid"
 }

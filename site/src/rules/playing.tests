@@ -1,23 +1,29 @@
 // Plays whole games for other tests.
-import random
+import json
+import random { Rng }
+import ./business { Business }
 import ./clashes { Ruling, Rulings }
 import ./founding
-import ./merger { Side, Terms }
+import ./lineage
+import ./merger { Merger, Side, Terms }
 import ./record { Record }
-import ./town { Motion, Town }
+import ./revival { Plan }
+import ./save
+import ./shorthand
+import ./town { MergerMotion, Motion, RevivalMotion, Town }
 
 // The town at the start, and after each year of a game that's played at random.
-pub fn random_game(seed: u32) -> List<Town> {
+pub fn random_game(seed: u32, revives: Bool = false) -> List<Town> {
   var rng = random.new(seed), current = founding.found(seed)
   var years: List<Town> = [current]
   for _ in 0..100 {
     if current.is_settled() { break }
-    pair = rng.sample(current.clubs, 2)
-    agenda = clashes.between(pair[0], pair[1])
-    var rulings = Map.of(agenda, it => (it.topic, Ruling.all[rng.below(2)]))
-    if rng.choice(agenda) is some(clash) { rulings[clash.topic] = :both }
-    terms = Terms { rulings, named_after: Side.all[rng.below(2)] }
-    motion = Motion { first: pair[0].id, second: pair[1].id, terms }
+    motion = if revives and rng.below(3) > 0 {
+      random_revival(edit rng, current) else continue
+    } else {
+      random_merger(edit rng, current)
+    }
+
     current.carry(motion) catch _ { continue }
     years.push(current)
   }
@@ -25,16 +31,50 @@ pub fn random_game(seed: u32) -> List<Town> {
   years
 }
 
-pub fn finished_game(seed: u32) -> Town { random_game(seed).last() else panic("it has a start") }
+fn random_merger(edit rng: Rng, current: Town) -> Motion {
+  pair = rng.sample(current.clubs, 2)
+  agenda = clashes.between(pair[0], pair[1])
+  var rulings = Map.of(agenda, it => (it.topic, Ruling.all[rng.below(2)]))
 
-pub fn record_of(seed: u32) -> Record {
-  var record = Record { seed }
-  for minute in finished_game(seed).minutes {
-    record.add(Motion { first: minute.first.id, second: minute.second.id, terms: minute.terms })
-  }
-
-  record
+  if rng.choice(agenda) is some(clash) { rulings[clash.topic] = :both }
+  terms = Terms { rulings, named_after: Side.all[rng.below(2)] }
+  :merger(MergerMotion { first: pair[0].id, second: pair[1].id, terms })
 }
+
+// Something has to be given up only rarely, so a chance of that is never missed.
+fn random_revival(edit rng: Rng, current: Town) -> Motion? {
+  club = current.clubs[rng.below(current.clubs.size)]
+  lapsed = lineage.lapsed_traditions(club)
+  crowded = lapsed.filter(it => not revival.choices(club, it).is_empty())
+  revived = try rng.choice(if crowded.is_empty() { lapsed } else { crowded })
+  plan = Plan { revived, given_up: rng.choice(revival.choices(club, revived)) }
+  :revival(RevivalMotion { club: club.id, plan })
+}
+
+pub fn finished_game(seed: u32, revives: Bool = false) -> Town {
+  random_game(seed, revives: revives).last() else panic("it has a start")
+}
+
+pub fn mergers_of(played: Town) -> List<Merger> {
+  played.minutes.filter_map(minute => if minute is :merger(it) { some(it) } else { none })
+}
+
+pub fn record_of(seed: u32, revives: Bool = false) -> Record {
+  Record { seed, motions: finished_game(seed, revives: revives).minutes.map(motion_of) }
+}
+
+pub fn motion_of(minute: Business) -> Motion {
+  match minute {
+    :merger(it) =>
+      :merger(MergerMotion { first: it.first.id, second: it.second.id, terms: it.terms })
+    :revival(it) => :revival(RevivalMotion { club: it.club.id, plan: it.plan })
+  }
+}
+
+pub fn town_at(link: Str) -> Town { shorthand.read_game(link) else panic("it's a legal game") }
+
+// What the browser would keep of this game.
+pub fn saved(record: Record) -> Text { json.encode(save.of(record)) }
 
 // The shorthand of a game that keeps all of Much Dwindling together.
 pub const perfect_game =

@@ -1,10 +1,8 @@
 // All that has to be kept of a game: the town's number, and the motions that were carried.
-import json { Json }
 import ./founding
 import ./town { Motion, Town }
 
 pub data Record { seed: u32, motions: List<Motion> = [] }
-Record is Json
 
 // A record can be edited by hand, so it's only believed as far as its first impossible motion.
 pub fn Record.replay(self) -> Town {
@@ -72,13 +70,6 @@ pub fn Record.rescind(edit self) {
   claim identical(@motions, (old @motions)[..max(0, (old self).replay().minutes.size - 1)])
 
   @motions.truncate(max(0, @replay().minutes.size - 1))
-}
-
-// What's saved is what's loaded.
-pub proof fn a_save_loads(record: Record) {
-  claim identical(json.try_decode<Record>(json.encode(record)), some(record))
-
-  maps_go_by_entries()
 }
 
 // Saving a motion gives just the town that carrying it would, even if the record was damaged.

@@ -1,5 +1,6 @@
 // What it is for two games to be the same. A link holds only the rulings on matters in dispute,
 // while a save could hold others too, so this shows that those others make no difference.
+import ./business { Business }
 import ./clashes { Rulings }
 import ./clubs { Club }
 import ./merger { Merger, Terms }
@@ -12,7 +13,15 @@ pub spec fn is_same_game(one: Town, other: Town) -> Bool {
     and one.founding == other.founding
     and one.clubs == other.clubs
     and one.minutes.size == other.minutes.size
-    and every year, minute in one.minutes { is_same_merger(minute, other.minutes[year]) }
+    and every year, minute in one.minutes { is_same_minute(minute, other.minutes[year]) }
+}
+
+pub spec fn is_same_minute(one: Business, other: Business) -> Bool {
+  match (one, other) {
+    (:merger(ours), :merger(theirs)) => is_same_merger(ours, theirs)
+    (:revival(ours), :revival(theirs)) => ours == theirs
+    else => false
+  }
 }
 
 pub spec fn is_same_merger(one: Merger, other: Merger) -> Bool {
@@ -30,10 +39,14 @@ pub spec fn are_same_terms(first: Club, second: Club, one: Terms, other: Terms) 
 }
 
 // The motion that this minute records.
-pub spec fn is_motion_of(motion: Motion, minute: Merger) -> Bool {
-  motion.first == minute.first.id
-    and motion.second == minute.second.id
-    and are_same_terms(minute.first, minute.second, motion.terms, minute.terms)
+pub spec fn is_motion_of(motion: Motion, minute: Business) -> Bool {
+  match (motion, minute) {
+    (:merger(asked), :merger(done)) => asked.first == done.first.id
+      and asked.second == done.second.id
+      and are_same_terms(done.first, done.second, asked.terms, done.terms)
+    (:revival(asked), :revival(done)) => asked.club == done.club.id and asked.plan == done.plan
+    else => false
+  }
 }
 
 proof fn same_terms_keep_the_same(first: Club, second: Club, one: Terms, other: Terms) {
@@ -76,27 +89,31 @@ pub proof fn same_games_stay_the_same(
   claim follower.allows(motion)
   claim if follower.after(motion) is some(followed) { is_same_game(followed, next) }
 
-  minute = next.minutes[model.minutes.size]
-  same_terms_keep_the_same(minute.first, minute.second, motion.terms, carried.terms)
   flat_map_same(
     follower.minutes,
-    it => [it.society] + it.splinters,
+    it => [it.society()] + it.splinters(),
     model.minutes,
-    it => [it.society] + it.splinters,
+    it => [it.society()] + it.splinters(),
   )
   prove follower.used_names() == model.used_names()
-  same_terms_merge_the_same(
-    minute.first,
-    minute.second,
-    motion.terms,
-    carried.terms,
-    model.used_names(),
-  )
 
-  if follower.after(motion) is some(followed) {
-    latest = followed.minutes[model.minutes.size]
-    prove latest.first == minute.first and latest.second == minute.second
-    prove is_same_merger(latest, minute)
-    prove followed.clubs == next.clubs
+  if next.minutes[model.minutes.size] is :merger(minute)
+      and motion is :merger(ours)
+      and carried is :merger(theirs) {
+    same_terms_keep_the_same(minute.first, minute.second, ours.terms, theirs.terms)
+    same_terms_merge_the_same(
+      minute.first,
+      minute.second,
+      ours.terms,
+      theirs.terms,
+      model.used_names(),
+    )
+
+    if follower.after(motion) is some(followed)
+        and followed.minutes[model.minutes.size] is :merger(latest) {
+      prove latest.first == minute.first and latest.second == minute.second
+      prove is_same_merger(latest, minute)
+      prove followed.clubs == next.clubs
+    }
   }
 }

@@ -4,7 +4,7 @@ import ./clubs { Club }
 import ./founders { Founder }
 import ./merger { Terms }
 import ./people { Attachment, Hearts, Person }
-import ./town { Motion, Town }
+import ./town { MergerMotion, Motion, Town }
 import ./traditions { Matter, Topic, Tradition }
 
 pub fn person(id: Int, founder: Founder, cares: [(Matter, Hearts)], tolerance: Size) -> Person {
@@ -50,7 +50,7 @@ pub fn two_years() -> Town {
 }
 
 fn motion(first: Int, second: Int, rulings: [(Topic, Ruling)]) -> Motion {
-  Motion { first, second, terms: Terms { rulings: Map.of(rulings, it => it) } }
+  :merger(MergerMotion { first, second, terms: Terms { rulings: Map.of(rulings, it => it) } })
 }
 
 pub fn night(founder: Founder) -> Tradition { Tradition { founder, matter: :night } }

@@ -1,15 +1,20 @@
 // A whole game in a few characters, for a link. It's the town's number and then each motion, as in
-// "11-1.2.ffbf". A motion has two ids, and then a letter for the name and one for each clash.
-// A link has that in an envelope.
+// "11-1.2.ffbf". A merger has two ids, and then a letter for the name and one for each clash. A
+// revival, such as "8.r.cn", has an id and an r, and then two letters for what's revived and two
+// for anything that's given up. A link has all that in an envelope.
+import ./business { Business }
 import ./clashes { Ruling }
 import ./clubs { Club }
 import ./envelope
+import ./founders { Founder }
 import ./founding
 import ./merger { Merger, Side, Terms }
 import ./record { Record }
+import ./revival { Plan, Revival }
 import ./sameness { is_motion_of, is_same_game }
-import ./spelling { are_spelled, ends_with, letters_for, word_for }
-import ./town { Motion, Town }
+import ./spelling { are_spelled, ends_with, letters_for, letters_of, word_for }
+import ./town { MergerMotion, Motion, RevivalMotion, Town, is_in_order }
+import ./traditions { Matter, Tradition }
 
 // A game's link is never refused, and gives the same town as the game, with the same minutes.
 pub proof fn a_link_gives_the_same_town(record: Record) {
@@ -72,9 +77,29 @@ fn spell_out(record: Record) -> Text {
   (["{record.seed}"] + words).join("-")
 }
 
-fn write_motion(minute: Merger) -> Text {
-  proved require merger.is_all_settled(minute.first, minute.second, minute.terms.rulings)
+fn write_motion(minute: Business) -> Text {
+  proved require is_in_order(minute)
   claim result == word_for(minute)
+  claim never panics
+
+  match minute {
+    :merger(it) => write_merger(it)
+    :revival(it) => "{it.club.id}.r.{write_plan(it.plan)}"
+  }
+}
+
+fn write_plan(plan: Plan) -> Text {
+  given_up = plan.given_up else return write_tradition(plan.revived)
+  write_tradition(plan.revived) + write_tradition(given_up)
+}
+
+fn write_tradition(tradition: Tradition) -> Text {
+  "{Char(founder_letter(tradition.founder))}{Char(matter_letter(tradition.matter))}"
+}
+
+fn write_merger(minute: Merger) -> Text {
+  proved require merger.is_all_settled(minute.first, minute.second, minute.terms.rulings)
+  claim result == word_for(:merger(minute))
   claim never panics
 
   var word = "{minute.first.id}.{minute.second.id}.{Char(side_letter(minute.terms.named_after))}"
@@ -143,18 +168,53 @@ spec fn keeps_up(follower: Town?, model: Town?) -> Bool {
 
 fn read_motion(word: Str, played: Town) -> Motion? {
   claim every minute: Merger {
-    if word == word_for(minute)
+    if word == word_for(:merger(minute))
         and played.clubs.has(minute.first)
         and played.clubs.has(minute.second)
         and merger.is_all_settled(minute.first, minute.second, minute.terms.rulings) {
-      result is some(motion) and is_motion_of(motion, minute)
+      result is some(motion) and is_motion_of(motion, :merger(minute))
+    }
+  }
+
+  claim every minute: Revival {
+    if word == word_for(:revival(minute)) {
+      result is some(motion) and is_motion_of(motion, :revival(minute))
     }
   }
 
   [first_id, second_id, letters] = word.split('.').list() else return none
+  if second_id == "r" {
+    return :revival(RevivalMotion { club: try first_id.to_int(), plan: try read_plan(letters) })
+  }
+
   (first, second) =
     (try played.club(try first_id.to_int()), try played.club(try second_id.to_int()))
-  Motion { first: first.id, second: second.id, terms: try read_terms(letters, first, second) }
+  terms = try read_terms(letters, first, second)
+  :merger(MergerMotion { first: first.id, second: second.id, terms })
+}
+
+fn read_plan(letters: Str) -> Plan? {
+  claim every plan: Plan {
+    if letters == letters_of(plan) { result == some(plan) }
+  }
+
+  if letters.size != 2 and letters.size != 4 { return none }
+  revived = try read_tradition(letters[0], letters[1])
+  if letters.size == 2 { return Plan { revived } }
+  Plan { revived, given_up: some(try read_tradition(letters[2], letters[3])) }
+}
+
+fn read_tradition(founder: u8, matter: u8) -> Tradition? {
+  claim every it: Tradition {
+    if founder == founder_letter(it.founder) and matter == matter_letter(it.matter) {
+      result == some(it)
+    }
+  }
+
+  Tradition {
+    founder: try Founder.all.first_where(it => founder_letter(it) == founder),
+    matter: try traditions.matters.first_where(it => matter_letter(it) == matter),
+  }
 }
 
 fn read_terms(letters: Str, first: Club, second: Club) -> Terms? {
@@ -192,4 +252,27 @@ pub table ruling_letter(ruling: Ruling) -> Ascii {
   :first  => 'f'
   :second => 's'
   :both   => 'b'
+}
+
+pub table founder_letter(founder: Founder) -> Ascii {
+  :bowlers    => 'a'
+  :beekeepers => 'b'
+  :ringers    => 'c'
+  :anglers    => 'd'
+  :dancers    => 'e'
+  :players    => 'f'
+  :swimmers   => 'g'
+  :growers    => 'h'
+  :gazers     => 'i'
+  :bandsmen   => 'j'
+  :masters    => 'k'
+  :fanciers   => 'l'
+}
+
+pub table matter_letter(matter: Matter) -> Ascii {
+  :night               => 'n'
+  :title               => 't'
+  :custom(:club_night) => 'c'
+  :custom(:initiation) => 'i'
+  :custom(:dinner)     => 'd'
 }

@@ -1,14 +1,16 @@
 import ./playing
 
-test "a game reads back from its shorthand" (seed: u32) {
-  expect read_game(write(playing.record_of(seed))) == playing.finished_game(seed)
+test "a game reads back from its shorthand" (seed: u32, revives: Bool) {
+  expect read_game(write(playing.record_of(seed, revives: revives)))
+    == playing.finished_game(seed, revives: revives)
 }
 
 test "a ruling that was never needed is left out of a link, and changes nothing" (seed: u32) {
   var record = playing.record_of(seed)
-  for i, minute in record.replay().minutes {
+  for i, minute in playing.mergers_of(record.replay()) {
     for topic in minute.society.traditions.map(it => it.topic()) {
-      if not minute.terms.rulings.has(topic) { record.motions[i].terms.rulings[topic] = :second }
+      if minute.terms.rulings.has(topic) { continue }
+      if edit record.motions[i] is :merger(motion) { motion.terms.rulings[topic] = :second }
     }
   }
 
@@ -37,5 +39,14 @@ test "a link is read only if its envelope gives its true length" {
   expect read_game("n11-11-1.2.ffbf") == read_game("11-1.2.ffbf")
   for text in ["n", "n11", "n11-", "n11-11", "n2-11-1.2.ffbf", "n-11", "n6-n2-11"] {
     expect read_game(text) is none
+  }
+}
+
+test "a link to a revival that's mangled or against the rules isn't read" {
+  for word in [
+    "8.r", "8.r.", "8.r.c", "8.r.cnb", "8.r.cnbnb", "8.r.zn", "8.r.cz", "8.r.cnzz", "8.r.é",
+    "r.r.cn", "1.r.cn", "9.r.cn", "8.r.an", "8.r.bn", "8.r.cnbn",
+  ] {
+    expect read_game("11-1.2.ffbf-{word}") is none
   }
 }

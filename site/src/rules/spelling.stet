@@ -1,19 +1,34 @@
 // What a link should say inside its envelope, for the proofs in shorthand.stet. None of this is
 // ever run.
+import ./business { Business }
 import ./clashes
 import ./founding
 import ./merger { Merger }
 import ./record { Record }
-import ./shorthand { ruling_letter, side_letter }
-import ./town { Motion, Town }
+import ./revival { Plan }
+import ./shorthand { founder_letter, matter_letter, ruling_letter, side_letter }
+import ./town { Motion, Town, is_in_order }
+import ./traditions { Tradition }
 
-pub spec fn link(seed: u32, minutes: [Merger]) -> [u8] {
+pub spec fn link(seed: u32, minutes: [Business]) -> [u8] {
   ([signed_decimal(seed)] + minutes.map(word_for)).join("-")
 }
 
-pub spec fn word_for(minute: Merger) -> [u8] {
-  ids = signed_decimal(minute.first.id) + "." + signed_decimal(minute.second.id)
-  ids + "." + letters_for(minute)
+pub spec fn word_for(minute: Business) -> [u8] {
+  match minute {
+    :merger(it) =>
+      signed_decimal(it.first.id) + "." + signed_decimal(it.second.id) + "." + letters_for(it)
+    :revival(it) => signed_decimal(it.club.id) + "." + "r" + "." + letters_of(it.plan)
+  }
+}
+
+pub spec fn letters_of(plan: Plan) -> [u8] {
+  given_up = plan.given_up else return initials(plan.revived)
+  initials(plan.revived) + initials(given_up)
+}
+
+spec fn initials(tradition: Tradition) -> [u8] {
+  [u8(founder_letter(tradition.founder)), u8(matter_letter(tradition.matter))]
 }
 
 pub spec fn letters_for(minute: Merger) -> [u8] {
@@ -53,8 +68,8 @@ pub proof fn link_spells_the_record(text: [u8], record: Record, town: Town) {
 }
 
 // No word has a dash in it, since no id is negative.
-proof fn link_comes_apart(seed: u32, minutes: [Merger]) {
-  require minutes.all(it => it.first.id >= 0 and it.second.id >= 0)
+proof fn link_comes_apart(seed: u32, minutes: [Business]) {
+  require minutes.all(it => is_in_order(it))
   claim link(seed, minutes).parts('-') == [signed_decimal(seed)] + minutes.map(word_for)
 
   if minutes.last() is some(last) {

@@ -1,27 +1,31 @@
 // A town's clubs, and the minutes of how they came to be.
+import ./business { Business }
 import ./clubs { Club }
 import ./lists { filter_drops_two }
 import ./founders { Founder }
 import ./merger { Merger, Terms, places_in }
 import ./names { Name }
 import ./people { Person }
+import ./revival { Plan, Revival }
 import ./traditions { Occasion, Tradition }
 
 pub const first_year = 1927
-pub const max_mergers = 10
+pub const max_years = 10
 pub const centenary_year = first_year + 100
 
-// A proposal to merge the clubs that have these ids.
-pub data Motion { first: Int, second: Int, terms: Terms }
+// A proposal for the year, which names its clubs by their ids.
+pub type Motion = merger(MergerMotion) | revival(RevivalMotion)
+pub data MergerMotion { first: Int, second: Int, terms: Terms }
+pub data RevivalMotion { club: Int, plan: Plan }
 
-pub type OutOfOrder = no_years_left | no_such_club | same_club
+pub type OutOfOrder = no_years_left | no_such_club | same_club | already_united
 
 pub type Town {
   pub readonly name: Text,
   pub readonly founding: List<Club>,
   pub readonly clubs: List<Club>,
-  // There's one merger for each year that has passed.
-  pub readonly minutes: List<Merger>,
+  // There's one minute for each year that has passed.
+  pub readonly minutes: List<Business>,
 }
   // Everyone is on the rolls exactly as often as they were at the start.
   claim every person: Person { places_in(@clubs, person) == places_in(@founding, person) }
@@ -35,21 +39,28 @@ pub type Town {
   claim every i, club in every_club(@founding, @minutes) { club.id == i }
   claim @clubs.all_distinct(club => club.id)
   claim every club in @clubs { every_club(@founding, @minutes).has(club) }
-  claim every minute in @minutes { minute.first.id >= 0 and minute.second.id >= 0 }
-  claim every minute in @minutes {
-    merger.is_all_settled(minute.first, minute.second, minute.terms.rulings)
-  }
+  claim every minute in @minutes { is_in_order(minute) }
   // No club can trace itself, or a custom, to a founder that the town never had.
   claim every club in @clubs {
     every founder in club.founders { was_founded(@founding, founder) }
   }
 
+// What a link needs of a minute, in order to spell it.
+pub spec fn is_in_order(minute: Business) -> Bool {
+  match minute {
+    :merger(it) => it.first.id >= 0
+      and it.second.id >= 0
+      and merger.is_all_settled(it.first, it.second, it.terms.rulings)
+    :revival(it) => it.club.id >= 0
+  }
+}
+
 spec fn was_founded(founding: [Club], founder: Founder) -> Bool {
   founding.any(club => club.founders.has(founder))
 }
 
-spec fn every_club(founding: [Club], minutes: [Merger]) -> [Club] {
-  founding + minutes.flat_map(minute => [minute.society] + minute.splinters)
+spec fn every_club(founding: [Club], minutes: [Business]) -> [Club] {
+  founding + minutes.flat_map(minute => [minute.society()] + minute.splinters())
 }
 
 pub spec fn roll(listed: [Club]) -> [Person] { listed.flat_map(club => club.members) }
@@ -85,8 +96,15 @@ pub fn Town.new(name: Str, founding: [Club]) -> Town {
   Town { name, founding, clubs: founding, minutes: [] }
 }
 
-// There's a year left, and the motion names two of today's clubs, on terms that they can accept.
 pub spec fn Town.allows(self, motion: Motion) -> Bool {
+  match motion {
+    :merger(it) => @allows_merger(it)
+    :revival(it) => @allows_revival(it)
+  }
+}
+
+// There's a year left, and the motion names two of today's clubs, on terms that they can accept.
+spec fn Town.allows_merger(self, motion: MergerMotion) -> Bool {
   @minutes.size < 10 and motion.first != motion.second and any first in @clubs {
     any second in @clubs {
       first.id == motion.first
@@ -96,14 +114,29 @@ pub spec fn Town.allows(self, motion: Motion) -> Bool {
   }
 }
 
-// There's one more minute, which is the merger of the two clubs named. Its clubs take their place,
-// and nothing else changes.
+// The game isn't over, and the motion names one of today's clubs, with a plan that it can accept.
+spec fn Town.allows_revival(self, motion: RevivalMotion) -> Bool {
+  @minutes.size < 10 and @clubs.size >= 2 and any club in @clubs {
+    club.id == motion.club and revival.can_revive(club, motion.plan)
+  }
+}
+
+// There's one more minute, which is what the motion asked for. Its clubs take the place of those
+// that ended, and nothing else changes.
 pub spec fn Town.follows(self, before: Town, motion: Motion) -> Bool {
   minute = @minutes.last() else return false
   @name == before.name
     and @founding == before.founding
     and identical(@minutes, before.minutes + [minute])
-    and before.clubs.has(minute.first)
+    and match (motion, minute) {
+      (:merger(asked), :merger(done)) => @follows_merger(before, asked, done)
+      (:revival(asked), :revival(done)) => @follows_revival(before, asked, done)
+      else => false
+    }
+}
+
+spec fn Town.follows_merger(self, before: Town, motion: MergerMotion, minute: Merger) -> Bool {
+  before.clubs.has(minute.first)
     and minute.first.id == motion.first
     and before.clubs.has(minute.second)
     and minute.second.id == motion.second
@@ -116,17 +149,39 @@ pub spec fn Town.follows(self, before: Town, motion: Motion) -> Bool {
         + minute.splinters
 }
 
+spec fn Town.follows_revival(self, before: Town, motion: RevivalMotion, minute: Revival) -> Bool {
+  others = before.clubs.filter(it => it.id != motion.club)
+  before.clubs.has(minute.club)
+    and minute.club.id == motion.club
+    and before.used_names() returns _
+    and revival.revive(minute.club, motion.plan, others, before.used_names()) returns revived
+    and minute == revived
+    and @clubs
+      == others.filter(it => not minute.homecomers.has(it)) + [minute.society] + minute.splinters
+}
+
 pub fn Town.carry(edit self, motion: Motion) {
   claim succeeds == (old self).allows(motion)
   claim if fails { identical(self, old self) }
   claim if succeeds { @follows(old self, motion) }
+
+  match motion {
+    :merger(it) => @carry_merger(it)
+    :revival(it) => @carry_revival(it)
+  }
+}
+
+fn Town.carry_merger(edit self, motion: MergerMotion) {
+  claim succeeds == (old self).allows_merger(motion)
+  claim if fails { identical(self, old self) }
+  claim if succeeds { @follows(old self, :merger(motion)) }
 
   // The clubs that weren't party to the motion go on just as they were.
   claim every club in old @clubs {
     club.id == motion.first or club.id == motion.second or @clubs.has(club)
   }
 
-  if @minutes.size >= max_mergers { fail OutOfOrder.no_years_left }
+  if @minutes.size >= max_years { fail OutOfOrder.no_years_left }
   first = @clubs.find_where(it => it.id == motion.first) else fail OutOfOrder.no_such_club
   second = @clubs.find_where(it => it.id == motion.second) else fail OutOfOrder.no_such_club
   if first == second { fail OutOfOrder.same_club }
@@ -141,13 +196,28 @@ pub fn Town.carry(edit self, motion: Motion) {
   @clubs.remove(max(first, second))
   @clubs.remove(min(first, second))
   @clubs.append(minute.successors())
-  prove every_club(@founding, @minutes + [minute])
+  prove every_club(@founding, @minutes + [:merger(minute)])
     == every_club(@founding, @minutes) + ([minute.society] + minute.splinters)
   prove every i, club in [minute.society] + minute.splinters {
     club.id == every_club(@founding, @minutes).size + i
   }
 
-  @minutes.push(minute)
+  @minutes.push(:merger(minute))
+}
+
+fn Town.carry_revival(edit self, motion: RevivalMotion) {
+  claim succeeds == (old self).allows_revival(motion)
+  claim if fails { identical(self, old self) }
+  claim if succeeds { @follows(old self, :revival(motion)) }
+
+  if @minutes.size >= max_years { fail OutOfOrder.no_years_left }
+  if @clubs.size == 1 { fail OutOfOrder.already_united }
+  club = @club(motion.club) else fail OutOfOrder.no_such_club
+
+  others = @clubs_besides(motion.club)
+  minute = revival.revive(club, motion.plan, others, @used_names())
+  @clubs = others.filter(it => not minute.homecomers.has(it)) + [minute.society] + minute.splinters
+  @minutes.push(:revival(minute))
 }
 
 // The town a year on, or none if the motion is refused.
@@ -176,7 +246,7 @@ pub fn Town.is_settled(self) -> Bool {
   claim every motion: Motion { not (result and @allows(motion)) }
   claim result or (@clubs.size >= 2 and @minutes.size < 10)
 
-  @clubs.size <= 1 or @minutes.size >= max_mergers
+  @clubs.size <= 1 or @minutes.size >= max_years
 }
 
 // The register and the family tree rely on each person's id being their place here.
@@ -196,6 +266,8 @@ pub fn Town.club(self, id: Int) -> Club? {
 
   @clubs.first_where(it => it.id == id)
 }
+
+pub fn Town.clubs_besides(self, id: Int) -> List<Club> { @clubs.filter(it => it.id != id) }
 
 // Look for someone by their number, and you find them in exactly one club.
 pub proof fn everyone_has_one_club(town: Town, id: Int) {
@@ -258,11 +330,12 @@ pub fn Town.largest(self) -> Club {
     else panic("a town always has a club")
 }
 
-// The clubs that there were at the start, and after each merger.
+// The clubs that there were at the start, and after each year.
 pub fn Town.clubs_by_year(self) -> List<List<Club>> {
   var years: List<List<Club>> = [@founding], current = @founding
   for minute in @minutes {
-    current.retain(club => club.id != minute.first.id and club.id != minute.second.id)
+    ended = minute.parties().map(club => club.id)
+    current.retain(club => not ended.has(club.id))
     current.append(minute.successors())
     years.push(current)
   }

@@ -3,10 +3,10 @@ import icons { Icon }
 import widgets/dialog
 import ../game
 import ../rules/record { Record }
-import ../rules/town { max_mergers }
+import ../rules/town { max_years }
 
 pub view Masthead() {
-  live years_left = max_mergers - game.town.minutes.size
+  live years_left = max_years - game.town.minutes.size
 
   <header class="masthead">
     <h1>"The Amalgamated Society " <small>"of {game.town.name}"</small></h1>

@@ -1,6 +1,6 @@
 // What the desk shows between meetings: what to do next, and what has been done.
 import ../game
-import ../rules/town { first_year, max_mergers }
+import ../rules/town { first_year, max_years }
 import ../words/history
 import ./badge { Badge }
 import ./minute { Minute }
@@ -28,7 +28,7 @@ view Introduction() {
   </header>
   <p>
     "The bowlers, the beekeepers and the bell ringers are all dwindling, and so is everyone else."
-    " You have {max_mergers} years to get the town's {game.town.census().size} members into one society."
+    " You have {max_years} years to get the town's {game.town.census().size} members into one society."
   </p>
   <p class="prompt">"Pick two bubbles, or drag one onto another."</p>
   <section>
@@ -70,7 +70,7 @@ view Adjournment() {
       if game.town.clubs.size == 1 {
         "There is nobody left to merge with"
       } else {
-        "The {max_mergers} years are up"
+        "The {max_years} years are up"
       }
     </p>
     <h2>{@verdict.title}</h2>

@@ -36,7 +36,7 @@ test "each splinter gives its reason" {
 }
 
 test "every walkout in a game is written up by name" (seed: u32) {
-  for minute in playing.finished_game(seed).minutes {
+  for minute in playing.mergers_of(playing.finished_game(seed)) {
     dissent = entry(minute).dissent.join(" ")
     for person in minute.first.members + minute.second.members {
       expect dissent.contains(person.name) == minute.leavers().has(person)
@@ -47,7 +47,7 @@ test "every walkout in a game is written up by name" (seed: u32) {
 // Miss Kettle had long done without starlight, which the other club still had. She went over the
 // title.
 test "nobody walks out over something that only the other club gave up" {
-  dissent = playing.finished_game(8).minutes.flat_map(it => entry(it).dissent)
+  dissent = playing.mergers_of(playing.finished_game(8)).flat_map(it => entry(it).dissent)
   expect dissent.filter(it => it.contains("Free Pigeon Ringers")) == [
     "Miss Kettle and Dr Voysey walked out to form the Free Pigeon Ringers."
       + " “My family went through a great deal for the title of Luminary,” said Miss Kettle.",
@@ -55,7 +55,7 @@ test "nobody walks out over something that only the other club gave up" {
 }
 
 test "whoever walks out complains of the dearest thing that they've only just lost" (seed: u32) {
-  for minute in playing.finished_game(seed).minutes {
+  for minute in playing.mergers_of(playing.finished_game(seed)) {
     for i, splinter in minute.splinters {
       person = splinter.members[0]
       just_lost = person.attachments.filter(it => {

@@ -38,10 +38,10 @@ fn origins(town: Town, club: Club) -> Text {
   founders = listing(club.founders.map(it => "the {it.label()}"))
   (year, last) = lineage.ancestry(town, club).pop()
     else return "While all about us were amalgamating, {founders} did not answer the letter."
-  if last.society.id == club.id {
+  if last.society().id == club.id {
     "Few who saw {founders} in {first_year} would have said that they had anything in common. They had not."
   } else {
-    "We are the rightful heirs of {founders}. In {year} everybody else broke away from us, and called themselves the {last.society.label()}."
+    "We are the rightful heirs of {founders}. In {year} everybody else broke away from us, and called themselves the {last.society().label()}."
   }
 }
 
