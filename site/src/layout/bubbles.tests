@@ -1,8 +1,12 @@
 import ../rules/playing
 
-test "bubbles stay in the field, apart, and large enough to read" (seed: u32, is_wide: Bool) {
+test "bubbles stay in the field, apart, and large enough to read" (
+  seed: u32,
+  is_wide: Bool,
+  revives: Bool,
+) {
   field = if is_wide { wide_field } else { tall_field }
-  for town in playing.random_game(seed) {
+  for town in playing.random_game(seed, revives: revives) {
     placed = arrange(town, field)
     expect placed.map(it => it.club.id) == town.clubs.map(it => it.id)
     for i, bubble in placed {

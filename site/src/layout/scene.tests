@@ -4,8 +4,8 @@ fn is_inside(figure: Figure, bubble: Bubble) -> Bool {
   figure.centre.distance_to(bubble.centre) < bubble.radius()
 }
 
-test "everyone is drawn once, inside their own club's bubble" (seed: u32) {
-  town = playing.finished_game(seed)
+test "everyone is drawn once, inside their own club's bubble" (seed: u32, revives: Bool) {
+  town = playing.finished_game(seed, revives: revives)
   scene = at_large(town, bubbles.wide_field)
   expect scene.figures.map(it => it.person) == town.census()
   for bubble in scene.bubbles {

@@ -2,8 +2,9 @@ import ../rules/playing
 
 test "just a club's own members run through its knot, and every thread runs the whole way" (
   seed: u32,
+  revives: Bool,
 ) {
-  town = playing.finished_game(seed)
+  town = playing.finished_game(seed, revives: revives)
   woven = weave(town)
   expect woven.threads.all(thread => thread.points.size == town.minutes.size + 1)
   expect woven.knots.map(knot => knot.club).sorted_by(it => it.id) == town.all_clubs()

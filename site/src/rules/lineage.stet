@@ -1,7 +1,7 @@
 // Looking back through the minutes, from a club or from a person.
 import ./business { Business }
 import ./clubs { Club }
-import ./committee { Office }
+import ./committee { Office, Officer }
 import ./people { Person }
 import ./town { Town, first_year }
 import ./traditions { Tradition }
@@ -25,6 +25,12 @@ pub fn ancestry(town: Town, club: Club) -> List<(Int, Business)> {
   found
 }
 
+// The year in which this club took its name, and what was done then. A founding club has none.
+pub fn birth(town: Town, club: Club) -> (Int, Business)? {
+  ancestry(town, club)
+    .first_where(((_, minute)) => minute.successors().any(it => it.name == club.name))
+}
+
 // What a club's founders used to do, and it doesn't.
 pub fn lapsed_traditions(club: Club) -> List<Tradition> {
   claim every tradition: Tradition { result.has(tradition) == club.has_lapsed(tradition) }
@@ -36,11 +42,18 @@ pub fn lapsed_traditions(club: Club) -> List<Tradition> {
 
 pub data Service { club: Club, office: Office }
 
-// Every office that a person has held, oldest first.
+// Every office that a person has held, oldest first. One that's held right through a revival is
+// listed once, as it was afterwards.
 pub fn career(town: Town, person: Person) -> List<Service> {
   town.all_clubs().flat_map(club => {
-    held = committee.of(club).filter(officer => officer.holder == person)
+    held = committee.of(club).filter(it => it.holder == person and not stays_on(town, club, it))
     held.map(officer => Service { club, office: officer.office })
+  })
+}
+
+fn stays_on(town: Town, club: Club, officer: Officer) -> Bool {
+  town.minutes.any(minute => {
+    minute is :revival(it) and it.club.id == club.id and committee.of(it.society).has(officer)
   })
 }
 

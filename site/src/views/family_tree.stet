@@ -16,7 +16,7 @@ pub view FamilyTree(town: Town, marked: Int? = none) {
       <svg
         viewBox="{@left} -28 {@weave.width + margin} {@height}"
         role="img"
-        aria-label="The threads of {@weave.threads.size} people, running through {@weave.knots.size} clubs"
+        aria-label="The threads of {@weave.threads.size} people, running through {Set.of(town.used_names()).size} clubs"
       >
         for row in 1..=town.minutes.size {
           <path class="year-line" d="M {@left + margin} {F64(row) * row_height} h {@weave.width}"/>

@@ -29,23 +29,30 @@ table judgement(percent: Int) -> (Literal, Literal) {
 
 pub fn foreword(town: Town, club: Club) -> Text {
   who_were = if club.members.size == 1 { "who was" } else { "all of whom were" }
-  "{origins(town, club)} Today we have {club.members.size.with_noun("member", "members")},"
+  "{origins(town, club)}{last_revival(town, club)} Today we have {club.members.size.with_noun("member", "members")},"
     + " {who_were} present in {first_year}, the Rules making no provision for old age."
     + " We meet on {wording.nights(club)}, and visitors are always welcome, though none has come twice."
 }
 
 fn origins(town: Town, club: Club) -> Text {
   founders = listing(club.founders.map(it => "the {it.label()}"))
-  (year, last) = lineage.ancestry(town, club).pop()
+  (year, birth) = lineage.birth(town, club)
     else return "While all about us were amalgamating, {founders} did not answer the letter."
-  if last.society().id == club.id {
-    "Few who saw {founders} in {first_year} would have said that they had anything in common. They had not."
-  } else {
-    "We are the rightful heirs of {founders}. In {year} everybody else broke away from us, and called themselves the {last.society().label()}."
+  match birth {
+    :merger(it) if it.society.name == club.name => "Few who saw {founders} in {first_year} would have said that they had anything in common. They had not."
+    :merger(it) => "We are the rightful heirs of {founders}. In {year} everybody else broke away from us, and called themselves the {it.society.label()}."
+    :revival(it) => "We are the rightful heirs of {founders}. In {year} the {it.society.label()} went back to {wording.keepsake(it.plan.revived)}, and we declined to go with them."
   }
 }
 
-// What happened between the last merger and the centenary, which isn't much.
+// A sentence about the latest revival that the club made under its present name, if it made one.
+fn last_revival(town: Town, club: Club) -> Text {
+  (year, :revival(latest)) = lineage.ancestry(town, club).pop() else return ""
+  if latest.society.id != club.id { return "" }
+  " In {year} we revived {wording.keepsake(latest.plan.revived)}, and now regard it as immemorial."
+}
+
+// What happened between the last motion and the centenary, which isn't much.
 pub fn quiet_years(club: Club) -> List<(Int, Text)> {
   officers = committee.of(club)
   (chair, warden) = (officers[0].holder, officers[2].holder)
@@ -85,13 +92,16 @@ fn prop(club: Club, occasion: Occasion) -> Text {
   traditions.part_of(occasion, part.founder).prop
 }
 
-// A person's offices, with a line for each club.
+// A person's offices, with a line for each club, however often it has been revived.
 pub fn honours(town: Town, person: Person) -> List<Text> {
-  career = lineage.career(town, person)
-  career.chunks_by(it => it.club.id).map(services => {
-    titles = services.map(it => wording.office_title(it.club, it.office))
-    "{titles.join(", also ")}, to the {services[0].club.label()}"
-  })
+  var titles = Map<Text, List<Text>>()
+  for service in lineage.career(town, person) {
+    title = wording.office_title(service.club, service.office)
+    edit held = titles.get_or_insert(service.club.label(), [])
+    if not held.has(title) { held.push(title) }
+  }
+
+  titles.map((club, held) => "{held.join(", also ")}, to the {club}")
 }
 
 pub fn citation(club: Club, person: Person) -> Text {
