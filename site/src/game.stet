@@ -5,10 +5,12 @@ import ./rules/clashes { Ruling }
 import ./rules/meeting { Meeting }
 import ./rules/merger { Side, Terms }
 import ./rules/record { Record }
+import ./rules/revival { Plan }
+import ./rules/revival_meeting { RevivalMeeting }
 import ./rules/save { Save }
 import ./rules/shorthand
-import ./rules/town { MergerMotion, Motion }
-import ./rules/traditions { Topic }
+import ./rules/town { MergerMotion, Motion, RevivalMotion }
+import ./rules/traditions { Topic, Tradition }
 
 // This is Much Dwindling, where it's possible to keep everyone.
 const first_seed: u32 = 11
@@ -35,11 +37,19 @@ pub type Desk = clear | club(Int) | motion(Motion)
 pub var desk = Desk.clear
 
 pub live meeting = meeting_on_desk()
+pub live revival_meeting = revival_on_desk()
+pub live is_in_meeting = @meeting is not none or @revival_meeting is not none
 
 fn meeting_on_desk() -> Meeting? {
   :motion(:merger(motion)) = @desk else return none
   first = try @town.club(motion.first)
   Meeting { first, second: try @town.club(motion.second), terms: motion.terms }
+}
+
+fn revival_on_desk() -> RevivalMeeting? {
+  :motion(:revival(motion)) = @desk else return none
+  others = @town.clubs_besides(motion.club)
+  RevivalMeeting { club: try @town.club(motion.club), others, plan: motion.plan }
 }
 
 pub fn clear_desk() { @desk = :clear }
@@ -64,6 +74,14 @@ pub fn rule(topic: Topic, ruling: Ruling) {
 
 pub fn name_after(side: Side) {
   if edit @desk is :motion(:merger(motion)) { motion.terms.named_after = side }
+}
+
+pub fn propose_revival(club: Int, revived: Tradition) {
+  @desk = :motion(:revival(RevivalMotion { club, plan: Plan { revived } }))
+}
+
+pub fn give_up(tradition: Tradition) {
+  if edit @desk is :motion(:revival(motion)) { motion.plan.given_up = tradition }
 }
 
 pub fn carry() {

@@ -19,12 +19,12 @@ h2 { outline: none }
   font-weight: 700;
 }
 
-.fusions {
+.fusions, .homecomings, .homecoming {
   display: grid;
   gap: 0.45rem;
 }
 
-.fusions h3 { margin: 0 }
+.fusions h3, .homecomings h3 { margin: 0 }
 
 footer {
   position: sticky;

@@ -1,25 +1,29 @@
-// The meeting at which two clubs settle their differences.
+// The meetings at which two clubs settle their differences, or one considers a revival.
 import icons { Icon }
 import ../game
+import ../rules/clubs { Club }
+import ../rules/customs
 import ../rules/meeting { Meeting }
 import ../rules/merger { Side }
-import ../rules/traditions { Occasion }
-import ./clash { ClashItem }
+import ../rules/people { Person }
+import ../rules/revival_meeting { RevivalMeeting }
+import ../rules/traditions { Occasion, Tradition }
+import ../words/english { capitalized, listing }
+import ../words/wording
+import ./clash { ClashItem, GivingUp }
 import ./custom { TracedCustom }
 import ./member { Member }
 
 pub view Agenda(meeting: Meeting) {
   live agenda = meeting.agenda()
-  live kept = meeting.kept()
-  live leavers = meeting.leavers()
 
-  <form class="sheet agenda" on.submit={carry()}>
-    <header>
-      <p class="eyebrow">"Extraordinary General Meeting, {game.town.year()}"</p>
-      <h2 tabindex="-1" autofocus>
-        "The {meeting.first.label()} and the {meeting.second.label()}"
-      </h2>
-    </header>
+  <Proceedings
+    title="The {meeting.first.label()} and the {meeting.second.label()}"
+    leavers={meeting.leavers()}
+    kept={meeting.kept()}
+    forecast={forecast(meeting)}
+    can_carry={meeting.objection() is none}
+  >
     <section>
       <h3>"Matters in dispute"</h3>
       <p class="advice">
@@ -41,18 +45,36 @@ pub view Agenda(meeting: Meeting) {
       <h3>"Customs, as they would fuse"</h3>
       for occasion in Occasion.all { <TracedCustom custom={meeting.agreed_custom(occasion)}/> }
     </section>
-    if not @leavers.is_empty() {
+  </Proceedings>
+}
+
+// What every meeting has, around its own business.
+view Proceedings(
+  title: Str,
+  leavers: [Person],
+  kept: [Tradition],
+  forecast: Str,
+  can_carry: Bool,
+  children: view(),
+) {
+  <form class="sheet agenda" on.submit={carry()}>
+    <header>
+      <p class="eyebrow">"Extraordinary General Meeting, {game.town.year()}"</p>
+      <h2 tabindex="-1" autofocus>{title}</h2>
+    </header>
+    children()
+    if not leavers.is_empty() {
       <section>
         <h3>"Reaching for their coats"</h3>
         <ul class="roll">
-          for person in @leavers { <Member person={person} kept={@kept}/> }
+          for person in leavers { <Member person={person} kept={kept}/> }
         </ul>
       </section>
     }
     <footer>
-      <p role="status" class.trouble={not @leavers.is_empty()}>{forecast(meeting)}</p>
+      <p role="status" class.trouble={not leavers.is_empty()}>{forecast}</p>
       <button type="button" on.click={withdraw()}>"Withdraw"</button>
-      <button class="primary" disabled={meeting.objection() is not none}>
+      <button class="primary" disabled={not can_carry}>
         <Icon name={icons.gavel}/>"Carry the motion"
       </button>
     </footer>
@@ -108,4 +130,93 @@ fn forecast(meeting: Meeting) -> Text {
     }
     some(:too_many_compromises) => "That is more compromise than the meeting can stand."
   }
+}
+
+pub view RevivalAgenda(meeting: RevivalMeeting) {
+  live is_undecided = meeting.objection() == some(:no_room)
+  live interested = meeting.interested()
+
+  <Proceedings
+    title="The {meeting.club.label()}, on reviving {wording.keepsake(meeting.plan.revived)}"
+    leavers={meeting.leavers()}
+    kept={meeting.kept()}
+    forecast={revival_forecast(meeting)}
+    can_carry={meeting.objection() is none}
+  >
+    if not meeting.choices().is_empty() {
+      <section>
+        <h3>"Making room"</h3>
+        <p class="advice">
+          "The faces show who cares, here and in the clubs that might come home."
+        </p>
+        <GivingUp meeting={meeting}/>
+      </section>
+    }
+    <section class="reading">
+      <h3>"As it would then read"</h3>
+      if @is_undecided {
+        <p class="advice">"That depends on what is given up."</p>
+      } else {
+        <Reading revived={meeting.plan.revived} kept={meeting.kept()}/>
+      }
+    </section>
+    <section class="homecomings">
+      <h3>"Who would come home"</h3>
+      if @interested.is_empty() { <p class="advice">"Nobody in another club cherishes it."</p> }
+      for other in @interested {
+        <Homecoming meeting={meeting} other={other} is_undecided={@is_undecided}/>
+      }
+    </section>
+  </Proceedings>
+}
+
+view Reading(revived: Tradition, kept: [Tradition]) {
+  live words = wording.together(revived.topic(), kept.filter(it => it.topic() == revived.topic()))
+
+  match revived.matter {
+    :night => <p>"They would meet on "<b>{@words}</b>"."</p>
+    :title => <p>"The chair would be called "<b>{@words}</b>"."</p>
+    :custom(occasion) => <TracedCustom custom={customs.custom_for(occasion, kept)}/>
+  }
+}
+
+// Whoever holds out while nothing is given up would do so whatever was.
+view Homecoming(meeting: RevivalMeeting, other: Club, is_undecided: Bool) {
+  live holdouts = meeting.holdouts(other)
+
+  <div class="homecoming">
+    <p>
+      <b>"The {other.label()}"</b>
+      if not @holdouts.is_empty() {
+        verb = if @holdouts.size == 1 { "holds" } else { "hold" }
+        " would stay away. {listing(@holdouts.map(it => it.name))} {verb} out."
+      } else if is_undecided {
+        " might come home. So far, nobody holds out."
+      } else {
+        " would come home. Nobody holds out."
+      }
+    </p>
+    if not @holdouts.is_empty() {
+      <ul class="roll">
+        for person in @holdouts { <Member person={person} kept={meeting.kept()}/> }
+      </ul>
+    }
+  </div>
+}
+
+fn revival_forecast(meeting: RevivalMeeting) -> Text {
+  match meeting.objection() {
+    none => {
+      coming = meeting.homecomers().sum(it => it.members.size)
+      leaving = meeting.leavers().size
+      "{capitalized(headcount(coming))} would come home, and {headcount(leaving)} would walk out."
+    }
+    some(:no_room) => "Something must be given up first."
+    some(:deserted) => "None of the {meeting.club.label()} would stay. Give up something else."
+    some(:not_lapsed | :cant_be_given_up) => "The motion is out of order."
+  }
+}
+
+fn headcount(people: Int) -> Text {
+  if people == 0 { "nobody" } else { "{people}" }
 }

@@ -68,7 +68,7 @@ pub view Board() {
     <p class="hint">{hint()}</p>
     <svg
       class="board"
-      class.in-meeting={game.meeting is not none}
+      class.in-meeting={game.is_in_meeting}
       viewBox="{-@field.width / 2.0} {-@field.height / 2.0} {@field.width} {@field.height}"
       role="group"
       aria-label="The town's clubs"
@@ -99,7 +99,8 @@ pub view Board() {
 
 fn hint() -> Str {
   match game.desk {
-    :motion(_) => "Settle their differences below."
+    :motion(:merger(_)) => "Settle their differences below."
+    :motion(:revival(_)) => "Consider the revival below."
     :club(_) if game.town.is_settled() => "Read about them below."
     :club(_) => "Pick a partner, or read about them below."
     :clear if game.town.is_settled() => "The verdict is below."
@@ -117,7 +118,7 @@ view ClubBubble(bubble: Bubble) {
     class.target={@target == some(@id)}
     aria-hidden={bubble.scale == 0.0}
     role="button"
-    tabindex={if game.meeting is none { 0 } else { -1 }}
+    tabindex={if game.is_in_meeting { -1 } else { 0 }}
     aria-label={bubble.club.label()}
     aria-pressed={game.desk == :club(@id)}
     style.translate="{@centre.x}px {@centre.y}px"

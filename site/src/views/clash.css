@@ -19,6 +19,8 @@ legend {
   gap: 0.35rem;
 }
 
+.options.three { grid-template-columns: 1fr }
+
 .option {
   position: relative;
   display: grid;

@@ -1,7 +1,10 @@
-// One matter in dispute, with the three ways to settle it.
+// One matter in dispute, with the three ways to settle it. At a revival, that's what to give up.
 import ../game
 import ../rules/clashes { Clash, Ruling }
 import ../rules/meeting { Meeting }
+import ../rules/people { Person }
+import ../rules/revival_meeting { RevivalMeeting }
+import ../rules/traditions { Tradition }
 import ../words/english { capitalized, listing }
 import ../words/wording
 import ./face { Portrait }
@@ -34,26 +37,58 @@ view Option(meeting: Meeting, clash: Clash, number: Int, ruling: Ruling) {
     />
     <b>{@words}</b>
     if ruling != :both {
-      <Supporters meeting={meeting} clash={clash} ruling={ruling}/>
+      <Supporters people={meeting.supporters(clash, ruling)} kept={meeting.kept()}/>
     }
     <span id="effect-{number}-{ruling.name}" class="effect" class.costly={@cost > 0}>
       if @obstacle is some(reason) {
         {reason}
       } else if ruling == :both {
         "The compromise"
-      } else if @cost > 0 {
-        "Drives out {@cost}"
       } else {
-        "Drives out nobody"
+        {toll(@cost)}
       }
     </span>
   </label>
 }
 
-view Supporters(meeting: Meeting, clash: Clash, ruling: Ruling) {
-  live people = meeting.supporters(clash, ruling)
-  live kept = meeting.kept()
-  live names = if @people.is_empty() { "nobody" } else { listing(@people.map(it => it.name)) }
+pub view GivingUp(meeting: RevivalMeeting) {
+  <fieldset class="clash">
+    <legend>"Three is the limit. Which is to be given up?"</legend>
+    <div class="options three">
+      for tradition in meeting.choices() key tradition {
+        <Sacrifice meeting={meeting} tradition={tradition}/>
+      }
+    </div>
+  </fieldset>
+}
+
+view Sacrifice(meeting: RevivalMeeting, tradition: Tradition) {
+  live words = "Give up {wording.keepsake(tradition)}"
+  live cost = meeting.cost_of(tradition)
+
+  <label class="option tint-{tradition.founder.name}">
+    <input
+      type="radio"
+      name="given-up"
+      aria-label={@words}
+      aria-describedby="effect-{tradition.founder.name}"
+      checked={meeting.plan.given_up == some(tradition)}
+      on.change={game.give_up(tradition)}
+    />
+    <b>{@words}</b>
+    <Supporters people={meeting.supporters(tradition)} kept={meeting.kept()}/>
+    <span id="effect-{tradition.founder.name}" class="effect" class.costly={@cost > 0}>
+      {toll(@cost)}
+    </span>
+  </label>
+}
+
+fn toll(cost: Int) -> Text {
+  if cost > 0 { "Drives out {cost}" } else { "Drives out nobody" }
+}
+
+view Supporters(people: [Person], kept: [Tradition]) {
+  live names = if people.is_empty() { "nobody" } else { listing(people.map(it => it.name)) }
 
   <span
     class="supporters"
@@ -61,7 +96,7 @@ view Supporters(meeting: Meeting, clash: Clash, ruling: Ruling) {
     aria-label="Cherished by {@names}"
     data-tip="Cherished by {@names}"
   >
-    for person in @people { <Portrait person={person} mood={person.mood(@kept)}/> }
+    for person in people { <Portrait person={person} mood={person.mood(kept)}/> }
   </span>
 }
 

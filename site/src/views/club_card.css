@@ -24,3 +24,24 @@ header button {
 }
 
 h2 { padding-right: 1.25rem }
+
+.lapsed {
+  --seal-size: 1.7rem;
+  display: grid;
+  grid-template-columns: auto minmax(0, 1fr) auto;
+  align-items: center;
+  gap: 0.5rem;
+  margin: 0;
+  line-height: 1.25;
+}
+
+.lapsed small {
+  display: block;
+  color: var(--faint-ink);
+  font-size: 0.85rem;
+}
+
+.lapsed button {
+  border: 1px solid var(--rule);
+  background: var(--parchment);
+}

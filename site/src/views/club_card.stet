@@ -2,12 +2,17 @@
 import icons { Icon }
 import ../game
 import ../rules/clubs { Club }
+import ../rules/revival_meeting { Prospect }
+import ../words/english { capitalized }
 import ../words/wording
 import ./badge { Badge }
 import ./constitution { Committee, Customs }
+import ./emblem { Seal }
 import ./member { Member }
 
 pub view ClubCard(club: Club) {
+  live prospects = revival_meeting.prospects(club, game.town.clubs_besides(club.id))
+
   <article class="sheet club-card">
     <header>
       <Badge club={club} town_name={game.town.name} place="card"/>
@@ -21,7 +26,10 @@ pub view ClubCard(club: Club) {
       </button>
     </header>
     if not game.town.is_settled() {
-      <p class="prompt">"Now pick a second bubble to propose a merger."</p>
+      <p class="prompt">
+        "Now pick a second bubble to propose a merger"
+        if @prospects.is_empty() { "." } else { ", or a lapsed tradition below to revive." }
+      </p>
     }
     <section>
       <h3>"Customs"</h3>
@@ -31,6 +39,14 @@ pub view ClubCard(club: Club) {
       <h3>"Committee"</h3>
       <Committee club={club}/>
     </section>
+    if not @prospects.is_empty() {
+      <section>
+        <h3>"Lapsed traditions"</h3>
+        <ul class="roll">
+          for prospect in @prospects { <Lapsed club={club.id} prospect={prospect}/> }
+        </ul>
+      </section>
+    }
     <section>
       <h3>"Members, and what they cherish"</h3>
       <ul class="roll">
@@ -38,4 +54,29 @@ pub view ClubCard(club: Club) {
       </ul>
     </section>
   </article>
+}
+
+view Lapsed(club: Int, prospect: Prospect) {
+  live tradition = prospect.tradition
+  live keepsake = wording.keepsake(@tradition)
+  live admirers = if prospect.admirers == 0 {
+    "nobody"
+  } else {
+    prospect.admirers.with_noun("person", "people")
+  }
+
+  <li class="lapsed">
+    <Seal founders={[@tradition.founder]}/>
+    <span>
+      <b>{capitalized(@keepsake)}</b>" "
+      <small>
+        "From the {@tradition.founder.label()}. Cherished by {@admirers} in other clubs."
+      </small>
+    </span>
+    if not game.town.is_settled() {
+      <button aria-label="Revive {@keepsake}" on.click={game.propose_revival(club, @tradition)}>
+        "Revive"
+      </button>
+    }
+  </li>
 }

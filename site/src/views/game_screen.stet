@@ -4,7 +4,7 @@ import widgets/tabs
 import widgets/toasts
 import widgets/tooltips
 import ../game
-import ./agenda { Agenda }
+import ./agenda { Agenda, RevivalAgenda }
 import ./board { Board }
 import ./club_card { ClubCard }
 import ./family_tree { ThreadFinder }
@@ -70,6 +70,8 @@ view Outlooks() {
 view Desk() {
   if game.meeting is some(meeting) {
     <aside aria-label="The meeting"><Agenda meeting={meeting}/></aside>
+  } else if game.revival_meeting is some(meeting) {
+    <aside aria-label="The meeting"><RevivalAgenda meeting={meeting}/></aside>
   } else if game.desk is :club(id) and game.town.club(id) is some(club) {
     <aside aria-label="The club" key={id}><ClubCard club={club}/></aside>
   } else {

@@ -12,7 +12,9 @@
 //   Inchbald    5  Tuesdays, veils, Hivemaster     Mossop      3  peal, tower, Wednesdays
 //   Whipple     4  toast, Tuesdays, fumigating     Voysey      4  peal, Wednesdays, tower
 //   Bunce       3  veils, fumigating, toast
-import test_tabs { BrowserTab, css }
+import test_tabs { BrowserTab, css, open_blank_tab }
+import ../rules/playing
+import ../rules/record { Record }
 
 // The years left, the clubs, and those in the largest.
 pub fn figures(tab: BrowserTab) -> List<Text> { tab.texts(css(".masthead dd")) }
@@ -41,4 +43,23 @@ pub fn merge_in_bowlers(tab: BrowserTab) {
 pub fn play_two_years(tab: BrowserTab) {
   merge_bees_and_bells(tab)
   merge_in_bowlers(tab)
+}
+
+// A tab in which Much Dwindling has been played as far as this link.
+pub fn open_game(link: Str) -> BrowserTab {
+  motions = playing.town_at(link).minutes.map(playing.motion_of)
+  tab = open_blank_tab()
+  tab.store(:local, "game", playing.saved(Record { seed: 11, motions }))
+  tab.visit("/")
+  tab
+}
+
+pub fn propose_revival(tab: BrowserTab, club: Str, keepsake: Str) {
+  tab.click(club)
+  tab.click("Revive {keepsake}")
+}
+
+pub fn revive(tab: BrowserTab, club: Str, keepsake: Str) {
+  propose_revival(tab, club, keepsake)
+  tab.click("Carry the motion")
 }

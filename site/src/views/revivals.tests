@@ -1,0 +1,163 @@
+// Revivals as the player sees them, in the games that the owner gave as cases.
+import test_tabs { BrowserTab, css }
+import ./steps { figures, open_game, propose_revival, revive }
+
+with test_tabs
+
+const bee_ringers = "11-1.2.ffbf"
+const bee_blowers = "11-1.2.ffbf-8.0.fbf-10.7.fbs"
+
+fn lapsed(tab: BrowserTab) -> List<Text> { tab.texts(css(".club-card .lapsed > span")) }
+
+fn homecomings(tab: BrowserTab) -> List<Text> { tab.texts(css(".homecoming > p")) }
+
+fn forecast(tab: BrowserTab) -> Text { tab.texts(css(".agenda footer p"))[0] }
+
+fn bubbles(tab: BrowserTab) -> List<Text> { tab.texts(css(".bubble .name")) }
+
+test "a card lists its club's lapsed traditions, if it has any" {
+  tab = open_game(bee_ringers)
+  expect figures(tab) == ["9", "8", "12 of 51"]
+  tab.click("Bee Ringers")
+  expect lapsed(tab) == [
+    "Meeting on Wednesdays From the Bell Ringers. Cherished by 1 person in other clubs.",
+    "Hoisting newcomers From the Bell Ringers. Cherished by 1 person in other clubs.",
+  ]
+
+  for club in ["Real Bell Ringers", "Lawn Bowlers"] {
+    tab.click("Close")
+    tab.click(club)
+    expect tab.is_visible("The {club}") and not tab.is_visible("Lapsed traditions")
+    expect tab.is_visible("Now pick a second bubble to propose a merger.")
+  }
+}
+
+test "Wednesdays bring Mr Catchpole home" {
+  tab = open_game(bee_ringers)
+  propose_revival(tab, "Bee Ringers", "meeting on Wednesdays")
+  expect tab.is_visible("They would meet on Tuesdays and Wednesdays by turns.")
+  expect homecomings(tab) == ["The Real Bell Ringers would come home. Nobody holds out."]
+  expect forecast(tab) == "1 would come home, and nobody would walk out."
+  expect tab.count(css(".option")) == 0
+
+  tab.click("Carry the motion")
+  expect figures(tab) == ["8", "7", "13 of 51"] and not bubbles(tab).has("Real Bell Ringers")
+  expect tab.texts(css(".minute h4"))[0] == "1928: A revival at the Bee Ringers"
+  expect tab.texts(css(".minute"))[0].contains("Mr Catchpole came home from the Real Bell Ringers.")
+  tab.click("Bee Ringers")
+  expect tab.is_visible("Meets on Tuesdays and Wednesdays by turns.")
+  expect lapsed(tab)
+    == ["Hoisting newcomers From the Bell Ringers. Cherished by nobody in other clubs."]
+}
+
+test "hoisting is credited to the Bell Ringers, and makes Mr Catchpole the Warden" {
+  tab = open_game(bee_ringers)
+  tab.click("Bee Ringers")
+  expect tab.texts(css(".committee li"))[2] == "Miss Bellwether, Warden of the Smoker"
+  tab.click("Revive hoisting newcomers")
+  parts: List<Text> = ["Fumigating from the Bee Keepers", "hoisting from the Bell Ringers"]
+  expect tab.texts(css(".reading .part")) == parts
+
+  tab.click("Carry the motion")
+  tab.click("Bee Ringers")
+  expect tab.texts(css(".customs > div:nth-child(2) .part")) == parts
+  expect tab.texts(css(".committee li"))[2] == "Mr Catchpole, Warden of the Smoker and Rope"
+}
+
+test "two clubs come home in one year" {
+  tab = open_game("11-1.2.ffbf-8.3.fbffs")
+  expect figures(tab) == ["8", "9", "12 of 51"]
+  tab.click("Bee Players")
+  expect lapsed(tab)[..2] == [
+    "Meeting on Wednesdays From the Bell Ringers. Cherished by 5 people in other clubs.",
+    "Dining to a full peal From the Bell Ringers. Cherished by 4 people in other clubs.",
+  ]
+
+  tab.click("Revive meeting on Wednesdays")
+  expect homecomings(tab) == [
+    "The Real Bell Ringers would come home. Nobody holds out.",
+    "The Continuing Bee Ringers would come home. Nobody holds out.",
+  ]
+  expect forecast(tab) == "5 would come home, and nobody would walk out."
+  tab.click("Carry the motion")
+  expect figures(tab) == ["7", "7", "17 of 51"]
+  tab.click("True Panto Players")
+  expect tab.texts(css(".member b")) == ["Mrs Goodbody"]
+}
+
+test "one holdout keeps a whole club away" {
+  tab = open_game("11-1.2.ffbf-8.3.fbfff")
+  expect figures(tab) == ["8", "8", "14 of 51"]
+  tab.click("Bee Players")
+  expect lapsed(tab)
+    .has("The title of Impresario From the Panto Players. Cherished by 3 people in other clubs.")
+  tab.click("Revive the title of Impresario")
+  expect tab.is_visible("The chair would be called Hivemaster-Captain-Impresario.")
+  expect homecomings(tab)
+    == ["The Continuing Panto Players would stay away. Mrs Peachey holds out."]
+  expect forecast(tab) == "Nobody would come home, and nobody would walk out."
+
+  tab.click("Carry the motion")
+  expect figures(tab) == ["7", "8", "14 of 51"]
+  tab.click("Bee Players")
+  expect tab.texts(css(".committee li"))[0] == "Mrs Oddie, Hivemaster-Captain-Impresario"
+}
+
+test "a club with three nights has to give one up" {
+  tab = open_game(bee_blowers)
+  expect figures(tab) == ["7", "6", "26 of 51"]
+  propose_revival(tab, "Bee Blowers", "meeting on Wednesdays")
+  expect tab.is_disabled("Carry the motion")
+    and forecast(tab) == "Something must be given up first."
+  expect homecomings(tab) == ["The Real Bell Ringers might come home. So far, nobody holds out."]
+  expect tab.texts(css(".option b"))
+    == ["Tuesdays", "Mondays", "market days"].map(it => "Give up meeting on {it}")
+  expect tab.texts(css(".effect")) == ["Drives out 1", "Drives out nobody", "Drives out nobody"]
+  expect tab.attribute(css(".tint-bowlers > .supporters"), "aria-label")
+    == "Cherished by Mr Loam, Major Pym and Canon Trubshaw"
+
+  tab.click("Give up meeting on Tuesdays")
+  expect tab.is_visible("They would meet on Mondays, market days and Wednesdays by turns.")
+  expect tab.texts(css(".member b")) == ["Miss Gosling"]
+  expect forecast(tab) == "1 would come home, and 1 would walk out."
+  tab.click("Carry the motion")
+  expect figures(tab) == ["6", "6", "26 of 51"]
+  expect tab.texts(css(".walkout"))[0]
+    .starts_with("Miss Gosling walked out to form the Continuing Bee Blowers.")
+  tab.click("Continuing Bee Blowers")
+  expect tab.is_visible("Meets on Tuesdays, Mondays and market days by turns.")
+
+  tab.click("Undo a year")
+  propose_revival(tab, "Bee Blowers", "meeting on Wednesdays")
+  tab.click("Give up meeting on Mondays")
+  tab.click("Carry the motion")
+  expect figures(tab) == ["6", "5", "27 of 51"]
+}
+
+test "a revival that the whole club would desert can't be carried" {
+  tab = open_game("{bee_blowers}-11.r.cnbn")
+  propose_revival(tab, "Continuing Bee Blowers", "meeting on Wednesdays")
+  tab.click("Give up meeting on Tuesdays")
+  expect forecast(tab) == "None of the Continuing Bee Blowers would stay. Give up something else."
+  expect tab.is_disabled("Carry the motion")
+}
+
+test "a club that could bear the result stays away if nobody in it cherishes the tradition" {
+  tab = open_game("11-1.2.ffbf-8.3.fbffs-10.9.fbff")
+  expect figures(tab) == ["7", "8", "13 of 51"]
+  revive(tab, "United Bee Ringers", "the title of Impresario")
+  expect figures(tab) == ["6", "7", "14 of 51"] and bubbles(tab).has("Continuing Bee Ringers")
+  expect tab.texts(css(".minute"))[0]
+    .contains("Mrs Goodbody came home from the True Panto Players.")
+}
+
+test "a revival that's withdrawn changes nothing, and its choice is forgotten" {
+  tab = open_game(bee_blowers)
+  saved = tab.stored(:local, "game")
+  propose_revival(tab, "Bee Blowers", "meeting on Wednesdays")
+  tab.click("Give up meeting on Mondays")
+  if each(true, false) { tab.click("Withdraw") } else { tab.press("escape") }
+  expect tab.count(css(".agenda")) == 0 and tab.stored(:local, "game") == saved
+  propose_revival(tab, "Bee Blowers", "meeting on Wednesdays")
+  expect tab.is_disabled("Carry the motion")
+}
