@@ -1,7 +1,9 @@
 // Where everyone and everything is on the board. People are placed apart from their bubbles, so
 // that they can be seen to walk from one club to the next.
+import ../rules/clubs { Club }
 import ../rules/meeting { Meeting }
 import ../rules/people { Mood, Person }
+import ../rules/revival_meeting { RevivalMeeting }
 import ../rules/town { Town }
 import ../rules/traditions { Tradition }
 import ./bubbles { Bubble, Field }
@@ -19,17 +21,23 @@ pub fn at_large(town: Town, field: Field) -> Scene {
   Scene { field, bubbles: placed, figures: figures.sorted_by(it => it.person.id) }
 }
 
-// The two clubs come forward and touch, the others shrink to nothing, and whoever would walk out
-// waits underneath.
 pub fn in_meeting(before: Scene, meeting: Meeting) -> Scene {
+  gathered(before, [meeting.first, meeting.second], meeting.kept())
+}
+
+pub fn at_revival(before: Scene, meeting: RevivalMeeting) -> Scene {
+  gathered(before, [meeting.club] + meeting.homecomers(), meeting.kept())
+}
+
+// The clubs that are present come forward and touch, the others shrink to nothing, and whoever
+// would walk out waits underneath.
+fn gathered(before: Scene, present: [Club], kept: [Tradition]) -> Scene {
   field = Field { ..before.field, height: min(before.field.height, 0.8 * before.field.width) }
-  (first, second) = side_by_side(meeting, field)
+  row = side_by_side(present, field)
   placed = before.bubbles.map(bubble => {
-    if bubble.club.id == first.club.id { return copy first }
-    if bubble.club.id == second.club.id { copy second } else { Bubble { ..bubble, scale: 0.0 } }
+    row.first_where(it => it.club.id == bubble.club.id) else Bubble { ..bubble, scale: 0.0 }
   })
 
-  kept = meeting.kept()
   var figures =
     placed.flat_map(it => seated(it, if it.scale > 0.0 { kept } else { it.club.traditions }))
   line_up_leavers(edit figures, field)
@@ -48,15 +56,14 @@ fn seated(bubble: Bubble, kept: [Tradition]) -> List<Figure> {
   })
 }
 
-fn side_by_side(meeting: Meeting, field: Field) -> (Bubble, Bubble) {
-  left = seating.bubble_radius(meeting.first.members.size)
-  right = seating.bubble_radius(meeting.second.members.size)
-  scale = min(0.46 * field.width / (left + right), 0.32 * field.height / max(left, right))
-  y = -0.13 * field.height
-  (
-    Bubble { club: meeting.first, centre: Point { x: -right * scale, y }, scale },
-    Bubble { club: meeting.second, centre: Point { x: left * scale, y }, scale },
-  )
+fn side_by_side(present: [Club], field: Field) -> List<Bubble> {
+  radii = present.map(club => seating.bubble_radius(club.members.size))
+  tallest = radii.max() else panic("a meeting has a club")
+  scale = min(0.46 * field.width / radii.sum(), 0.32 * field.height / tallest)
+  List.filled_by(present.size, i => {
+    x = (radii[..i].sum() - radii[i + 1..].sum()) * scale
+    Bubble { club: present[i], centre: Point { x, y: -0.13 * field.height }, scale }
+  })
 }
 
 const queue_length = 18

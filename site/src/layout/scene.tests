@@ -31,3 +31,22 @@ test "at a meeting, just those who would leave stand outside" (seed: u32, is_wid
     expect shown.all(it => it.centre.y.abs() < scene.field.height / 2.0)
   }
 }
+
+test "at a revival, those who would come home are beside the club, and its leavers stand outside" (
+  seed: u32,
+  is_wide: Bool,
+) {
+  years = playing.random_game(seed, revives: true)
+  for i, minute in years[years.size - 1].minutes {
+    :revival(done) = minute else continue
+    before = at_large(years[i], if is_wide { bubbles.wide_field } else { bubbles.tall_field })
+    others = years[i].clubs_besides(done.club.id)
+    scene = at_revival(before, RevivalMeeting { club: done.club, others, plan: done.plan })
+
+    shown = scene.figures.filter(it => it.scale > 0.0)
+    inside = shown.filter(figure => scene.bubbles.any(it => is_inside(figure, it)))
+    expect inside.map(it => it.person) == done.society.members.sorted_by(it => it.id)
+    expect shown.size - inside.size == done.splinters.sum(it => it.members.size)
+    expect scene.bubbles.all(it => it.centre.x.abs() + it.radius() <= scene.field.width / 2.0)
+  }
+}

@@ -24,6 +24,8 @@ live at_large =
 
 live shown = if game.meeting is some(meeting) {
   scene.in_meeting(@at_large, meeting)
+} else if game.revival_meeting is some(meeting) {
+  scene.at_revival(@at_large, meeting)
 } else {
   @at_large
 }

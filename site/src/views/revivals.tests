@@ -161,3 +161,28 @@ test "a revival that's withdrawn changes nothing, and its choice is forgotten" {
   propose_revival(tab, "Bee Blowers", "meeting on Wednesdays")
   expect tab.is_disabled("Carry the motion")
 }
+
+test "the green, the register and the family tree follow those who move" {
+  tab = open_game(bee_blowers)
+  propose_revival(tab, "Bee Blowers", "meeting on Wednesdays")
+  tab.click("Give up meeting on Tuesdays")
+  expect tab.texts(css(".bubble:not([aria-hidden=true]) .name"))
+    == ["Real Bell Ringers", "Bee Blowers"]
+  expect tab.count(css(".board .tint-beekeepers[data-mood=leaving]")) == 1
+
+  tab.click("Carry the motion")
+  expect bubbles(tab)[4..] == ["Bee Blowers", "Continuing Bee Blowers"]
+  expect tab.texts(css(".bubble .count"))[4..] == ["26 members", "1 member"]
+  expect tab.count(css(".board .face")) == 51
+
+  tab.click("Register")
+  for (name, club) in [("Catchpole", "Bee Blowers"), ("Gosling", "Continuing Bee Blowers")] {
+    tab.type("Search the register", name)
+    expect tab.texts(css(".register tbody td"))[1] == "{club}"
+  }
+
+  tab.click("Family tree")
+  expect tab.texts(css(".knot"))[..2].sorted() == ["Bee Blowers", "Continuing Bee Blowers"]
+  expect tab.attribute(css(".family-tree [role=img]"), "aria-label")
+    == "The threads of 51 people, running through 13 clubs"
+}
