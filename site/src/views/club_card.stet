@@ -28,8 +28,16 @@ pub view ClubCard(club: Club) {
     if not game.town.is_settled() {
       <p class="prompt">
         "Now pick a second bubble to propose a merger"
-        if @prospects.is_empty() { "." } else { ", or a lapsed tradition below to revive." }
+        if @prospects.is_empty() { "." } else { ", or a lapsed tradition to revive." }
       </p>
+    }
+    if not @prospects.is_empty() {
+      <section>
+        <h3>"Lapsed traditions"</h3>
+        <ul class="roll">
+          for prospect in @prospects { <Lapsed club={club.id} prospect={prospect}/> }
+        </ul>
+      </section>
     }
     <section>
       <h3>"Customs"</h3>
@@ -39,14 +47,6 @@ pub view ClubCard(club: Club) {
       <h3>"Committee"</h3>
       <Committee club={club}/>
     </section>
-    if not @prospects.is_empty() {
-      <section>
-        <h3>"Lapsed traditions"</h3>
-        <ul class="roll">
-          for prospect in @prospects { <Lapsed club={club.id} prospect={prospect}/> }
-        </ul>
-      </section>
-    }
     <section>
       <h3>"Members, and what they cherish"</h3>
       <ul class="roll">

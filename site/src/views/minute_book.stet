@@ -35,8 +35,8 @@ view Introduction() {
     <h3>"Standing orders"</h3>
     <ol>
       <li>
-        <b>"One merger a year."</b>
-        " You settle each clash of nights, titles and ceremonies, and may compromise on just one."
+        <b>"One merger or revival a year."</b>
+        " In a merger, you settle each clash of nights, titles and ceremonies, and may compromise on just one."
       </li>
       <li>
         <b>"Customs that don't clash will fuse."</b>
@@ -45,6 +45,10 @@ view Introduction() {
       <li>
         <b>"Everyone cherishes three things,"</b>
         " worth three hearts, two and one. Whoever loses more hearts than they can bear walks out to form a splinter group. Grudges carry over."
+      </li>
+      <li>
+        <b>"A club may revive a tradition"</b>
+        " that one of its founders had, by picking it from the club's card. If it has three of that kind, one must go. Another club comes home if any of its members cherishes the tradition, and all of them can bear the result."
       </li>
       <li>
         <b>"History will judge."</b>

@@ -1,5 +1,5 @@
 // Revivals as the player sees them, in the games that the owner gave as cases.
-import test_tabs { BrowserTab, css }
+import test_tabs { BrowserTab, css, open_tab, wait }
 import ./steps { figures, open_game, propose_revival, revive }
 
 with test_tabs
@@ -185,4 +185,50 @@ test "the green, the register and the family tree follow those who move" {
   expect tab.texts(css(".knot"))[..2].sorted() == ["Bee Blowers", "Continuing Bee Blowers"]
   expect tab.attribute(css(".family-tree [role=img]"), "aria-label")
     == "The threads of 51 people, running through 13 clubs"
+}
+
+test "the standing orders explain revivals" {
+  expect open_tab("/").texts(css(".minute-book li"))[3].starts_with("A club may revive a tradition")
+}
+
+fn tab_to(tab: BrowserTab, label: Str) {
+  for _ in 0..30 {
+    if tab.is_focused(label) { return }
+    tab.press("tab")
+  }
+
+  panic("Tab never reached it")
+}
+
+test "a revival can be made from the keyboard alone" {
+  set_time_limit(60s)
+  tab = open_game(bee_blowers)
+  tab.press_in("Bee Blowers", "enter")
+  tab_to(tab, "Revive meeting on Wednesdays")
+  tab.press("enter")
+  expect tab.is_focused(css(".agenda h2"))
+  tab_to(tab, "Give up meeting on Tuesdays")
+  tab.press("down")
+  expect tab.is_checked("Give up meeting on Mondays")
+  tab_to(tab, "Carry the motion")
+  tab.press("enter")
+  expect figures(tab) == ["6", "5", "27 of 51"]
+}
+
+test "on a phone, a revival fits, and its meeting begins where the eye is" {
+  set_time_limit(60s)
+  tab = open_game(bee_blowers)
+  tab.resize(360, 740)
+  tab.click("Bee Blowers")
+  expect not tab.overflows_horizontally(css("html"))
+  tab.click("Revive meeting on Wednesdays")
+  wait(1s)
+  expect 0.0 <= tab.bounding_box(css(".agenda h2")).y < 600.0
+  tab.click("Give up meeting on Tuesdays")
+  expect not tab.overflows_horizontally(css("html"))
+  tab.click("Carry the motion")
+  wait(1s)
+  expect tab.bounding_box(css(".board")).y >= 0.0 and not tab.overflows_horizontally(css("html"))
+  tab.click("Skip to the centenary")
+  expect not tab.overflows_horizontally(css("html"))
 }
