@@ -1,6 +1,6 @@
 // Revivals as the player sees them, in the games that the owner gave as cases.
-import test_tabs { BrowserTab, css, open_tab, wait }
-import ./steps { figures, open_game, propose_revival, revive }
+import test_tabs { BrowserTab, css, open_blank_tab, open_tab, wait }
+import ./steps { figures, merge_bees_and_bells, open_game, propose_revival, revive }
 
 with test_tabs
 
@@ -231,4 +231,96 @@ test "on a phone, a revival fits, and its meeting begins where the eye is" {
   expect tab.bounding_box(css(".board")).y >= 0.0 and not tab.overflows_horizontally(css("html"))
   tab.click("Skip to the centenary")
   expect not tab.overflows_horizontally(css("html"))
+}
+
+test "the history tells a revival, and mourns only what's still lapsed" {
+  tab = open_game(bee_ringers)
+  revive(tab, "Bee Ringers", "hoisting newcomers")
+  tab.click("Skip to the centenary")
+  expect tab.texts(css(".bookplate li"))
+    == ["Hivemaster, to the Bee Keepers", "Hivemaster-Captain, to the Bee Ringers"]
+
+  tab.type("Whose copy?", "Mr Catchpole")
+  expect tab.texts(css("h1")) == ["A Hundred Years of The Bee Ringers"]
+  expect tab.texts(css(".minute h4"))
+    == ["1927: The Bee Ringers", "1928: A revival at the Bee Ringers"]
+  expect tab.texts(css(".walkout"))[0].starts_with("Mr Catchpole walked out")
+  expect tab.texts(css(".lapsed li")) == ["Meeting on Wednesdays Bell Ringers"]
+}
+
+const marrow_bowlers = "11-6.1.fbs-2.3.ffsb-5.8.fbfs-9.10.fssfb-7.11.fssbf-4.12.fsssfb-14.0.fffbsf"
+
+fn unite_by_revival() -> BrowserTab {
+  tab = open_game(marrow_bowlers)
+  expect figures(tab) == ["3", "3", "49 of 51"]
+  revive(tab, "Marrow Bowlers", "dining in ribbons")
+  tab
+}
+
+test "a revival can end the game, and be undone, redone and reloaded" {
+  set_time_limit(60s)
+  tab = unite_by_revival()
+  expect figures(tab) == ["2", "1", "51 of 51"] and tab.is_visible("A Perfect Union")
+  minutes = tab.texts(css(".minute"))
+  for name in ["Major Pargeter", "Mr Pettigrew"] { expect minutes[0].contains("{name} came home") }
+
+  tab.click("Marrow Bowlers")
+  expect not lapsed(tab).is_empty() and tab.count(css(".lapsed button, .prompt")) == 0
+
+  tab.click("Undo a year")
+  expect figures(tab) == ["3", "3", "49 of 51"]
+  tab.click("Redo a year")
+  tab.reload()
+  expect figures(tab) == ["2", "1", "51 of 51"] and tab.texts(css(".minute")) == minutes
+}
+
+test "a revival's link shows a friend the same history, and is illegible wherever it's cut" {
+  set_time_limit(120s)
+  tab = unite_by_revival()
+  tab.click("Read the centenary history")
+  link = tab.address()
+
+  friend = open_blank_tab(browser: "friend")
+  friend.visit(link)
+  expect friend.has_text(css(".verdict"), "A Perfect Union")
+  expect friend.texts(css("main")) == tab.texts(css("main"))
+  for size in "/?history=".size + 1..link.size {
+    friend.visit(link[..size])
+    expect friend.texts(css("h1")) == ["These minutes are illegible"]
+  }
+}
+
+test "a save that revives another club's tradition is damaged from that year" {
+  tab = open_tab("/")
+  merge_bees_and_bells(tab)
+  revive(tab, "Bee Ringers", "meeting on Wednesdays")
+  save = tab.stored(:local, "game") else panic("it was saved")
+  tab.store(:local, "game", save.replace(`"founder":"ringers"`, `"founder":"bowlers"`))
+  tab.reload()
+  expect figures(tab) == ["9", "8", "12 of 51"]
+  expect tab.is_visible(
+    "The saved minutes are damaged from 1928 on, so the game goes on from there."
+  )
+}
+
+test "one tab's revival calls off another's, and both play on in one game" {
+  (tab, other) = (open_game(bee_ringers), open_tab("/"))
+  propose_revival(other, "Bee Ringers", "hoisting newcomers")
+  revive(tab, "Bee Ringers", "meeting on Wednesdays")
+  expect other.count(css(".agenda")) == 0 and figures(other) == ["8", "7", "13 of 51"]
+
+  revive(other, "Bee Ringers", "hoisting newcomers")
+  expect figures(tab) == ["7", "7", "13 of 51"]
+  expect tab.texts(css(".minute")) == other.texts(css(".minute"))
+}
+
+test "a revival isn't carried in a game that has changed unheard" {
+  tab = open_game(bee_ringers)
+  earlier = tab.stored(:local, "game")
+  revive(tab, "Bee Ringers", "meeting on Wednesdays")
+  propose_revival(tab, "Bee Ringers", "hoisting newcomers")
+  tab.store(:local, "game", earlier, is_heard: false)
+  tab.click("Carry the motion")
+  expect tab.is_visible("That wasn't done, because the game has changed in another tab.")
+  expect tab.stored(:local, "game") == earlier and figures(tab) == ["9", "8", "12 of 51"]
 }
