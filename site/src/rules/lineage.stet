@@ -35,9 +35,15 @@ pub fn birth(town: Town, club: Club) -> (Int, Business)? {
 pub fn lapsed_traditions(club: Club) -> List<Tradition> {
   claim every tradition: Tradition { result.has(tradition) == club.has_lapsed(tradition) }
 
-  club.founders
-    .flat_map(it => traditions.traditions_of(it))
-    .filter(it => not club.traditions.has(it))
+  inherited = club.founders.flat_map(it => traditions.traditions_of(it))
+  prove every tradition in inherited { club.founders.has(tradition.founder) }
+  prove every tradition: Tradition {
+    if club.founders.has(tradition.founder) { inherited.has(tradition) }
+  } by {
+    prove traditions.traditions_of(tradition.founder).has(tradition)
+  }
+
+  inherited.filter(it => not club.traditions.has(it))
 }
 
 pub data Service { club: Club, office: Office }

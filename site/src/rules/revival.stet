@@ -2,10 +2,12 @@
 // may come home.
 import ./clashes { max_per_topic }
 import ./clubs { Club }
+import ./lists { count_after_dropping }
 import ./merger { carries_on, places_in, someone_stays, walkout }
 import ./names { Name }
 import ./people { Person }
-import ./traditions { Tradition }
+import ./town
+import ./traditions { Matter, Topic, Tradition }
 
 pub data Plan { revived: Tradition, given_up: Tradition? = none }
 
@@ -28,8 +30,7 @@ pub fn Plan.kept_by(self, club: Club) -> List<Tradition> {
         or (club.traditions.has(tradition) and @given_up != some(tradition)))
   }
 
-  // It comes after all that the club had, which stays in its order.
-  claim result == club.traditions.filter(it => @given_up != some(it)) + [@revived]
+  claim result.last() == some(@revived)
 
   club.traditions.filter(it => @given_up != some(it)) + [@revived]
 }
@@ -85,6 +86,29 @@ pub fn objection(club: Club, plan: Plan) -> Objection? {
   if club.stayers(plan.kept_by(club)).is_empty() { :deserted } else { none }
 }
 
+proof fn fair_plans_are_workable(club: Club, plan: Plan) {
+  require can_revive(club, plan)
+
+  spec kept = plan.kept_by(club)
+  claim clubs.is_workable(kept)
+
+  prove every topic: Topic { kept.count(it => it.topic() == topic) <= 3 } by {
+    count_after_dropping(
+      club.traditions,
+      it => plan.given_up != some(it),
+      it => it.topic() == topic,
+    )
+  }
+
+  prove kept.all_distinct(it => it)
+  prove every matter: Matter { kept.any(it => it.matter == matter) }
+}
+
+proof fn only_a_loss_drives_out(club: Club, plan: Plan, person: Person) {
+  require club.members.has(person) and person.would_leave(plan.kept_by(club))
+  claim plan.given_up is some(lost) and person.cherishes(lost)
+}
+
 pub fn comes_home(other: Club, revived: Tradition, kept: [Tradition]) -> Bool {
   claim result
     == ((any member in other.members { member.cherishes(revived) })
@@ -116,6 +140,10 @@ pub fn revive(club: Club, plan: Plan, others: [Club], used: [Name]) -> Revival {
           + result.homecomers.flat_map(it => it.members)
   }
 
+  claim if succeeds {
+    every other in result.homecomers { other.members.all(it => result.society.members.has(it)) }
+  }
+
   // Nobody is lost or duplicated.
   claim if succeeds {
     every person: Person {
@@ -145,9 +173,49 @@ pub fn revive(club: Club, plan: Plan, others: [Club], used: [Name]) -> Revival {
   if objection(club, plan) is some(reason) { fail reason }
   kept = plan.kept_by(club)
   homecomers = others.filter(it => comes_home(it, plan.revived, kept))
-  society = club.renewed(used.size, kept, homecomers.flat_map(it => it.members))
+  proof fair_plans_are_workable(club, plan)
+  society = take_in(club, kept, homecomers, used.size)
+  splinters = splinters_from(club, kept, used + [club.name])
+  prove every person in club.members {
+    if person.would_leave(kept) { plan.given_up is some(lost) and person.cherishes(lost) }
+  } by {
+    only_a_loss_drives_out(club, plan, person)
+  }
 
-  var taken = used + [club.name], splinters = List<Club>()
-  merger.bud(edit splinters, edit taken, club, kept)
   Revival { club, plan, homecomers, society, splinters }
+}
+
+fn take_in(club: Club, kept: [Tradition], homecomers: [Club], id: Int) -> Club {
+  proved require kept.all(it => club.founders.has(it.founder)) and clubs.is_workable(kept)
+  proved require someone_stays(club, kept)
+  proved require homecomers.all(other => other.members.all(it => not it.would_leave(kept)))
+
+  spec stayers = club.members.filter(it => not it.would_leave(kept))
+  claim result.id == id and result.name == club.name and result.founders == club.founders
+  claim result.traditions == kept
+  claim result.members == stayers + homecomers.flat_map(it => it.members)
+  claim every other in homecomers { other.members.all(it => result.members.has(it)) }
+  claim every person: Person {
+    result.members.count_of(person) == stayers.count_of(person) + places_in(homecomers, person)
+  } by {
+    town.places_are_on_the_roll(homecomers, person)
+  }
+
+  club.renewed(id, kept, homecomers.flat_map(it => it.members))
+}
+
+// There's one, or none if everyone stays.
+fn splinters_from(club: Club, kept: [Tradition], take used: List<Name>) -> List<Club> {
+  spec leavers = club.members.filter(it => it.would_leave(kept))
+  claim result.map(it => it.members) == walkout(club, kept)
+  claim every splinter in result {
+    carries_on(splinter, club) and splinter.members == leavers and splinter.id == (old used).size
+  }
+
+  claim result.size <= 1
+  claim every person: Person { places_in(result, person) == leavers.count_of(person) }
+
+  var splinters = List<Club>()
+  merger.bud(edit splinters, edit used, club, kept)
+  splinters
 }

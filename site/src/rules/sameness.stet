@@ -5,7 +5,8 @@ import ./clashes { Rulings }
 import ./clubs { Club }
 import ./merger { Merger, Terms }
 import ./names { Name }
-import ./town { Motion, Town }
+import ./revival { Revival }
+import ./town { MergerMotion, Motion, RevivalMotion, Town, every_club }
 import ./traditions { Topic }
 
 pub spec fn is_same_game(one: Town, other: Town) -> Bool {
@@ -89,31 +90,91 @@ pub proof fn same_games_stay_the_same(
   claim follower.allows(motion)
   claim if follower.after(motion) is some(followed) { is_same_game(followed, next) }
 
+  match (motion, carried, next.minutes[model.minutes.size]) {
+    (:merger(ours), :merger(theirs), :merger(minute)) =>
+      mergers_keep_up(model, theirs, next, minute, follower, ours)
+    (:revival(ours), :revival(theirs), :revival(minute)) =>
+      revivals_keep_up(model, theirs, next, minute, follower, ours)
+    else => {}
+  }
+}
+
+proof fn same_games_had_the_same_clubs(one: Town, other: Town) {
+  require is_same_game(one, other)
+  claim every_club(one.founding, one.minutes) == every_club(other.founding, other.minutes)
+
   flat_map_same(
-    follower.minutes,
+    one.minutes,
     it => [it.society()] + it.splinters(),
-    model.minutes,
+    other.minutes,
     it => [it.society()] + it.splinters(),
   )
+}
+
+proof fn mergers_keep_up(
+  model: Town,
+  carried: MergerMotion,
+  next: Town,
+  minute: Merger,
+  follower: Town,
+  motion: MergerMotion,
+) {
+  require is_same_game(follower, model) and identical(model.after(:merger(carried)), some(next))
+  require identical(next.minutes[model.minutes.size], :merger(minute))
+  require is_motion_of(:merger(motion), :merger(minute))
+  claim follower.allows(:merger(motion))
+  claim if follower.after(:merger(motion)) is some(followed) { is_same_game(followed, next) }
+
+  prove next.follows_merger(model, carried, minute)
+  prove merger.can_merge(minute.first, minute.second, carried.terms.rulings)
+
+  same_terms_keep_the_same(minute.first, minute.second, motion.terms, carried.terms)
+  prove follower.clubs.has(minute.first) and follower.clubs.has(minute.second)
+  prove follower.allows_merger(motion)
+  same_games_had_the_same_clubs(follower, model)
   prove follower.used_names() == model.used_names()
+  same_terms_merge_the_same(
+    minute.first,
+    minute.second,
+    motion.terms,
+    carried.terms,
+    model.used_names(),
+  )
 
-  if next.minutes[model.minutes.size] is :merger(minute)
-      and motion is :merger(ours)
-      and carried is :merger(theirs) {
-    same_terms_keep_the_same(minute.first, minute.second, ours.terms, theirs.terms)
-    same_terms_merge_the_same(
-      minute.first,
-      minute.second,
-      ours.terms,
-      theirs.terms,
-      model.used_names(),
-    )
+  if follower.after(:merger(motion)) is some(followed)
+      and followed.minutes[model.minutes.size] is :merger(latest) {
+    prove followed.follows_merger(follower, motion, latest)
+    prove latest.first == minute.first and latest.second == minute.second
+    prove is_same_merger(latest, minute)
+    prove followed.clubs == next.clubs
+  }
+}
 
-    if follower.after(motion) is some(followed)
-        and followed.minutes[model.minutes.size] is :merger(latest) {
-      prove latest.first == minute.first and latest.second == minute.second
-      prove is_same_merger(latest, minute)
-      prove followed.clubs == next.clubs
-    }
+proof fn revivals_keep_up(
+  model: Town,
+  carried: RevivalMotion,
+  next: Town,
+  minute: Revival,
+  follower: Town,
+  motion: RevivalMotion,
+) {
+  require is_same_game(follower, model) and identical(model.after(:revival(carried)), some(next))
+  require identical(next.minutes[model.minutes.size], :revival(minute))
+  require is_motion_of(:revival(motion), :revival(minute))
+  claim follower.allows(:revival(motion))
+  claim if follower.after(:revival(motion)) is some(followed) { is_same_game(followed, next) }
+
+  prove next.follows_revival(model, carried, minute)
+  prove motion == carried
+  prove follower.allows_revival(motion)
+
+  same_games_had_the_same_clubs(follower, model)
+  prove follower.used_names() == model.used_names()
+  if follower.after(:revival(motion)) is some(followed)
+      and followed.minutes[model.minutes.size] is :revival(latest) {
+    prove followed.follows_revival(follower, motion, latest)
+    prove latest.club == minute.club
+    prove latest == minute
+    prove followed.clubs == next.clubs
   }
 }

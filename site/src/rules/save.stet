@@ -23,6 +23,8 @@ pub fn of(record: Record) -> Save {
 pub fn Save.record(self) -> Record { Record { seed: @seed, motions: @motions.map(meant) } }
 
 fn written(motion: Motion) -> SavedMotion {
+  claim never panics
+
   match motion {
     :merger(it) => SavedMotion { first: it.first, second: it.second, terms: it.terms }
     :revival(it) => SavedMotion { revival: it }

@@ -1,7 +1,7 @@
 // A town's clubs, and the minutes of how they came to be.
 import ./business { Business }
 import ./clubs { Club }
-import ./lists { filter_drops_two }
+import ./lists { filter_drops_two, filter_keeps_apart, sum_of_two_heaps }
 import ./founders { Founder }
 import ./merger { Merger, Terms, places_in }
 import ./names { Name }
@@ -59,7 +59,7 @@ spec fn was_founded(founding: [Club], founder: Founder) -> Bool {
   founding.any(club => club.founders.has(founder))
 }
 
-spec fn every_club(founding: [Club], minutes: [Business]) -> [Club] {
+pub spec fn every_club(founding: [Club], minutes: [Business]) -> [Club] {
   founding + minutes.flat_map(minute => [minute.society()] + minute.splinters())
 }
 
@@ -78,7 +78,7 @@ pub spec fn are_founding_clubs(listed: [Club]) -> Bool {
     }
 }
 
-proof fn places_are_on_the_roll(listed: [Club], person: Person) {
+pub proof fn places_are_on_the_roll(listed: [Club], person: Person) {
   claim places_in(listed, person) == roll(listed).count_of(person)
 }
 
@@ -104,7 +104,7 @@ pub spec fn Town.allows(self, motion: Motion) -> Bool {
 }
 
 // There's a year left, and the motion names two of today's clubs, on terms that they can accept.
-spec fn Town.allows_merger(self, motion: MergerMotion) -> Bool {
+pub spec fn Town.allows_merger(self, motion: MergerMotion) -> Bool {
   @minutes.size < 10 and motion.first != motion.second and any first in @clubs {
     any second in @clubs {
       first.id == motion.first
@@ -115,7 +115,7 @@ spec fn Town.allows_merger(self, motion: MergerMotion) -> Bool {
 }
 
 // The game isn't over, and the motion names one of today's clubs, with a plan that it can accept.
-spec fn Town.allows_revival(self, motion: RevivalMotion) -> Bool {
+pub spec fn Town.allows_revival(self, motion: RevivalMotion) -> Bool {
   @minutes.size < 10 and @clubs.size >= 2 and any club in @clubs {
     club.id == motion.club and revival.can_revive(club, motion.plan)
   }
@@ -135,7 +135,7 @@ pub spec fn Town.follows(self, before: Town, motion: Motion) -> Bool {
     }
 }
 
-spec fn Town.follows_merger(self, before: Town, motion: MergerMotion, minute: Merger) -> Bool {
+pub spec fn Town.follows_merger(self, before: Town, motion: MergerMotion, minute: Merger) -> Bool {
   before.clubs.has(minute.first)
     and minute.first.id == motion.first
     and before.clubs.has(minute.second)
@@ -149,10 +149,16 @@ spec fn Town.follows_merger(self, before: Town, motion: MergerMotion, minute: Me
         + minute.splinters
 }
 
-spec fn Town.follows_revival(self, before: Town, motion: RevivalMotion, minute: Revival) -> Bool {
+pub spec fn Town.follows_revival(
+  self,
+  before: Town,
+  motion: RevivalMotion,
+  minute: Revival,
+) -> Bool {
   others = before.clubs.filter(it => it.id != motion.club)
   before.clubs.has(minute.club)
     and minute.club.id == motion.club
+    and minute.plan == motion.plan
     and before.used_names() returns _
     and revival.revive(minute.club, motion.plan, others, before.used_names()) returns revived
     and minute == revived
@@ -210,14 +216,76 @@ fn Town.carry_revival(edit self, motion: RevivalMotion) {
   claim if fails { identical(self, old self) }
   claim if succeeds { @follows(old self, :revival(motion)) }
 
+  // No other club is ever broken up. It goes on just as it was, or all of it has come home.
+  claim if succeeds {
+    every other in old @clubs {
+      other.id == motion.club
+        or @clubs.has(other)
+        or other.members.all(it => @minutes[@minutes.size - 1].society().members.has(it))
+    }
+  }
+
   if @minutes.size >= max_years { fail OutOfOrder.no_years_left }
   if @clubs.size == 1 { fail OutOfOrder.already_united }
   club = @club(motion.club) else fail OutOfOrder.no_such_club
 
   others = @clubs_besides(motion.club)
   minute = revival.revive(club, motion.plan, others, @used_names())
-  @clubs = others.filter(it => not minute.homecomers.has(it)) + [minute.society] + minute.splinters
+  unmoved = others.filter(it => not minute.homecomers.has(it))
+  proof three_heaps(@clubs, club, minute.plan.revived, minute.society.traditions, minute.homecomers)
+  prove every_club(@founding, @minutes + [:revival(minute)])
+    == every_club(@founding, @minutes) + ([minute.society] + minute.splinters)
+  prove every i, it in [minute.society] + minute.splinters {
+    it.id == every_club(@founding, @minutes).size + i
+  }
+
+  proof filter_keeps_apart(@clubs, it => it.id != motion.club, it => it.id)
+  proof filter_keeps_apart(others, it => not minute.homecomers.has(it), it => it.id)
+  prove unmoved.all_distinct(it => it.id)
+  prove every it in unmoved { it.id < every_club(@founding, @minutes).size }
+  prove ([minute.society] + minute.splinters).all_distinct(it => it.id)
+  prove every it in @clubs {
+    it.id == motion.club or unmoved.has(it) or minute.homecomers.has(it)
+  }
+
+  @clubs = unmoved + ([minute.society] + minute.splinters)
   @minutes.push(:revival(minute))
+}
+
+// Everyone is in the club that revives, in one that comes home, or in one that doesn't.
+proof fn three_heaps(
+  listed: [Club],
+  club: Club,
+  revived: Tradition,
+  kept: [Tradition],
+  homecomers: [Club],
+) {
+  spec others = listed.filter(it => it.id != club.id)
+
+  require listed.all_distinct(it => it.id) and listed.has(club)
+  require homecomers == others.filter(it => revival.comes_home(it, revived, kept))
+
+  claim every person: Person {
+    places_in(listed, person)
+      == club.members.count_of(person)
+        + places_in(homecomers, person)
+        + places_in(others.filter(it => not homecomers.has(it)), person)
+  } by {
+    sum_of_two_heaps(
+      listed,
+      it => it.id == club.id,
+      it => it.id != club.id,
+      it => it.members.count_of(person),
+    )
+    sum_of_two_heaps(
+      others,
+      it => revival.comes_home(it, revived, kept),
+      it => not homecomers.has(it),
+      it => it.members.count_of(person),
+    )
+  }
+
+  prove listed.filter(it => it.id == club.id) == [club]
 }
 
 // The town a year on, or none if the motion is refused.
