@@ -39,8 +39,6 @@ pub fn lapsed_traditions(club: Club) -> List<Tradition> {
   prove every tradition in inherited { club.founders.has(tradition.founder) }
   prove every tradition: Tradition {
     if club.founders.has(tradition.founder) { inherited.has(tradition) }
-  } by {
-    prove traditions.traditions_of(tradition.founder).has(tradition)
   }
 
   inherited.filter(it => not club.traditions.has(it))

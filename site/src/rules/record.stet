@@ -31,6 +31,10 @@ pub fn Record.damaged_from(self) -> Int? {
   }
 
   replayed = @replay()
+  prove if start.after_all(@motions) is not none { replayed.minutes.size == @motions.size } by {
+    goes_all_the_way(start, @motions, replayed)
+  }
+
   if replayed.minutes.size < @motions.size { replayed.year() } else { none }
 }
 

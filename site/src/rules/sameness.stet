@@ -165,16 +165,6 @@ proof fn revivals_keep_up(
   claim if follower.after(:revival(motion)) is some(followed) { is_same_game(followed, next) }
 
   prove next.follows_revival(model, carried, minute)
-  prove motion == carried
-  prove follower.allows_revival(motion)
 
   same_games_had_the_same_clubs(follower, model)
-  prove follower.used_names() == model.used_names()
-  if follower.after(:revival(motion)) is some(followed)
-      and followed.minutes[model.minutes.size] is :revival(latest) {
-    prove followed.follows_revival(follower, motion, latest)
-    prove latest.club == minute.club
-    prove latest == minute
-    prove followed.clubs == next.clubs
-  }
 }
