@@ -13,6 +13,8 @@ pub type Club {
   pub readonly founders: List<Founder>,
   pub readonly traditions: List<Tradition>,
   pub readonly members: List<Person>,
+  // Without one, the chair goes to whoever cares most.
+  pub readonly picked_chair: Person?,
 }
   // Every tradition, and so every part of every custom, came from one of its own founders.
   claim every tradition in @traditions { @founders.has(tradition.founder) }
@@ -20,6 +22,7 @@ pub type Club {
   // Nobody is kept in a club that has dropped more than they can bear.
   claim every member in @members { not member.would_leave(@traditions) }
   claim not @members.is_empty()
+  claim if @picked_chair is some(person) { @members.has(person) }
   claim is_workable(@traditions)
 
 // A club can live by these. It has a night, a title and something for each occasion, nothing
@@ -53,6 +56,7 @@ pub fn founding_club(id: Int, founder: Founder, townsfolk: [Person]) -> Club? {
     founders: [founder],
     traditions: traditions.traditions_of(founder),
     members,
+    picked_chair: none,
   }
 }
 
@@ -81,10 +85,20 @@ pub fn Club.leavers(self, kept: [Tradition]) -> List<Person> {
 }
 
 // The club that two others become when they keep these traditions.
-pub fn union(id: Int, name: Name, first: Club, second: Club, kept: [Tradition]) -> Club {
+pub fn union(
+  id: Int,
+  name: Name,
+  first: Club,
+  second: Club,
+  kept: [Tradition],
+  picked_chair: Person?,
+) -> Club {
   proved require kept.all(it => first.traditions.has(it) or second.traditions.has(it))
   proved require not first.stayers(kept).is_empty() and not second.stayers(kept).is_empty()
   proved require is_workable(kept)
+  proved require if picked_chair is some(person) {
+    (first.members + second.members).has(person) and not person.would_leave(kept)
+  }
 
   Club {
     id,
@@ -92,6 +106,7 @@ pub fn union(id: Int, name: Name, first: Club, second: Club, kept: [Tradition]) 
     founders: first.founders + second.founders.filter(it => not first.founders.has(it)),
     traditions: kept,
     members: first.stayers(kept) + second.stayers(kept),
+    picked_chair,
   }
 }
 
@@ -100,12 +115,20 @@ pub fn Club.renewed(self, id: Int, kept: [Tradition], newcomers: [Person]) -> Cl
   proved require kept.all(it => @founders.has(it.founder)) and is_workable(kept)
   proved require not @stayers(kept).is_empty() and newcomers.all(it => not it.would_leave(kept))
 
-  Club { ..self, id, traditions: kept, members: @stayers(kept) + newcomers }
+  stayers = @stayers(kept)
+  does_chair_stay = @picked_chair is some(person) and stayers.has(person)
+  Club {
+    ..self,
+    id,
+    traditions: kept,
+    members: stayers + newcomers,
+    picked_chair: if does_chair_stay { @picked_chair } else { none },
+  }
 }
 
 // Those who can't bear to keep only `kept` carry on exactly as before, under another name.
 pub fn Club.splinter(self, id: Int, name: Name, kept: [Tradition]) -> Club? {
   members = @leavers(kept)
   if members.is_empty() { return none }
-  Club { ..self, id, name, members }
+  Club { ..self, id, name, members, picked_chair: none }
 }

@@ -1,4 +1,5 @@
-// A club's offices are combined from its traditions, and go to whoever cares most for those.
+// A club's offices are combined from its traditions, and go to whoever cares most for those. The
+// player may pick the chair instead.
 import ./clubs { Club }
 import ./people { Person }
 import ./traditions { Matter, Occasion, Tradition }
@@ -17,9 +18,12 @@ pub fn of(club: Club) -> List<Officer> {
   claim result.size == 4
   claim result.map(it => it.office) == offices
 
-  // Each office goes to whoever cares most for it, of those who so far have the fewest.
+  claim if club.picked_chair is some(person) { result[0].holder == person }
+
+  // Each other office goes to whoever cares most for it, of those who so far have the fewest.
   claim every i, officer in result {
-    every member in club.members { not has_better_claim(club, result[..i], officer, member) }
+    (i == 0 and club.picked_chair is not none)
+      or every member in club.members { not has_better_claim(club, result[..i], officer, member) }
   }
 
   claim every officer in result {
@@ -29,6 +33,11 @@ pub fn of(club: Club) -> List<Officer> {
   var officers = List<Officer>()
   for at, office in offices {
     invariant officers.map(it => it.office) == offices[..at]
+
+    if office == :chair and club.picked_chair is some(person) {
+      officers.push(Officer { office, holder: person })
+      continue
+    }
 
     duties = charges(club, office)
     holder = club.members.min_by(member => {

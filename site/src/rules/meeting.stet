@@ -24,9 +24,9 @@ pub fn Meeting.leavers(self) -> List<Person> {
 
 pub fn Meeting.objection(self) -> Objection? {
   // The page goes by this, so it never bars a merger that the rules allow.
-  claim (result is none) == merger.can_merge(@first, @second, @terms.rulings)
+  claim (result is none) == merger.can_merge(@first, @second, @terms)
 
-  merger.objection(@first, @second, @terms.rulings)
+  merger.objection(@first, @second, @terms)
 }
 
 // The forecast names just the people who go when the motion is carried.

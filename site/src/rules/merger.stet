@@ -8,10 +8,16 @@ import ./traditions { Topic, Tradition }
 
 pub type Side = first | second
 
-// `named_after` is the club whose name goes in front.
-pub data Terms { rulings: Rulings = Map(), named_after: Side = :first }
+// `named_after` is the club whose name goes in front, and `chair` is the id of the person who's
+// picked to take the chair, if anyone is.
+pub data Terms { rulings: Rulings = Map(), named_after: Side = :first, chair: Int? = none }
 
-pub type Objection = unsettled(clashes: Int) | too_many_compromises | deserted(Side)
+pub type Objection =
+  | unsettled(clashes: Int)
+  | too_many_compromises
+  | deserted(Side)
+  | no_such_chair
+  | chair_would_leave(Person)
 
 pub data Merger { first: Club, second: Club, terms: Terms, society: Club, splinters: List<Club> }
 
@@ -32,25 +38,45 @@ pub fn Merger.dropped(self) -> List<Tradition> {
   pooled.filter(it => not @society.traditions.has(it))
 }
 
-// Why these terms can't be carried, if they can't.
-pub fn objection(first: Club, second: Club, rulings: Rulings) -> Objection? {
-  spec left = clashes.surviving(first, second, rulings)
+// The member of either club who has been picked for the chair.
+pub fn nominee(first: Club, second: Club, chair: Int?) -> Person? {
+  claim (result is none) == not (first.members + second.members).any(it => chair == some(it.id))
+  claim if result is some(person) {
+    chair == some(person.id) and (first.members + second.members).has(person)
+  }
 
-  claim (result is none) == can_merge(first, second, rulings)
+  id = try chair
+  (first.members + second.members).first_where(it => it.id == id)
+}
+
+// Why these terms can't be carried, if they can't.
+pub fn objection(first: Club, second: Club, terms: Terms) -> Objection? {
+  spec left = clashes.surviving(first, second, terms.rulings)
+
+  claim (result is none) == can_merge(first, second, terms)
 
   // The reason that's given is a true one.
   claim match result {
     none => true
     some(:deserted(:first)) => not someone_stays(first, left)
     some(:deserted(:second)) => not someone_stays(second, left)
-    some(:too_many_compromises) => not is_firm_enough(first, second, rulings)
-    some(:unsettled(count)) =>
-      count > 0 and count == clashes.between(first, second).count(it => not rulings.has(it.topic))
+    some(:no_such_chair) => terms.chair is not none and nominee(first, second, terms.chair) is none
+    some(:chair_would_leave(person)) =>
+      nominee(first, second, terms.chair) == some(person) and person.would_leave(left)
+    some(:too_many_compromises) => not is_firm_enough(first, second, terms.rulings)
+    some(:unsettled(count)) => count > 0
+      and count == clashes.between(first, second).count(it => not terms.rulings.has(it.topic))
   }
 
+  rulings = terms.rulings
   kept = clashes.surviving(first, second, rulings)
   if first.stayers(kept).is_empty() { return :deserted(:first) }
   if second.stayers(kept).is_empty() { return :deserted(:second) }
+
+  if terms.chair is not none {
+    person = nominee(first, second, terms.chair) else return :no_such_chair
+    if person.would_leave(kept) { return :chair_would_leave(person) }
+  }
 
   agenda = clashes.between(first, second)
   compromises = agenda.filter(clash => rulings.get(clash.topic) == some(:both))
@@ -78,12 +104,14 @@ pub fn objection(first: Club, second: Club, rulings: Rulings) -> Objection? {
   if unsettled > 0 { :unsettled(unsettled) } else { none }
 }
 
-pub spec fn can_merge(first: Club, second: Club, rulings: Rulings) -> Bool {
-  kept = clashes.surviving(first, second, rulings)
+pub spec fn can_merge(first: Club, second: Club, terms: Terms) -> Bool {
+  kept = clashes.surviving(first, second, terms.rulings)
   someone_stays(first, kept)
     and someone_stays(second, kept)
-    and is_all_settled(first, second, rulings)
-    and is_firm_enough(first, second, rulings)
+    and is_all_settled(first, second, terms.rulings)
+    and is_firm_enough(first, second, terms.rulings)
+    and (terms.chair is none
+      or (nominee(first, second, terms.chair) is some(person) and not person.would_leave(kept)))
 }
 
 pub spec fn someone_stays(club: Club, kept: [Tradition]) -> Bool {
@@ -137,8 +165,8 @@ pub fn merge(first: Club, second: Club, terms: Terms, used: [Name]) -> Merger {
   spec kept = clashes.surviving(first, second, terms.rulings)
   spec everyone = first.members + second.members
 
-  claim succeeds == (objection(first, second, terms.rulings) is none)
-  claim succeeds == can_merge(first, second, terms.rulings)
+  claim succeeds == (objection(first, second, terms) is none)
+  claim succeeds == can_merge(first, second, terms)
   claim if succeeds {
     result.first == first and result.second == second and identical(result.terms, terms)
   }
@@ -207,15 +235,15 @@ pub fn merge(first: Club, second: Club, terms: Terms, used: [Name]) -> Merger {
 
   // The rulings matter only for what they keep.
   claim if succeeds {
-    regroup(first, second, kept, terms.named_after, used) returns _
+    regroup(first, second, kept, terms.named_after, terms.chair, used) returns _
       and (result.society, result.splinters)
-        == regroup(first, second, kept, terms.named_after, used)
+        == regroup(first, second, kept, terms.named_after, terms.chair, used)
   }
 
-  if objection(first, second, terms.rulings) is some(reason) { fail reason }
+  if objection(first, second, terms) is some(reason) { fail reason }
   traditions = clashes.surviving(first, second, terms.rulings)
   proof fair_terms_are_workable(first, second, terms.rulings)
-  (society, splinters) = regroup(first, second, traditions, terms.named_after, used)
+  (society, splinters) = regroup(first, second, traditions, terms.named_after, terms.chair, used)
   Merger { first, second, terms, society, splinters }
 }
 
@@ -225,15 +253,17 @@ fn regroup(
   second: Club,
   kept: [Tradition],
   named_after: Side,
+  chair: Int?,
   used: [Name],
 ) -> (Club, List<Club>) {
   proved require kept.all(it => first.traditions.has(it) or second.traditions.has(it))
   proved require someone_stays(first, kept)
     and someone_stays(second, kept)
     and clubs.is_workable(kept)
+  proved require if nominee(first, second, chair) is some(person) { not person.would_leave(kept) }
 
   name = society_name(first, second, named_after, used)
-  society = clubs.union(used.size, name, first, second, kept)
+  society = clubs.union(used.size, name, first, second, kept, nominee(first, second, chair))
 
   var taken = used + [name], splinters = List<Club>()
   bud(edit splinters, edit taken, first, kept)

@@ -1,4 +1,5 @@
 import ./clashes { Ruling }
+import ./committee
 import ./samples
 import ./traditions { Topic }
 
@@ -88,4 +89,29 @@ test "a splinter that rejoins only disputes what has changed, and can get it bac
   expect reunion.splinters.is_empty() and reunion.society.members.size == 5
   expect reunion.society.founders == [:beekeepers, :ringers]
   expect reunion.society.traditions_on(:night).map(it => it.words()) == ["Tuesdays", "Wednesdays"]
+}
+
+fn holders(club: Club) -> List<Int> { committee.of(club).map(it => it.holder.id) }
+
+test "whoever is picked takes the chair, which counts as an office already held" {
+  agreed = terms(:both, :first, :second)
+  expect holders(bees_and_bells(agreed).society) == [1, 2, 4, 0]
+  for (chair, expected) in [(3, [3, 2, 4, 0]), (2, [2, 0, 4, 1]), (1, [1, 2, 4, 0])] {
+    expect holders(bees_and_bells(Terms { ..agreed, chair }).society) == expected
+  }
+}
+
+test "the chair can't go to a stranger, or to someone who would walk out" {
+  agreed = terms(:both, :second, :second)
+  expect bees_and_bells(Terms { ..agreed, chair: each(5, -1) }) fails :no_such_chair
+  expect bees_and_bells(Terms { ..agreed, chair: 1 }) fails :chair_would_leave(Person { id: 1, .. })
+}
+
+test "a pick ends at the next merger, for the society and for any splinter" {
+  picked = bees_and_bells(Terms { ..terms(:both, :first, :second), chair: 3 }).society
+  again = merge(picked, samples.bowlers(), terms(:second, :first, :first), [])
+  expect again.splinters.map(club => club.members.map(it => it.id)) == [[0, 3]]
+  expect again.successors().all(it => it.picked_chair is none)
+  expect merge(picked, samples.bowlers(), terms(:both, :first, :first), []).society.picked_chair
+    is none
 }

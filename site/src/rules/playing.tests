@@ -13,7 +13,7 @@ import ./shorthand
 import ./town { MergerMotion, Motion, RevivalMotion, Town }
 
 // The town at the start, and after each year of a game that's played at random.
-pub fn random_game(seed: u32, revives: Bool = false) -> List<Town> {
+pub fn random_game(seed: u32, revives: Bool = false, picks: Bool = false) -> List<Town> {
   var rng = random.new(seed), current = founding.found(seed)
   var years: List<Town> = [current]
   for _ in 0..100 {
@@ -21,7 +21,7 @@ pub fn random_game(seed: u32, revives: Bool = false) -> List<Town> {
     motion = if revives and rng.below(3) > 0 {
       random_revival(edit rng, current) else continue
     } else {
-      random_merger(edit rng, current)
+      random_merger(edit rng, current, picks)
     }
 
     current.carry(motion) catch _ { continue }
@@ -31,13 +31,17 @@ pub fn random_game(seed: u32, revives: Bool = false) -> List<Town> {
   years
 }
 
-fn random_merger(edit rng: Rng, current: Town) -> Motion {
+fn random_merger(edit rng: Rng, current: Town, picks: Bool) -> Motion {
   pair = rng.sample(current.clubs, 2)
   agenda = clashes.between(pair[0], pair[1])
   var rulings = Map.of(agenda, it => (it.topic, Ruling.all[rng.below(2)]))
 
   if rng.choice(agenda) is some(clash) { rulings[clash.topic] = :both }
-  terms = Terms { rulings, named_after: Side.all[rng.below(2)] }
+  var terms = Terms { rulings, named_after: Side.all[rng.below(2)] }
+  if picks and rng.below(4) > 0 {
+    terms.chair = rng.choice(pair[0].members + pair[1].members)?.id
+  }
+
   :merger(MergerMotion { first: pair[0].id, second: pair[1].id, terms })
 }
 
@@ -51,16 +55,19 @@ fn random_revival(edit rng: Rng, current: Town) -> Motion? {
   :revival(RevivalMotion { club: club.id, plan })
 }
 
-pub fn finished_game(seed: u32, revives: Bool = false) -> Town {
-  random_game(seed, revives: revives).last() else panic("it has a start")
+pub fn finished_game(seed: u32, revives: Bool = false, picks: Bool = false) -> Town {
+  random_game(seed, revives: revives, picks: picks).last() else panic("it has a start")
 }
 
 pub fn mergers_of(played: Town) -> List<Merger> {
   played.minutes.filter_map(minute => if minute is :merger(it) { some(it) } else { none })
 }
 
-pub fn record_of(seed: u32, revives: Bool = false) -> Record {
-  Record { seed, motions: finished_game(seed, revives: revives).minutes.map(motion_of) }
+pub fn record_of(seed: u32, revives: Bool = false, picks: Bool = false) -> Record {
+  Record {
+    seed,
+    motions: finished_game(seed, revives: revives, picks: picks).minutes.map(motion_of),
+  }
 }
 
 pub fn motion_of(minute: Business) -> Motion {

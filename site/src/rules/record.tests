@@ -10,9 +10,14 @@ fn spoil(edit motion: Motion) {
   }
 }
 
-test "a record that's saved and loaded replays to the same town" (seed: u32, revives: Bool) {
-  loaded = json.decode<Save>(playing.saved(playing.record_of(seed, revives: revives))).record()
-  expect loaded.replay() == playing.finished_game(seed, revives: revives)
+test "a record that's saved and loaded replays to the same town" (
+  seed: u32,
+  revives: Bool,
+  picks: Bool,
+) {
+  saved = playing.saved(playing.record_of(seed, revives: revives, picks: picks))
+  expect json.decode<Save>(saved).record().replay()
+    == playing.finished_game(seed, revives: revives, picks: picks)
 }
 
 test "rescinding goes back a year at a time, and stops at the start" {
@@ -52,8 +57,9 @@ test "a damaged record is played as far as it makes sense, and goes on from ther
 test "every year can be undone and added back, apart from any that were damaged" (
   seed: u32,
   revives: Bool,
+  picks: Bool,
 ) {
-  sound = playing.record_of(seed, revives: revives)
+  sound = playing.record_of(seed, revives: revives, picks: picks)
   var record = copy sound, undone = List<Motion>()
   record.motions.push(sound.motions[0])
   spoil(edit record.motions[sound.motions.size])

@@ -34,7 +34,7 @@ pub spec fn is_same_merger(one: Merger, other: Merger) -> Bool {
 }
 
 pub spec fn are_same_terms(first: Club, second: Club, one: Terms, other: Terms) -> Bool {
-  one.named_after == other.named_after and every topic: Topic {
+  one.named_after == other.named_after and one.chair == other.chair and every topic: Topic {
     if clashes.is_clash(first, second, topic) { one.rulings.get(topic) == other.rulings.get(topic) }
   }
 }
@@ -54,8 +54,7 @@ proof fn same_terms_keep_the_same(first: Club, second: Club, one: Terms, other: 
   require are_same_terms(first, second, one, other)
   claim clashes.surviving(first, second, one.rulings)
     == clashes.surviving(first, second, other.rulings)
-  claim merger.can_merge(first, second, one.rulings)
-    == merger.can_merge(first, second, other.rulings)
+  claim merger.can_merge(first, second, one) == merger.can_merge(first, second, other)
 
   clashes.only_clashes_count(first, second, one.rulings, other.rulings)
 }
@@ -126,7 +125,7 @@ proof fn mergers_keep_up(
   claim if follower.after(:merger(motion)) is some(followed) { is_same_game(followed, next) }
 
   prove next.follows_merger(model, carried, minute)
-  prove merger.can_merge(minute.first, minute.second, carried.terms.rulings)
+  prove merger.can_merge(minute.first, minute.second, carried.terms)
 
   same_terms_keep_the_same(minute.first, minute.second, motion.terms, carried.terms)
   prove follower.clubs.has(minute.first) and follower.clubs.has(minute.second)

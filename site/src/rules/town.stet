@@ -109,7 +109,7 @@ pub spec fn Town.allows_merger(self, motion: MergerMotion) -> Bool {
     any second in @clubs {
       first.id == motion.first
         and second.id == motion.second
-        and merger.can_merge(first, second, motion.terms.rulings)
+        and merger.can_merge(first, second, motion.terms)
     }
   }
 }

@@ -129,6 +129,8 @@ fn forecast(meeting: Meeting) -> Text {
       "None of the {club.label()} would stay. Give them something."
     }
     some(:too_many_compromises) => "That is more compromise than the meeting can stand."
+    some(:chair_would_leave(person)) => "{person.name} would walk out, and so can't take the chair. Pick another, or change the terms."
+    some(:no_such_chair) => "The motion is out of order."
   }
 }
 

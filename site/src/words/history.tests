@@ -40,8 +40,9 @@ test "a dedication has the reader's offices and sacrifices" {
 test "any club's history can be written, and just the veterans have honours" (
   seed: u32,
   revives: Bool,
+  picks: Bool,
 ) {
-  town = playing.finished_game(seed, revives: revives)
+  town = playing.finished_game(seed, revives: revives, picks: picks)
   for club in town.clubs {
     expect foreword(town, club).contains("Today we have {club.members.size} member")
     expect quiet_years(club).map(it => it.0).is_sorted()
