@@ -92,6 +92,17 @@ test "a revival's link and its save mean what they did" {
   expect loaded.motions == [playing.motion_of(played.minutes[1])]
 }
 
+// These two are what the first release with picks gave.
+test "a picked chair's link and its save mean what they did" {
+  played = read_link("n14-11-1.2.ffbf.16")
+  expect played.largest().picked_chair?.name == "Mrs Rumbold"
+
+  rulings = `[["night","first"],["title","both"],[{"part":["initiation","deed"]},"first"]]`
+  terms = `{"rulings":` + rulings + `,"named_after":"first","chair":16}`
+  text = `{"seed":11,"motions":[{"first":1,"second":2,"terms":` + terms + `}]}`
+  expect json.decode<Save>(text).record().replay() == played
+}
+
 test "each founder and each matter keeps its letter" {
   expect Founder.all.map(it => "{Char(shorthand.founder_letter(it))}").join("") == "abcdefghijkl"
   expect traditions.matters.map(it => "{Char(shorthand.matter_letter(it))}").join("") == "ntcid"

@@ -1,7 +1,8 @@
 // A whole game in a few characters, for a link. It's the town's number and then each motion, as in
-// "11-1.2.ffbf". A merger has two ids, and then a letter for the name and one for each clash. A
-// revival, such as "8.r.cn", has an id and an r, and then two letters for what's revived and two
-// for anything that's given up. A link has all that in an envelope.
+// "11-1.2.ffbf". A merger has two ids, and then a letter for the name and one for each clash. If
+// its chair was picked, their id comes last, as in "1.2.ffbf.16". A revival, such as "8.r.cn", has
+// an id and an r, and then two letters for what's revived and two for anything that's given up. A
+// link has all that in an envelope.
 import ./business { Business }
 import ./clashes { Ruling }
 import ./clubs { Club }
@@ -108,6 +109,7 @@ fn write_merger(minute: Merger) -> Text {
     word.push(ruling_letter(ruling))
   }
 
+  if minute.terms.chair is some(id) { word.add(".{id}") }
   word
 }
 
@@ -182,14 +184,20 @@ fn read_motion(word: Str, played: Town) -> Motion? {
     }
   }
 
-  [first_id, second_id, letters] = word.split('.').list() else return none
-  if second_id == "r" {
-    return :revival(RevivalMotion { club: try first_id.to_int(), plan: try read_plan(letters) })
+  match word.split('.').list() {
+    [club, "r", letters] =>
+      :revival(RevivalMotion { club: try club.to_int(), plan: try read_plan(letters) })
+    [first, second, letters] => read_merger(first, second, letters, none, played)
+    [first, second, letters, chair] =>
+      read_merger(first, second, letters, some(try chair.to_int()), played)
+    else => none
   }
+}
 
+fn read_merger(first_id: Str, second_id: Str, letters: Str, chair: Int?, played: Town) -> Motion? {
   (first, second) =
     (try played.club(try first_id.to_int()), try played.club(try second_id.to_int()))
-  terms = try read_terms(letters, first, second)
+  terms = try read_terms(letters, chair, first, second)
   :merger(MergerMotion { first: first.id, second: second.id, terms })
 }
 
@@ -217,9 +225,10 @@ fn read_tradition(founder: u8, matter: u8) -> Tradition? {
   }
 }
 
-fn read_terms(letters: Str, first: Club, second: Club) -> Terms? {
+fn read_terms(letters: Str, chair: Int?, first: Club, second: Club) -> Terms? {
   claim every minute: Merger {
     if letters == letters_for(minute)
+        and chair == minute.terms.chair
         and minute.first == first
         and minute.second == second
         and merger.is_all_settled(first, second, minute.terms.rulings) {
@@ -230,9 +239,10 @@ fn read_terms(letters: Str, first: Club, second: Club) -> Terms? {
   agenda = clashes.between(first, second)
   if letters.size != agenda.size + 1 { return none }
 
-  var terms = Terms { named_after: try Side.all.first_where(it => side_letter(it) == letters[0]) }
+  named_after = try Side.all.first_where(it => side_letter(it) == letters[0])
+  var terms = Terms { named_after, chair }
   for i, clash in agenda {
-    invariant side_letter(terms.named_after) == letters[0]
+    invariant side_letter(terms.named_after) == letters[0] and terms.chair == chair
     invariant every j in 0..i {
       terms.rulings.get(agenda[j].topic) is some(ruling) and ruling_letter(ruling) == letters[j + 1]
     }

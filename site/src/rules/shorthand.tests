@@ -1,8 +1,8 @@
 import ./playing
 
-test "a game reads back from its shorthand" (seed: u32, revives: Bool) {
-  expect read_game(write(playing.record_of(seed, revives: revives)))
-    == playing.finished_game(seed, revives: revives)
+test "a game reads back from its shorthand" (seed: u32, revives: Bool, picks: Bool) {
+  expect read_game(write(playing.record_of(seed, revives: revives, picks: picks)))
+    == playing.finished_game(seed, revives: revives, picks: picks)
 }
 
 test "a ruling that was never needed is left out of a link, and changes nothing" (seed: u32) {
@@ -48,5 +48,13 @@ test "a link to a revival that's mangled or against the rules isn't read" {
     "r.r.cn", "1.r.cn", "9.r.cn", "8.r.an", "8.r.bn", "8.r.cnbn",
   ] {
     expect read_game("11-1.2.ffbf-{word}") is none
+  }
+}
+
+// Person 0 is a bowler, and person 13 is Mr Catchpole, who walks out.
+test "a link whose chair is mangled or against the rules isn't read" {
+  expect read_game("11-1.2.ffbf.16-8.r.cn") is not none
+  for ending in [".", ".x", ".16.", ".16.16", ".-1", ".51", ".0", ".13", "-8.r.cn.16"] {
+    expect read_game("11-1.2.ffbf{ending}") is none
   }
 }

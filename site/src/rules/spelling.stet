@@ -16,10 +16,19 @@ pub spec fn link(seed: u32, minutes: [Business]) -> [u8] {
 
 pub spec fn word_for(minute: Business) -> [u8] {
   match minute {
-    :merger(it) =>
-      signed_decimal(it.first.id) + "." + signed_decimal(it.second.id) + "." + letters_for(it)
+    :merger(it) => signed_decimal(it.first.id)
+      + "."
+      + signed_decimal(it.second.id)
+      + "."
+      + letters_for(it)
+      + ending_for(it.terms.chair)
     :revival(it) => signed_decimal(it.club.id) + "." + "r" + "." + letters_of(it.plan)
   }
+}
+
+spec fn ending_for(chair: Int?) -> [u8] {
+  id = chair else return []
+  "." + signed_decimal(id)
 }
 
 pub spec fn letters_of(plan: Plan) -> [u8] {

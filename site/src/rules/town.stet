@@ -50,6 +50,7 @@ pub spec fn is_in_order(minute: Business) -> Bool {
   match minute {
     :merger(it) => it.first.id >= 0
       and it.second.id >= 0
+      and (if it.terms.chair is some(id) { id >= 0 })
       and merger.is_all_settled(it.first, it.second, it.terms.rulings)
     :revival(it) => it.club.id >= 0
   }
