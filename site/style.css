@@ -55,6 +55,11 @@ body {
   line-height: 1.4;
 }
 
+/* Where the whole page scrolls, what has the focus stays clear of the agenda's footer. */
+@media (max-width: 900px) {
+  :root:has(.agenda) { scroll-padding-bottom: 8rem }
+}
+
 .sheet :is(h2, p) { margin: 0 }
 
 .sheet h2 {

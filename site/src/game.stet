@@ -76,6 +76,10 @@ pub fn name_after(side: Side) {
   if edit @desk is :motion(:merger(motion)) { motion.terms.named_after = side }
 }
 
+pub fn pick_chair(person: Int?) {
+  if edit @desk is :motion(:merger(motion)) { motion.terms.chair = person }
+}
+
 pub fn propose_revival(club: Int, revived: Tradition) {
   @desk = :motion(:revival(RevivalMotion { club, plan: Plan { revived } }))
 }

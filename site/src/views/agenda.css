@@ -19,6 +19,8 @@ h2 { outline: none }
   font-weight: 700;
 }
 
+select { width: 100% }
+
 .fusions, .homecomings, .homecoming {
   display: grid;
   gap: 0.45rem;

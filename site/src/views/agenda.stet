@@ -41,6 +41,10 @@ pub view Agenda(meeting: Meeting) {
       <h3>"The name"</h3>
       <NameChoice meeting={meeting}/>
     </section>
+    <section>
+      <h3 id="chair-question">"Who takes the chair?"</h3>
+      <ChairChoice meeting={meeting}/>
+    </section>
     <section class="fusions">
       <h3>"Customs, as they would fuse"</h3>
       for occasion in Occasion.all { <TracedCustom custom={meeting.agreed_custom(occasion)}/> }
@@ -115,6 +119,21 @@ view NameChoice(meeting: Meeting) {
   </div>
 }
 
+view ChairChoice(meeting: Meeting) {
+  <select
+    aria-labelledby="chair-question"
+    value={meeting.terms.chair}
+    on.change={game.pick_chair(value)}
+  >
+    <option value="">"Whoever cares most"</option>
+    for club in [meeting.first, meeting.second] {
+      <optgroup label={club.label()}>
+        for person in club.members { <option value="{person.id}">{person.name}</option> }
+      </optgroup>
+    }
+  </select>
+}
+
 fn forecast(meeting: Meeting) -> Text {
   leaving = meeting.leavers().size
   match meeting.objection() {
@@ -129,7 +148,7 @@ fn forecast(meeting: Meeting) -> Text {
       "None of the {club.label()} would stay. Give them something."
     }
     some(:too_many_compromises) => "That is more compromise than the meeting can stand."
-    some(:chair_would_leave(person)) => "{person.name} would walk out, and so can't take the chair. Pick another, or change the terms."
+    some(:chair_would_leave(person)) => "{person.name} would walk out, and so can't take the chair."
     some(:no_such_chair) => "The motion is out of order."
   }
 }

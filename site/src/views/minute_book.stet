@@ -51,6 +51,10 @@ view Introduction() {
         " that one of its founders had, by picking it from the club's card. If it has three of that kind, one must go. Another club comes home if any of its members cherishes the tradition, and all of them can bear the result."
       </li>
       <li>
+        <b>"You may pick who takes the chair"</b>
+        " at a merger, from the members of either club who would stay. Otherwise it goes to whoever cares most for the title."
+      </li>
+      <li>
         <b>"History will judge."</b>
         " A hundred years on, everyone who sat on a committee gets a centenary history, with a badge."
       </li>

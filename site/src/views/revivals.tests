@@ -1,6 +1,6 @@
 // Revivals as the player sees them, in the games that the owner gave as cases.
 import test_tabs { BrowserTab, css, open_blank_tab, open_tab, wait }
-import ./steps { figures, merge_bees_and_bells, open_game, propose_revival, revive }
+import ./steps { figures, merge_bees_and_bells, open_game, propose_revival, revive, tab_to }
 
 with test_tabs
 
@@ -189,15 +189,6 @@ test "the green, the register and the family tree follow those who move" {
 
 test "the standing orders explain revivals" {
   expect open_tab("/").texts(css(".minute-book li"))[3].starts_with("A club may revive a tradition")
-}
-
-fn tab_to(tab: BrowserTab, label: Str) {
-  for _ in 0..30 {
-    if tab.is_focused(label) { return }
-    tab.press("tab")
-  }
-
-  panic("Tab never reached it")
 }
 
 test "a revival can be made from the keyboard alone" {

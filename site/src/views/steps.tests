@@ -63,3 +63,12 @@ pub fn revive(tab: BrowserTab, club: Str, keepsake: Str) {
   propose_revival(tab, club, keepsake)
   tab.click("Carry the motion")
 }
+
+pub fn tab_to(tab: BrowserTab, label: Str) {
+  for _ in 0..30 {
+    if tab.is_focused(label) { return }
+    tab.press("tab")
+  }
+
+  panic("Tab never reached it")
+}
