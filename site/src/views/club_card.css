@@ -25,6 +25,8 @@ header button {
 
 h2 { padding-right: 1.25rem }
 
+details { margin-top: 0.6rem }
+
 .lapsed {
   --seal-size: 1.7rem;
   display: grid;

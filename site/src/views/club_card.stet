@@ -10,6 +10,9 @@ import ./constitution { Committee, Customs }
 import ./emblem { Seal }
 import ./member { Member }
 
+// A big club's other lapsed traditions are folded away, so that its committee can be found.
+const max_lapsed_shown = 5
+
 pub view ClubCard(club: Club) {
   live prospects = revival_meeting.prospects(club, game.town.clubs_besides(club.id))
 
@@ -32,11 +35,16 @@ pub view ClubCard(club: Club) {
       </p>
     }
     if not @prospects.is_empty() {
+      shown = min(@prospects.size, max_lapsed_shown)
       <section>
         <h3>"Lapsed traditions"</h3>
-        <ul class="roll">
-          for prospect in @prospects { <Lapsed club={club.id} prospect={prospect}/> }
-        </ul>
+        <LapsedList club={club.id} prospects={@prospects[..shown]}/>
+        if shown < @prospects.size {
+          <details>
+            <summary>{(@prospects.size - shown).with_noun("more lapsed tradition", "more lapsed traditions")}</summary>
+            <LapsedList club={club.id} prospects={@prospects[shown..]}/>
+          </details>
+        }
       </section>
     }
     <section>
@@ -54,6 +62,12 @@ pub view ClubCard(club: Club) {
       </ul>
     </section>
   </article>
+}
+
+view LapsedList(club: Int, prospects: [Prospect]) {
+  <ul class="roll">
+    for prospect in prospects { <Lapsed club={club} prospect={prospect}/> }
+  </ul>
 }
 
 view Lapsed(club: Int, prospect: Prospect) {

@@ -241,6 +241,49 @@ test "the history tells a revival, and mourns only what's still lapsed" {
 
 const marrow_bowlers = "11-6.1.fbs-2.3.ffsb-5.8.fbfs-9.10.fssfb-7.11.fssbf-4.12.fsssfb-14.0.fffbsf"
 
+test "a card shows five lapsed traditions, and any others on request" {
+  set_time_limit(60s)
+  tab = open_game(marrow_bowlers)
+  tab.click("Marrow Bowlers")
+  first_five = lapsed(tab)
+  expect first_five.size == 5
+  expect first_five[0].starts_with("The title of Squire")
+    and first_five[1].starts_with("Dining in ribbons")
+
+  // They're folded away again whenever the card is opened.
+  tab.click("14 more lapsed traditions")
+  tab.click("Close")
+  tab.click("Marrow Bowlers")
+  expect lapsed(tab) == first_five
+
+  tab.click("14 more lapsed traditions")
+  expect lapsed(tab)[..5] == first_five
+    and lapsed(tab).size == 19
+    and Set.of(lapsed(tab)).size == 19
+  last = tab.texts(css(".lapsed b"))[18]
+  tab.click(css("details .lapsed:last-child button"))
+  expect tab.texts(css(".agenda h2"))[0].lower_ascii()
+    == "the marrow bowlers, on reviving {last.lower_ascii()}"
+}
+
+test "a card with just five lapsed traditions offers no more" {
+  tab = open_game(bee_blowers)
+  tab.click("Bee Blowers")
+  expect lapsed(tab).size == 5 and tab.count(css(".club-card summary")) == 0
+}
+
+test "the other lapsed traditions can be reached from the keyboard, on a phone's screen" {
+  set_time_limit(60s)
+  tab = open_game(marrow_bowlers)
+  tab.resize(360, 740)
+  tab.press_in("Marrow Bowlers", "enter")
+  tab_to(tab, "14 more lapsed traditions")
+  tab.press("enter")
+  expect not tab.overflows_horizontally(css("html"))
+  tab.press("tab")
+  expect tab.is_focused(css("details .lapsed:first-child button"))
+}
+
 fn unite_by_revival() -> BrowserTab {
   tab = open_game(marrow_bowlers)
   expect figures(tab) == ["3", "3", "49 of 51"]
