@@ -39,6 +39,7 @@ pub fn founding_club(id: Int, founder: Founder, townsfolk: [Person]) -> Club? {
   claim if result is some(club) {
     club.id == id
       and club.founders == [founder]
+      and club.picked_chair is none
       and club.members == townsfolk.filter(it => it.founder == founder)
   }
 

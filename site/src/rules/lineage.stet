@@ -2,8 +2,11 @@
 import ./business { Business }
 import ./clubs { Club }
 import ./committee { Office, Officer }
+import ./merger
 import ./people { Person }
-import ./town { Town, first_year }
+import ./revival { Revival }
+import ./sameness { is_same_game }
+import ./town { MergerMotion, Town, first_year }
 import ./traditions { Tradition }
 
 // The mergers and revivals that led to this club, with their years, oldest first.
@@ -49,16 +52,22 @@ pub data Service { club: Club, office: Office }
 // Every office that a person has held, oldest first. One that's held right through a revival is
 // listed once, as it was afterwards.
 pub fn career(town: Town, person: Person) -> List<Service> {
-  town.all_clubs().flat_map(club => {
-    held = committee.of(club).filter(it => it.holder == person and not stays_on(town, club, it))
+  services(town.all_clubs(), town.minutes.flat_map(revival_in), person)
+}
+
+fn revival_in(minute: Business) -> List<Revival> {
+  if minute is :revival(it) { [it] } else { [] }
+}
+
+fn services(listed: [Club], revivals: [Revival], person: Person) -> List<Service> {
+  listed.flat_map(club => {
+    held = committee.of(club).filter(it => it.holder == person and not stays_on(revivals, club, it))
     held.map(officer => Service { club, office: officer.office })
   })
 }
 
-fn stays_on(town: Town, club: Club, officer: Officer) -> Bool {
-  town.minutes.any(minute => {
-    minute is :revival(it) and it.club.id == club.id and committee.of(it.society).has(officer)
-  })
+fn stays_on(revivals: [Revival], club: Club, officer: Officer) -> Bool {
+  revivals.any(it => it.club.id == club.id and committee.of(it.society).has(officer))
 }
 
 // Everyone who has served on a committee, and so has a centenary history coming to them.
@@ -72,4 +81,37 @@ pub fn veterans(town: Town) -> List<Person> {
   committees = town.all_clubs().map(club => committee.of(club))
   town.census()
     .filter(person => committees.any(officers => officers.any(it => it.holder == person)))
+}
+
+// Whoever is picked takes the new club's chair, and so has a history coming to them.
+pub proof fn the_pick_takes_the_chair(before: Town, motion: MergerMotion, now: Town) {
+  require identical(before.after(:merger(motion)), some(now))
+
+  spec society = now.minutes[before.minutes.size].society()
+  claim if motion.terms.chair is some(id)
+      and committee.of(society) returns officers
+      and veterans(now) returns readers {
+    officers[0].office == :chair and officers[0].holder.id == id and readers.has(officers[0].holder)
+  }
+
+  prove now.follows(before, :merger(motion))
+  prove now.minutes[before.minutes.size] is :merger(minute)
+    and now.follows_merger(before, motion, minute)
+  prove society.picked_chair?.id == motion.terms.chair
+  prove now.clubs.has(society)
+  prove town.every_club(now.founding, now.minutes).has(society)
+  prove if society.picked_chair is some(person) { merger.places_in(now.clubs, person) > 0 }
+}
+
+// A link gives the same game, and so the same careers. It has the same committees too, since each
+// depends on its club alone.
+pub proof fn same_games_have_the_same_honours(one: Town, other: Town, person: Person) {
+  require is_same_game(one, other)
+  claim if one.all_clubs() returns ours and other.all_clubs() returns theirs { ours == theirs }
+  claim if career(one, person) returns ours and career(other, person) returns theirs {
+    ours == theirs
+  }
+
+  sameness.same_games_had_the_same_clubs(one, other)
+  flat_map_same(one.minutes, revival_in, other.minutes, revival_in)
 }

@@ -46,7 +46,8 @@ pub fn nominee(first: Club, second: Club, chair: Int?) -> Person? {
   }
 
   id = try chair
-  (first.members + second.members).first_where(it => it.id == id)
+  if first.members.first_where(it => it.id == id) is some(person) { return person }
+  second.members.first_where(it => it.id == id)
 }
 
 // Why these terms can't be carried, if they can't.
@@ -222,6 +223,9 @@ pub fn merge(first: Club, second: Club, terms: Terms, used: [Name]) -> Merger {
     result.splinters.map(club => club.members) == walkout(first, kept) + walkout(second, kept)
   }
 
+  // The society's chair is picked by these terms or not at all, whatever was picked before.
+  claim if succeeds { result.society.picked_chair?.id == terms.chair }
+
   // It's a merger, and not a takeover.
   claim if succeeds {
     first.members.any(it => result.society.members.has(it))
@@ -245,6 +249,20 @@ pub fn merge(first: Club, second: Club, terms: Terms, used: [Name]) -> Merger {
   proof fair_terms_are_workable(first, second, terms.rulings)
   (society, splinters) = regroup(first, second, traditions, terms.named_after, terms.chair, used)
   Merger { first, second, terms, society, splinters }
+}
+
+// A pick never keeps anyone in or drives them out, and changes nothing else but the committee.
+pub proof fn a_pick_changes_only_the_chair(first: Club, second: Club, terms: Terms, used: [Name]) {
+  spec unpicked = Terms { ..terms, chair: none }
+  claim if can_merge(first, second, terms) { can_merge(first, second, unpicked) }
+  claim if merge(first, second, terms, used) returns ours
+      and merge(first, second, unpicked, used) returns usual {
+    ours.splinters == usual.splinters
+      and ours.society.members == usual.society.members
+      and ours.society.traditions == usual.society.traditions
+      and ours.society.name == usual.society.name
+      and ours.society.founders == usual.society.founders
+  }
 }
 
 // The society and the splinters that two clubs become when they keep these traditions.
@@ -291,5 +309,6 @@ pub spec fn places_in(listed: [Club], person: Person) -> Int {
 pub spec fn carries_on(splinter: Club, parent: Club) -> Bool {
   splinter.founders == parent.founders
     and splinter.traditions == parent.traditions
+    and splinter.picked_chair is none
     and splinter.members.all(it => parent.members.has(it))
 }

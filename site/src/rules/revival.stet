@@ -132,6 +132,9 @@ pub fn revive(club: Club, plan: Plan, others: [Club], used: [Name]) -> Revival {
       and result.society.traditions == left
   }
 
+  // A picked chair is kept unless they walk out, and no pick comes home with another club.
+  claim if succeeds { result.society.picked_chair == staying_chair(club, left) }
+
   // A club comes home exactly when the rule says, and then all of it joins those who stay.
   claim if succeeds {
     result.homecomers == others.filter(it => comes_home(it, plan.revived, left))
@@ -185,6 +188,11 @@ pub fn revive(club: Club, plan: Plan, others: [Club], used: [Name]) -> Revival {
   Revival { club, plan, homecomers, society, splinters }
 }
 
+spec fn staying_chair(club: Club, kept: [Tradition]) -> Person? {
+  person = try club.picked_chair
+  if person.would_leave(kept) { none } else { person }
+}
+
 fn take_in(club: Club, kept: [Tradition], homecomers: [Club], id: Int) -> Club {
   proved require kept.all(it => club.founders.has(it.founder)) and clubs.is_workable(kept)
   proved require someone_stays(club, kept)
@@ -192,7 +200,7 @@ fn take_in(club: Club, kept: [Tradition], homecomers: [Club], id: Int) -> Club {
 
   spec stayers = club.members.filter(it => not it.would_leave(kept))
   claim result.id == id and result.name == club.name and result.founders == club.founders
-  claim result.traditions == kept
+  claim result.traditions == kept and result.picked_chair == staying_chair(club, kept)
   claim result.members == stayers + homecomers.flat_map(it => it.members)
   claim every other in homecomers { other.members.all(it => result.members.has(it)) }
   claim every person: Person {

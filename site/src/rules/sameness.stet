@@ -98,7 +98,7 @@ pub proof fn same_games_stay_the_same(
   }
 }
 
-proof fn same_games_had_the_same_clubs(one: Town, other: Town) {
+pub proof fn same_games_had_the_same_clubs(one: Town, other: Town) {
   require is_same_game(one, other)
   claim every_club(one.founding, one.minutes) == every_club(other.founding, other.minutes)
 

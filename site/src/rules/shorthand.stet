@@ -176,6 +176,8 @@ fn read_motion(word: Str, played: Town) -> Motion? {
         and merger.is_all_settled(minute.first, minute.second, minute.terms.rulings) {
       result is some(motion) and is_motion_of(motion, :merger(minute))
     }
+  } by {
+    spelling.merger_comes_apart(minute)
   }
 
   claim every minute: Revival {
@@ -195,6 +197,18 @@ fn read_motion(word: Str, played: Town) -> Motion? {
 }
 
 fn read_merger(first_id: Str, second_id: Str, letters: Str, chair: Int?, played: Town) -> Motion? {
+  claim every minute: Merger {
+    if first_id == signed_decimal(minute.first.id)
+        and second_id == signed_decimal(minute.second.id)
+        and letters == letters_for(minute)
+        and chair == minute.terms.chair
+        and played.clubs.has(minute.first)
+        and played.clubs.has(minute.second)
+        and merger.is_all_settled(minute.first, minute.second, minute.terms.rulings) {
+      result is some(motion) and is_motion_of(motion, :merger(minute))
+    }
+  }
+
   (first, second) =
     (try played.club(try first_id.to_int()), try played.club(try second_id.to_int()))
   terms = try read_terms(letters, chair, first, second)

@@ -76,6 +76,24 @@ pub proof fn link_spells_the_record(text: [u8], record: Record, town: Town) {
   minutes_spell_motions(founding.found(record.seed), carried, town)
 }
 
+// A merger's word has three parts between its dots, and a fourth if its chair was picked.
+pub proof fn merger_comes_apart(minute: Merger) {
+  spec ids = [signed_decimal(minute.first.id), signed_decimal(minute.second.id)]
+  spec parts = word_for(:merger(minute)).parts('.')
+  claim match minute.terms.chair {
+    none => parts == ids + [letters_for(minute)]
+    some(id) => parts == ids + [letters_for(minute), signed_decimal(id)]
+  }
+
+  spec start = ids[0] + "." + ids[1] + "." + letters_for(minute)
+  prove not letters_for(minute).has('.')
+  prove start.parts('.') == ids + [letters_for(minute)]
+  if minute.terms.chair is some(id) {
+    prove word_for(:merger(minute)) == start + "." + signed_decimal(id)
+    parts_join(start, '.', signed_decimal(id))
+  }
+}
+
 // No word has a dash in it, since no id is negative.
 proof fn link_comes_apart(seed: u32, minutes: [Business]) {
   require minutes.all(it => is_in_order(it))

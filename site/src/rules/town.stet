@@ -194,6 +194,12 @@ fn Town.carry_merger(edit self, motion: MergerMotion) {
   if first == second { fail OutOfOrder.same_club }
 
   minute = merger.merge(@clubs[first], @clubs[second], motion.terms, @used_names())
+
+  // The pick's id isn't negative, since they're on the town's roll.
+  prove if minute.society.picked_chair is some(person) { places_in(@clubs, person) > 0 }
+  prove if minute.society.picked_chair is some(person) { roll(@founding).has(person) }
+  prove if minute.society.picked_chair is some(person) { person.id >= 0 }
+  prove is_in_order(:merger(minute))
   proof filter_drops_two(
     @clubs,
     it => it.id != motion.first and it.id != motion.second,

@@ -41,7 +41,12 @@ pub view ClubCard(club: Club) {
         <LapsedList club={club.id} prospects={@prospects[..shown]}/>
         if shown < @prospects.size {
           <details>
-            <summary>{(@prospects.size - shown).with_noun("more lapsed tradition", "more lapsed traditions")}</summary>
+            <summary>
+              {(@prospects.size - shown).with_noun(
+                "more lapsed tradition",
+                "more lapsed traditions",
+              )}
+            </summary>
             <LapsedList club={club.id} prospects={@prospects[shown..]}/>
           </details>
         }
