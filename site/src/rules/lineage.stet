@@ -113,5 +113,4 @@ pub proof fn same_games_have_the_same_honours(one: Town, other: Town, person: Pe
   }
 
   sameness.same_games_had_the_same_clubs(one, other)
-  flat_map_same(one.minutes, revival_in, other.minutes, revival_in)
 }

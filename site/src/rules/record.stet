@@ -146,8 +146,6 @@ pub proof fn redo_gives_back_the_game(record: Record, motion: Motion, before: To
 
   undo_takes_back_one_year(record, before, undone)
   prove years > 0 and identical(motion, record.motions[years - 1])
-  prove identical(record.motions[..years][..years - 1], rescinded(record).motions)
-  goes_all_the_way(founding.found(record.seed), rescinded(record).motions, undone)
   if added(rescinded(record), motion) returns redone and redone.replay() returns now {
     adding_takes_one_year(rescinded(record), motion, undone, now)
   }

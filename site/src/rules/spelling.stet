@@ -86,11 +86,9 @@ pub proof fn merger_comes_apart(minute: Merger) {
   }
 
   spec start = ids[0] + "." + ids[1] + "." + letters_for(minute)
-  prove not letters_for(minute).has('.')
   prove start.parts('.') == ids + [letters_for(minute)]
   if minute.terms.chair is some(id) {
     prove word_for(:merger(minute)) == start + "." + signed_decimal(id)
-    parts_join(start, '.', signed_decimal(id))
   }
 }
 
