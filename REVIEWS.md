@@ -1,5 +1,29 @@
 # Reviews
 
+## 2027-01-09, a second look, at 4b69e49
+
+One more bug was found, and it only spoils the look of a printed history. The code hasn't changed since the first review, below, so its bug and its questions still stand.
+
+### What was tried
+
+All of it was on the built site, in Chromium, and only printing showed a bug.
+
+- Five histories were printed to PDF on A4 and Letter, and their page breaks were looked at.
+- 5,600 random steps, in a wide window and at 360 pixels, mixed motions, Undo, Redo, New town and Back with sorting and searching the register, and zooming the family tree. There was no error, and all 488 times that it was checked, the page matched a freshly loaded one.
+- 40 games, most of them played to cause walkouts, were checked for names that overrun a badge or the tree. One overran its box in the tree, by less than a letter. Each form of foreword that they gave was read. A late game was tried at ten window sizes, from 320 to 2,560 pixels and with phones on their sides. Dark mode and forced colours were looked at too.
+- 30 games were played in two older releases (cdbc815 and cb6a7e7). Their saves give the same minutes today, and their links the same minutes, foreword, committee and honours. A tab from before revivals doesn't overwrite a save that has one, and says that it couldn't save.
+- Also tried were blocked storage, "Copy link" on a host without HTTPS, Back while New town is asking, Back to a page that has missed a move, a drag that ends off the board, a double click on Revive, and Escape in a tooltip, a dialog and the register's search.
+
+### Bugs
+
+1. **A printed history leaves a chapter's number on one page, and its title on the next.** Open the game of the ticket's case 7, `?history=11-6.1.fbs-2.3.ffsb-5.8.fbfs-9.10.fssfb-7.11.fssbf-4.12.fsssfb-14.0.fffbsf`, and print it on A4.
+
+   The number and the title are one heading, and should be on one page. The README offers the history for printing, and it's what the game is played for.
+
+   Page 3 ends with "Chapter V" and then blank paper, and page 4 begins "The Years of Amalgamation", with no number. "Chapter VIII" is parted from "Bodies We Do Not Discuss" in the same way, on pages 7 and 8. It happens on Letter too, and in both of the other long games that were printed, though not in the two games of one year. Just where depends on the fonts.
+
+   On Letter in landscape, the same history's cover also breaks. Its gilt border is drawn through "The Marrow Bowlers hold 49 of the town's 51 members", and page 2 begins with an empty strip of the cover.
+
 ## 2027-01-09, at 3926959
 
 One bug was found, and it's small: nobody is lost, and no figure is wrong.
