@@ -2,6 +2,7 @@
 // They're what the first release gave, so a failure here is a fault in the change and not the test.
 import crc
 import json
+import ./committee
 import ./founders { Founder }
 import ./founding
 import ./playing
@@ -106,4 +107,24 @@ test "a picked chair's link and its save mean what they did" {
 test "each founder and each matter keeps its letter" {
   expect Founder.all.map(it => "{Char(shorthand.founder_letter(it))}").join("") == "abcdefghijkl"
   expect traditions.matters.map(it => "{Char(shorthand.matter_letter(it))}").join("") == "ntcid"
+}
+
+// The checksum is what the last release with the old order of traditions gave. It leaves that order
+// out, and has all else that a club is.
+test "games have the clubs, members, traditions and officers that they had" {
+  set_time_limit(120s)
+  var told = ""
+  for seed in u32(0)..40 {
+    record = playing.record_of(seed, revives: seed % 2 == 1, picks: seed % 3 == 1)
+    link = shorthand.write(record)
+    told.add("{playing.saved(record)}\n{link}\n")
+    for club in read_link(link).all_clubs() {
+      members = club.members.map(it => "{it.id}").join(" ")
+      kept = club.traditions.map(it => it.words()).sorted().join(",")
+      officers = committee.of(club).map(it => "{it.holder.id}").join(" ")
+      told.add("{club.id} {club.label()}: {members}; {kept}; {officers}\n")
+    }
+  }
+
+  expect crc.crc32(0, told) == 58106523
 }
