@@ -1,5 +1,5 @@
 import test_tabs { BrowserTab, css, open_tab }
-import ./steps { merge, merge_bees_and_bells, propose }
+import ./steps { merge, merge_bees_and_bells, open_game, propose }
 
 with test_tabs
 
@@ -111,4 +111,47 @@ test "Escape withdraws a motion, unless it's pressed in the register's search fi
   expect tab.count(css(".agenda")) == 1
   tab.press_in("Tuesdays", "escape")
   expect tab.count(css(".agenda")) == 0
+}
+
+fn latest_minute(tab: BrowserTab) -> Text { tab.texts(css(".minute"))[0] }
+
+test "the title that's chosen is the title that the club gets" {
+  tab = open_tab("/")
+  merge_bees_and_bells(tab)
+  merge(tab, "Lawn Bowlers", "Real Bell Ringers", ["Wednesdays", "Skip-Captain"])
+  merge(tab, "Bee Ringers", "Lawn Ringers", [
+    "Tuesdays and Wednesdays by turns",
+    "Skip-Captain",
+    "Hoisting",
+  ])
+  expect latest_minute(tab).contains("under Major Grubb as Skip-Captain.")
+
+  tab.visit("/?history=n29-11-1.2.ffbf-0.9.fsb-8.10.fbss")
+  tab.type("Whose copy?", "Major Grubb")
+  expect tab.texts(css(".bookplate li")).has("Skip-Captain, to the United Bee Ringers")
+  expect not tab.screen().contains("Captain-Skip")
+}
+
+test "a title that isn't in dispute isn't turned round" {
+  tab = open_tab("/")
+  merge_bees_and_bells(tab)
+  merge(tab, "Real Bell Ringers", "Bee Ringers", ["Wednesdays and Tuesdays by turns", "Hoisting"])
+  expect latest_minute(tab)
+    .contains("on Wednesdays and Tuesdays by turns, under Mrs Oddie as Hivemaster-Captain.")
+}
+
+test "the nights that are chosen keep their order in the minute and the history" {
+  tab = open_game("17302-7.0.fffs.48-8.r.ii-5.6.sbsss-3.12.sbsf", seed: 17302)
+  merge(tab, "Brass Fanciers", "Pigeon Masters", [
+    "Half-days and pay days by turns",
+    "Maestro-Marshal",
+    "To a slow march",
+    "On the bandstand",
+    "In paper crowns",
+  ])
+  expect latest_minute(tab).contains("on half-days and pay days by turns")
+
+  tab.click("Skip to the centenary")
+  expect tab.texts(css(".foreword"))[0].contains("We meet on half-days and pay days by turns")
+  expect not tab.screen().contains("pay days and half-days")
 }

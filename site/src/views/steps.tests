@@ -45,11 +45,11 @@ pub fn play_two_years(tab: BrowserTab) {
   merge_in_bowlers(tab)
 }
 
-// A tab in which Much Dwindling has been played as far as this link.
-pub fn open_game(link: Str) -> BrowserTab {
+// A tab that has been played as far as this link, in Much Dwindling unless another town is given.
+pub fn open_game(link: Str, seed: u32 = 11) -> BrowserTab {
   motions = playing.town_at(link).minutes.map(playing.motion_of)
   tab = open_blank_tab()
-  tab.store(:local, "game", playing.saved(Record { seed: 11, motions }))
+  tab.store(:local, "game", playing.saved(Record { seed, motions }))
   tab.visit("/")
   tab
 }
