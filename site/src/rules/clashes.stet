@@ -110,22 +110,33 @@ pub fn surviving(first: Club, second: Club, rulings: Rulings) -> List<Tradition>
   pooled.filter(it => not is_overruled(it, first, second, rulings))
 }
 
-// What a choice on the agenda says that it would leave is just what it does leave.
+// What a choice on the agenda says that it would leave is just what it does leave, in that order.
 pub proof fn outcome_comes_true(first: Club, second: Club, rulings: Rulings, clash: Clash) {
   require between(first, second).has(clash)
 
   spec kept = surviving(first, second, rulings)
   spec ruling = rulings.get(clash.topic) else Ruling.both
-
-  claim every tradition: Tradition {
-    clash.outcome(ruling).has(tradition)
-      == (kept.has(tradition) and tradition.topic() == clash.topic)
-  }
+  claim kept.filter(it => it.topic() == clash.topic) == clash.outcome(ruling)
 
   prove is_clash(first, second, clash.topic)
   prove clash.first == first.traditions.filter(it => it.topic() == clash.topic)
   prove clash.second == second.traditions.filter(it => it.topic() == clash.topic)
   cases ruling
+}
+
+// What isn't in dispute reads as it did in the club that had all of it, or in the first if both
+// had.
+pub proof fn the_undisputed_is_unchanged(
+  first: Club,
+  second: Club,
+  rulings: Rulings,
+  topic: Topic,
+) {
+  require not is_clash(first, second, topic)
+
+  spec kept = surviving(first, second, rulings).filter(it => it.topic() == topic)
+  spec model = if kept.all(it => first.traditions.has(it)) { first } else { second }
+  claim kept == model.traditions.filter(it => it.topic() == topic)
 }
 
 // A compromise leaves every way that either club had.

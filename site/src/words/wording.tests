@@ -1,5 +1,6 @@
 import ../rules/clashes { Ruling }
 import ../rules/merger { Terms }
+import ../rules/playing
 import ../rules/samples
 
 fn lawn_keepers(night: Ruling, title: Ruling) -> Club {
@@ -35,4 +36,23 @@ test "each tradition can be named by itself" {
     "meeting on Wednesdays", "the title of Captain", "meeting up the church tower",
     "hoisting newcomers", "dining to a full peal",
   ]
+}
+
+// The words in which a club tells of this topic.
+fn reading(club: Club, topic: Topic) -> Text {
+  match topic {
+    :night => nights(club)
+    :title => office_title(club, :chair)
+    :part(occasion, _) => club.custom(occasion).description()
+  }
+}
+
+test "a merged club reads just as its meeting's choices did" (seed: u32, revives: Bool) {
+  for minute in playing.mergers_of(playing.finished_game(seed, revives: revives)) {
+    for clash in clashes.between(minute.first, minute.second) {
+      ruling = minute.terms.rulings.get(clash.topic) else panic("it was settled")
+      chosen = together(clash.topic, clash.outcome(ruling))
+      expect reading(minute.society, clash.topic).contains(chosen)
+    }
+  }
 }
