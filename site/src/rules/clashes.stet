@@ -1,6 +1,7 @@
 // Where two clubs disagree, and which traditions are left once that has been settled.
 import ./clubs { Club }
-import ./lists { count_among, count_within }
+import ./lists { count_within, filters_commute }
+import ./ordering { on_topic }
 import ./traditions { Occasion, Role, Topic, Tradition }
 
 // Whose way prevails. Keeping both is a compromise.
@@ -106,8 +107,120 @@ pub fn surviving(first: Club, second: Club, rulings: Rulings) -> List<Tradition>
     result.any(it => it.topic() == tradition.topic())
   }
 
+  claim every topic: Topic {
+    on_topic(result, topic) == left_on(topic, first, second, rulings)
+  }
+
+  // Where the second club prevails, what it shares with the first has to take its order too.
+  left = standing(first, second, rulings)
+  model = second.traditions.filter(it => second_prevails(it.topic(), first, second, rulings))
+  prove every topic: Topic {
+    on_topic(model, topic)
+      == if second_prevails(topic, first, second, rulings) {
+        on_topic(second.traditions, topic)
+      } else {
+        []
+      }
+  } by {
+    prevails_whole(first, second, rulings, topic)
+  }
+
+  prove every topic: Topic {
+    on_topic(model, topic).is_empty() != second_prevails(topic, first, second, rulings)
+  }
+
+  prove every it in model { left.has(it) }
+  prove every it in left {
+    if second_prevails(it.topic(), first, second, rulings) { model.has(it) }
+  }
+
+  prove every topic: Topic {
+    ordering.order_of(topic, left, model) == left_on(topic, first, second, rulings)
+  } by {
+    if not second_prevails(topic, first, second, rulings) {
+      standing_on(first, second, rulings, topic)
+    }
+  }
+
+  prove ordering.is_model_for(model, left)
+  ordering.rearranged(left, model)
+}
+
+// What no ruling has dropped, with the first club's traditions in front.
+fn standing(first: Club, second: Club, rulings: Rulings) -> List<Tradition> {
+  claim result.all_distinct(it => it)
+  claim every tradition: Tradition {
+    result.has(tradition)
+      == ((first.traditions.has(tradition) or second.traditions.has(tradition))
+        and not is_overruled(tradition, first, second, rulings))
+  }
+
   pooled = first.traditions + second.traditions.filter(it => not first.traditions.has(it))
   pooled.filter(it => not is_overruled(it, first, second, rulings))
+}
+
+// Whether a topic is left just as the second club had it, and not as the first did.
+fn second_prevails(topic: Topic, first: Club, second: Club, rulings: Rulings) -> Bool {
+  has_own_way(second, first, topic)
+    and (rulings.get(topic) == some(:second) or not has_own_way(first, second, topic))
+}
+
+// What any one topic is left with, in order.
+spec fn left_on(topic: Topic, first: Club, second: Club, rulings: Rulings) -> [Tradition] {
+  (ours, theirs) = (on_topic(first.traditions, topic), on_topic(second.traditions, topic))
+  if second_prevails(topic, first, second, rulings) { return theirs }
+  if is_clash(first, second, topic) and rulings.get(topic) != some(Ruling.first) {
+    ours + theirs.filter(it => not ours.has(it))
+  } else {
+    ours
+  }
+}
+
+// The model has all that the second club had on a topic, or none of it.
+proof fn prevails_whole(first: Club, second: Club, rulings: Rulings, topic: Topic) {
+  spec model = second.traditions.filter(it => second_prevails(it.topic(), first, second, rulings))
+  spec theirs = on_topic(second.traditions, topic)
+  claim on_topic(model, topic)
+    == if second_prevails(topic, first, second, rulings) { theirs } else { [] }
+
+  filters_commute(
+    second.traditions,
+    it => second_prevails(it.topic(), first, second, rulings),
+    it => it.topic() == topic,
+  )
+  if second_prevails(topic, first, second, rulings) {
+    filter_all(theirs, it => second_prevails(it.topic(), first, second, rulings))
+  } else {
+    filter_none(theirs, it => second_prevails(it.topic(), first, second, rulings))
+  }
+}
+
+// Unless the second club prevails, a topic is in the right order already.
+proof fn standing_on(first: Club, second: Club, rulings: Rulings, topic: Topic) {
+  require not second_prevails(topic, first, second, rulings)
+
+  spec ours = first.traditions.filter(it => it.topic() == topic)
+  spec theirs = second.traditions.filter(it => it.topic() == topic)
+  spec left = standing(first, second, rulings).filter(it => it.topic() == topic)
+  claim left == left_on(topic, first, second, rulings)
+
+  pooled = first.traditions + second.traditions.filter(it => not first.traditions.has(it))
+  extras = theirs.filter(it => not ours.has(it))
+  filters_commute(second.traditions, it => not first.traditions.has(it), it => it.topic() == topic)
+  filter_same(theirs, it => not first.traditions.has(it), it => not ours.has(it))
+  prove pooled.filter(it => it.topic() == topic) == ours + extras
+  filters_commute(
+    pooled,
+    it => not is_overruled(it, first, second, rulings),
+    it => it.topic() == topic,
+  )
+  filter_all(ours, it => not is_overruled(it, first, second, rulings))
+  prove left == ours + extras.filter(it => not is_overruled(it, first, second, rulings))
+  if is_clash(first, second, topic) and rulings.get(topic) != some(Ruling.first) {
+    filter_all(extras, it => not is_overruled(it, first, second, rulings))
+  } else {
+    filter_none(extras, it => not is_overruled(it, first, second, rulings))
+  }
 }
 
 // What a choice on the agenda says that it would leave is just what it does leave, in that order.
@@ -121,6 +234,8 @@ pub proof fn outcome_comes_true(first: Club, second: Club, rulings: Rulings, cla
   prove is_clash(first, second, clash.topic)
   prove clash.first == first.traditions.filter(it => it.topic() == clash.topic)
   prove clash.second == second.traditions.filter(it => it.topic() == clash.topic)
+  prove on_topic(surviving(first, second, rulings), clash.topic)
+    == left_on(clash.topic, first, second, rulings)
   cases ruling
 }
 
@@ -137,34 +252,21 @@ pub proof fn the_undisputed_is_unchanged(
   spec kept = surviving(first, second, rulings).filter(it => it.topic() == topic)
   spec model = if kept.all(it => first.traditions.has(it)) { first } else { second }
   claim kept == model.traditions.filter(it => it.topic() == topic)
+
+  prove kept == left_on(topic, first, second, rulings)
 }
 
 // A compromise leaves every way that either club had.
 pub proof fn compromise_keeps_all(first: Club, second: Club, rulings: Rulings, clash: Clash) {
   require clash.first == first.traditions.filter(it => it.topic() == clash.topic)
   require clash.second == second.traditions.filter(it => it.topic() == clash.topic)
-  require rulings.get(clash.topic) == some(Ruling.both)
+  require is_clash(first, second, clash.topic) and rulings.get(clash.topic) == some(Ruling.both)
   claim surviving(first, second, rulings).count(it => it.topic() == clash.topic) == clash.ways()
 
-  (ours, theirs, topic) = (first.traditions, second.traditions, clash.topic)
-  count_among(
-    ours + theirs.filter(it => not ours.has(it)),
-    it => not is_overruled(it, first, second, rulings),
-    it => it.topic() == topic,
-    it => it.topic() == topic,
-  )
-  count_among(
-    theirs,
-    it => not ours.has(it),
-    it => it.topic() == topic,
-    it => it.topic() == topic and not ours.has(it),
-  )
-  count_among(
-    theirs,
-    it => it.topic() == topic,
-    it => not clash.first.has(it),
-    it => it.topic() == topic and not ours.has(it),
-  )
+  prove on_topic(surviving(first, second, rulings), clash.topic)
+    == left_on(clash.topic, first, second, rulings)
+
+  filter_is(surviving(first, second, rulings), it => it.topic() == clash.topic)
 }
 
 // Only a compromise can leave more on a topic than either club had.
@@ -197,6 +299,16 @@ pub proof fn only_clashes_count(first: Club, second: Club, one: Rulings, other: 
     it => not is_overruled(it, first, second, one),
     it => not is_overruled(it, first, second, other),
   )
+  prove every topic: Topic {
+    second_prevails(topic, first, second, one) == second_prevails(topic, first, second, other)
+  }
+
+  filter_same(
+    second.traditions,
+    it => second_prevails(it.topic(), first, second, one),
+    it => second_prevails(it.topic(), first, second, other),
+  )
+  prove identical(standing(first, second, one), standing(first, second, other))
 }
 
 fn is_overruled(tradition: Tradition, first: Club, second: Club, rulings: Rulings) -> Bool {

@@ -1,3 +1,4 @@
+import ./playing
 import ./samples
 
 const deed = Topic.part(:initiation, :deed)
@@ -29,4 +30,24 @@ test "each ruling drops the loser's tradition alone" {
 test "nothing is dropped without a clash and a ruling on it" {
   expect surviving_words([]).size == 10
   expect surviving_words([(:part(:club_night, :dress), :second)]).size == 10
+}
+
+// The Lawn Keepers have a Skip, and the Bee Bowlers a Hivemaster-Skip.
+test "ways that are put in order change places only with each other" {
+  lawn_keepers = playing.town_at("11-0.1.fbf").largest()
+  bee_bowlers = playing.town_at("11-1.0.ffb").largest()
+  expect lawn_keepers.traditions_on(:title).map(it => it.words()) == ["Skip"]
+  expect surviving(lawn_keepers, bee_bowlers, Map()).map(it => it.words()) == [
+    "Mondays", "Hivemaster", "bowling", "in spotless whites", "in the pavilion",
+    "Tuesdays", "in veils", "fumigating", "toasting the queen bee", "Skip",
+  ]
+}
+
+test "where both clubs have all of a topic, the first one's order prevails" {
+  one = playing.town_at("11-0.1.ffb").largest()
+  other = playing.town_at("11-1.0.ffb").largest()
+  expect on_topic(surviving(one, other, Map()), :title).map(it => it.words())
+    == ["Skip", "Hivemaster"]
+  expect on_topic(surviving(other, one, Map()), :title).map(it => it.words())
+    == ["Hivemaster", "Skip"]
 }

@@ -56,3 +56,13 @@ test "a merged club reads just as its meeting's choices did" (seed: u32, revives
     }
   }
 }
+
+test "a revival doesn't turn round what it leaves" (seed: u32) {
+  for minute in playing.finished_game(seed, revives: true).minutes {
+    :revival(it) = minute else continue
+    for tradition in it.club.traditions {
+      left = it.club.traditions_on(tradition.topic()).filter(way => it.plan.given_up != some(way))
+      expect it.society.traditions_on(tradition.topic())[..left.size] == left
+    }
+  }
+}
