@@ -155,3 +155,33 @@ test "the nights that are chosen keep their order in the minute and the history"
   expect tab.texts(css(".foreword"))[0].contains("We meet on half-days and pay days by turns")
   expect not tab.screen().contains("pay days and half-days")
 }
+
+// What each of these answers says that it would do.
+fn effects(tab: BrowserTab, answers: [Str]) -> List<Text> {
+  answers.flat_map(answer => tab.texts(css(".option:has([aria-label='{answer}']) .effect")))
+}
+
+test "answers that drive someone out only between them each say that they help" {
+  tab = open_tab("/")
+  merge(tab, "Bee Keepers", "Brass Blowers", ["Tuesdays", "Maestro", "The Brass Keepers"])
+  propose(tab, "Brass Keepers", "Bell Ringers")
+  expect effects(tab, ["Wednesdays", "Hoisting"]) == ["Drives out 1", "Drives out 1"]
+
+  for answer in ["Wednesdays", "Captain", "Hoisting"] { tab.click(answer) }
+  expect effects(tab, ["Wednesdays", "Hoisting"]) == ["Helps drive out 1", "Helps drive out 1"]
+  expect effects(tab, ["Tuesdays", "Maestro", "Captain", "Fumigating"])
+    == List.filled(4, "Drives out nobody")
+  expect tab.count(css(".effect.costly")) == 2
+  expect forecast_in(tab) == "20 would stay, and 1 would walk out."
+}
+
+test "an answer can drive out some, and help to drive out others" {
+  tab = open_tab("/")
+  answers: List<Str> = ["Mondays", "Skip", "Bowling", "In spotless whites", "Aboard a punt"]
+  propose(tab, "Lawn Bowlers", "Carp Anglers", choices: answers)
+  expect effects(tab, answers) == [
+    "Drives out 3, and helps drive out 1", "Drives out 4", "Drives out 2",
+    "Drives out 1, and helps drive out 1", "Drives out nobody",
+  ]
+  expect forecast_in(tab) == "10 would stay, and 4 would walk out."
+}
