@@ -43,13 +43,28 @@ pub proof fn forecast_is_the_splinters(meeting: Meeting, used: [names.Name]) {
   }
 }
 
+// Whoever would walk out is counted under at least one of the answers that have been chosen.
+pub proof fn every_leaver_is_counted(meeting: Meeting, person: Person) {
+  require meeting.leavers().has(person)
+  claim any topic: Topic {
+    clashes.is_clash(meeting.first, meeting.second, topic)
+      and meeting.terms.rulings.get(topic) is some(ruling)
+      and ruling != :both
+      and meeting.drives_out(person, topic, ruling)
+  }
+}
+
+spec fn Meeting.drives_out(self, person: Person, topic: Topic, ruling: Ruling) -> Bool {
+  ruled = clashes.surviving(@first, @second, @supposing(topic, ruling).terms.rulings)
+  spared = clashes.surviving(@first, @second, @supposing(topic, :both).terms.rulings)
+  person.would_leave(ruled) and not person.would_leave(spared)
+}
+
 // How many people this ruling would drive out, besides those whom the other rulings do.
 pub fn Meeting.cost_of(self, topic: Topic, ruling: Ruling) -> Int {
   spec ruled = clashes.surviving(@first, @second, @supposing(topic, ruling).terms.rulings)
   spec spared = clashes.surviving(@first, @second, @supposing(topic, :both).terms.rulings)
-  claim result == (@first.members + @second.members).count(
-    it => it.would_leave(ruled) and not it.would_leave(spared)
-  )
+  claim result == (@first.members + @second.members).count(it => @drives_out(it, topic, ruling))
 
   cost = @supposing(topic, ruling).leavers().size - @supposing(topic, :both).leavers().size
   prove every person in @first.members + @second.members {

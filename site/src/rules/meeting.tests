@@ -1,3 +1,4 @@
+import ./playing
 import ./samples
 
 const deed = Topic.part(:initiation, :deed)
@@ -31,4 +32,13 @@ test "a disputed part stays out of the custom until it's settled" {
   expect bees_and_bells([]).agreed_custom(:initiation).description() == "swearing in newcomers"
   expect bees_and_bells([(deed, :second)]).agreed_custom(:initiation).description()
     == "hoisting newcomers"
+}
+
+test "the chosen answers count at least as many people as walk out" (seed: u32, revives: Bool) {
+  for minute in playing.mergers_of(playing.finished_game(seed, revives: revives)) {
+    meeting = Meeting { first: minute.first, second: minute.second, terms: minute.terms }
+    var counted = 0
+    for topic, ruling in minute.terms.rulings { counted += meeting.cost_of(topic, ruling) }
+    expect counted >= minute.leavers().size
+  }
 }
