@@ -19,7 +19,8 @@ pub fn Meeting.leavers(self) -> List<Person> {
   spec left = clashes.surviving(@first, @second, @terms.rulings)
   claim result == (@first.members + @second.members).filter(it => it.would_leave(left))
 
-  @first.leavers(@kept()) + @second.leavers(@kept())
+  kept = @kept()
+  @first.leavers(kept) + @second.leavers(kept)
 }
 
 pub fn Meeting.objection(self) -> Objection? {
@@ -46,24 +47,81 @@ pub proof fn forecast_is_the_splinters(meeting: Meeting, used: [names.Name]) {
 // Whoever would walk out is counted under at least one of the answers that have been chosen.
 pub proof fn every_leaver_is_counted(meeting: Meeting, person: Person) {
   require meeting.leavers().has(person)
-  claim any topic: Topic {
-    clashes.is_clash(meeting.first, meeting.second, topic)
-      and meeting.terms.rulings.get(topic) is some(ruling)
-      and ruling != :both
-      and meeting.drives_out(person, topic, ruling)
+
+  // This only says that working out the counts doesn't run out of memory.
+  require every topic: Topic {
+    every ruling: Ruling {
+      meeting.supposing(topic, ruling) returns _
+        and clashes.surviving(
+          meeting.first,
+          meeting.second,
+          meeting.supposing(topic, ruling).terms.rulings,
+        ) returns _
+    }
+  }
+
+  claim any topic: Topic { meeting.answers_for(person, topic) }
+
+  // They could bear their own club, so they've lost something that it had.
+  (first, second) = (meeting.first, meeting.second)
+  kept = clashes.surviving(first, second, meeting.terms.rulings)
+  own = if first.members.has(person) { first.traditions } else { second.traditions }
+  prove person.would_leave(kept) and not person.would_leave(own)
+  prove any it in person.attachments {
+    own.has(person.tradition(it)) and not kept.has(person.tradition(it))
+  }
+
+  if person.attachments.first_where(
+    it => own.has(person.tradition(it)) and not kept.has(person.tradition(it))
+  ) is some(attachment) {
+    a_loss_is_answered_for(meeting, person, person.tradition(attachment))
+    prove meeting.answers_for(person, person.tradition(attachment).topic())
   }
 }
 
+proof fn a_loss_is_answered_for(meeting: Meeting, person: Person, lost: Tradition) {
+  spec kept = clashes.surviving(meeting.first, meeting.second, meeting.terms.rulings)
+
+  require person.would_leave(kept) and person.cherishes(lost) and not kept.has(lost)
+  require meeting.first.traditions.has(lost) or meeting.second.traditions.has(lost)
+
+  claim meeting.answers_for(person, lost.topic())
+
+  if meeting.terms.rulings.get(lost.topic()) is some(ruling) {
+    ruled = meeting.kept_under(lost.topic(), ruling)
+    prove every it: Tradition { ruled.has(it) == kept.has(it) }
+    people.more_kept_is_less_lost(person, ruled, kept)
+    prove person.would_leave(ruled)
+    prove meeting.kept_under(lost.topic(), :both).has(lost)
+  }
+}
+
+// The answer that has been chosen on this topic counts this person. The compromise shows no count.
+spec fn Meeting.answers_for(self, person: Person, topic: Topic) -> Bool {
+  ruling = @terms.rulings.get(topic) else return false
+  clashes.is_clash(@first, @second, topic)
+    and ruling != :both
+    and (@drives_out(person, topic, ruling) or @helps_drive_out(person, topic, ruling))
+}
+
 spec fn Meeting.drives_out(self, person: Person, topic: Topic, ruling: Ruling) -> Bool {
-  ruled = clashes.surviving(@first, @second, @supposing(topic, ruling).terms.rulings)
-  spared = clashes.surviving(@first, @second, @supposing(topic, :both).terms.rulings)
-  person.would_leave(ruled) and not person.would_leave(spared)
+  person.would_leave(@kept_under(topic, ruling))
+    and not person.would_leave(@kept_under(topic, :both))
+}
+
+spec fn Meeting.helps_drive_out(self, person: Person, topic: Topic, ruling: Ruling) -> Bool {
+  spared = @kept_under(topic, :both)
+  person.would_leave(spared) and would_miss(person, spared, @kept_under(topic, ruling))
+}
+
+spec fn Meeting.kept_under(self, topic: Topic, ruling: Ruling) -> [Tradition] {
+  clashes.surviving(@first, @second, @supposing(topic, ruling).terms.rulings)
 }
 
 // How many people this ruling would drive out, besides those whom the other rulings do.
 pub fn Meeting.cost_of(self, topic: Topic, ruling: Ruling) -> Int {
-  spec ruled = clashes.surviving(@first, @second, @supposing(topic, ruling).terms.rulings)
-  spec spared = clashes.surviving(@first, @second, @supposing(topic, :both).terms.rulings)
+  spec ruled = @kept_under(topic, ruling)
+  spec spared = @kept_under(topic, :both)
   claim result == (@first.members + @second.members).count(it => @drives_out(it, topic, ruling))
 
   cost = @supposing(topic, ruling).leavers().size - @supposing(topic, :both).leavers().size
@@ -74,6 +132,21 @@ pub fn Meeting.cost_of(self, topic: Topic, ruling: Ruling) -> Int {
   }
 
   cost
+}
+
+// How many of those whom the other rulings drive out cherish something that this one would drop.
+pub fn Meeting.share_of(self, topic: Topic, ruling: Ruling) -> Int {
+  claim result
+    == (@first.members + @second.members).count(it => @helps_drive_out(it, topic, ruling))
+
+  (ruled, spared) = (@supposing(topic, ruling).kept(), @supposing(topic, :both).kept())
+  dropped = spared.filter(it => not ruled.has(it))
+  prove every person in @first.members + @second.members {
+    dropped.any(it => person.cherishes(it)) == would_miss(person, spared, ruled)
+  }
+
+  @attendance()
+    .count(person => person.would_leave(spared) and dropped.any(it => person.cherishes(it)))
 }
 
 fn Meeting.supposing(self, topic: Topic, ruling: Ruling) -> Meeting {

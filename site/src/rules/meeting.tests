@@ -17,6 +17,14 @@ test "a ruling's cost depends on what else has been dropped" {
   expect bees_and_bells([(:night, :first)]).cost_of(:title, :first) == 0
 }
 
+test "a ruling has a share only in the leaving of those who cherish what it drops" {
+  // Member 3 goes over Wednesdays, and would also miss the Captain.
+  meeting = bees_and_bells([(:night, :first)])
+  expect Ruling.all.map(it => meeting.share_of(:title, it)) == [1, 0, 0]
+  expect Ruling.all.map(it => meeting.share_of(deed, it)) == [0, 0, 0]
+  expect Ruling.all.map(it => meeting.share_of(:night, it)) == [0, 0, 0]
+}
+
 test "a side's supporters are those who cherish its tradition" {
   meeting = bees_and_bells([])
   expect meeting.supporters(meeting.agenda()[2], :first).map(it => it.id) == [1]
@@ -38,7 +46,10 @@ test "the chosen answers count at least as many people as walk out" (seed: u32, 
   for minute in playing.mergers_of(playing.finished_game(seed, revives: revives)) {
     meeting = Meeting { first: minute.first, second: minute.second, terms: minute.terms }
     var counted = 0
-    for topic, ruling in minute.terms.rulings { counted += meeting.cost_of(topic, ruling) }
+    for topic, ruling in minute.terms.rulings {
+      counted += meeting.cost_of(topic, ruling) + meeting.share_of(topic, ruling)
+    }
+
     expect counted >= minute.leavers().size
   }
 }

@@ -24,6 +24,7 @@ view Option(meeting: Meeting, clash: Clash, number: Int, ruling: Ruling) {
   live words = capitalized(wording.together(clash.topic, clash.outcome(ruling)))
   live obstacle = if ruling == :both { obstacle_to_compromise(meeting, clash) } else { none }
   live cost = meeting.cost_of(clash.topic, ruling)
+  live share = meeting.share_of(clash.topic, ruling)
 
   <label class="option keep-{ruling.name} tint-{clash.outcome(ruling)[0].founder.name}">
     <input
@@ -39,13 +40,13 @@ view Option(meeting: Meeting, clash: Clash, number: Int, ruling: Ruling) {
     if ruling != :both {
       <Supporters people={meeting.supporters(clash, ruling)} kept={meeting.kept()}/>
     }
-    <span id="effect-{number}-{ruling.name}" class="effect" class.costly={@cost > 0}>
+    <span id="effect-{number}-{ruling.name}" class="effect" class.costly={@cost + @share > 0}>
       if @obstacle is some(reason) {
         {reason}
       } else if ruling == :both {
         "The compromise"
       } else {
-        {toll(@cost)}
+        {toll(@cost, share: @share)}
       }
     </span>
   </label>
@@ -83,8 +84,13 @@ view Sacrifice(meeting: RevivalMeeting, tradition: Tradition) {
   </label>
 }
 
-fn toll(cost: Int) -> Text {
-  if cost > 0 { "Drives out {cost}" } else { "Drives out nobody" }
+fn toll(cost: Int, share: Int = 0) -> Text {
+  match (cost, share) {
+    (0, 0) => "Drives out nobody"
+    (_, 0) => "Drives out {cost}"
+    (0, _) => "Helps drive out {share}"
+    else => "Drives out {cost}, and helps drive out {share}"
+  }
 }
 
 view Supporters(people: [Person], kept: [Tradition]) {
