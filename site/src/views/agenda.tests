@@ -185,3 +185,37 @@ test "an answer can drive out some, and help to drive out others" {
   ]
   expect forecast_in(tab) == "10 would stay, and 4 would walk out."
 }
+
+const no_terms = "These clubs can't be merged on any terms."
+
+test "a meeting that no terms would save says so from the start, whatever is chosen" {
+  (link, first, second) = each(
+    ("11-0.2.fbs-7.3.fbss-9.8.fsbf-11.10.fsfs", "Continuing Brass Players", "True Brass Ringers"),
+    ("11-7.3.ffbf-4.2.ffbf-9.8.fssf", "Continuing Marrow Ringers", "True Brass Players"),
+  )
+
+  tab = open_game(link)
+  propose(tab, first, second)
+  expect forecast_in(tab) == no_terms and tab.is_disabled("Carry the motion")
+  for ruling in ["first", "second"] {
+    for matter in 1..=tab.count(css(".clash")) {
+      tab.click(css(".keep-{ruling} [name=matter-{matter}]"))
+      expect forecast_in(tab) == no_terms and tab.is_disabled("Carry the motion")
+    }
+  }
+
+  for name in tab.texts(css(".agenda option")) {
+    tab.type("Who takes the chair?", name)
+    expect forecast_in(tab) == no_terms and tab.is_disabled("Carry the motion")
+  }
+}
+
+test "a meeting that only the compromise would save still asks for something" {
+  tab = open_game("11-3.2.ffbs-8.4.fbfs")
+  propose(tab, "Real Panto Players", "Continuing Panto Ringers")
+  expect forecast_in(tab) == "1 matter to settle."
+  tab.click("In rhyming couplets")
+  expect forecast_in(tab) == "None of the Continuing Panto Ringers would stay. Give them something."
+  tab.click(css(".keep-both input"))
+  expect forecast_in(tab) == "All 2 would stay."
+}
