@@ -1,4 +1,7 @@
 import test_tabs { BrowserTab, css, open_tab }
+import ../rules/clashes { Ruling }
+import ../rules/merger { Terms }
+import ../rules/playing
 import ./steps { merge, merge_bees_and_bells, open_game, propose }
 
 with test_tabs
@@ -218,4 +221,42 @@ test "a meeting that only the compromise would save still asks for something" {
   expect forecast_in(tab) == "None of the Continuing Panto Ringers would stay. Give them something."
   tab.click(css(".keep-both input"))
   expect forecast_in(tab) == "All 2 would stay."
+}
+
+// Every way to settle the agenda that has at most one compromise.
+fn all_terms(first: Club, second: Club) -> List<Terms> {
+  var found: List<Terms> = [Terms {}]
+  for clash in clashes.between(first, second) {
+    found = found.flat_map(terms => Ruling.all.filter_map(ruling => {
+      var longer = copy terms
+      longer.rulings[clash.topic] = ruling
+      if longer.rulings.count((_, it) => it == :both) > 1 { none } else { some(longer) }
+    }))
+  }
+
+  found
+}
+
+// It takes two small clubs to reach a deadlock, and those are left at the end of a careless game.
+test "a meeting says that no terms will do exactly when trying them all finds none" {
+  set_time_limit(120s)
+  var deadlocks = 0, others = 0
+  for seed in u32(0)..40 {
+    small = playing.finished_game(seed, revives: seed % 4 == 3)
+      .all_clubs()
+      .filter(it => it.members.size <= 2)
+    for first in small {
+      for second in small {
+        if first.members.any(it => second.members.has(it)) { continue }
+        tried = all_terms(first, second)
+        is_hopeless = tried.all(it => merger.objection(first, second, it) is not none)
+        if is_hopeless { deadlocks += 1 } else { others += 1 }
+        for terms in [Terms {}, tried[0], Terms { chair: first.members[0].id }] {
+          expect (forecast(Meeting { first, second, terms }) == no_terms) == is_hopeless
+        }
+      }
+    }
+  }
+
+  expect deadlocks >= 10 and others >= 10
 }
