@@ -126,7 +126,7 @@ pub spec fn is_all_settled(first: Club, second: Club, rulings: Rulings) -> Bool 
 }
 
 // At most one clash is settled by keeping both ways, and that leaves at most three on its topic.
-spec fn is_firm_enough(first: Club, second: Club, rulings: Rulings) -> Bool {
+pub spec fn is_firm_enough(first: Club, second: Club, rulings: Rulings) -> Bool {
   every topic: Topic {
     if is_compromise(first, second, rulings, topic) {
       clashes.surviving(first, second, rulings).count(it => it.topic() == topic) <= 3

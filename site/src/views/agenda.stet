@@ -3,6 +3,7 @@ import icons { Icon }
 import ../game
 import ../rules/clubs { Club }
 import ../rules/customs
+import ../rules/deadlock
 import ../rules/meeting { Meeting }
 import ../rules/merger { Side }
 import ../rules/people { Person }
@@ -135,6 +136,10 @@ view ChairChoice(meeting: Meeting) {
 }
 
 fn forecast(meeting: Meeting) -> Text {
+  if deadlock.is_deadlocked(meeting.first, meeting.second) {
+    return "These clubs can't be merged on any terms."
+  }
+
   leaving = meeting.leavers().size
   match meeting.objection() {
     none if leaving == 0 => "All {meeting.attendance().size} would stay."

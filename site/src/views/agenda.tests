@@ -241,7 +241,7 @@ fn all_terms(first: Club, second: Club) -> List<Terms> {
 test "a meeting says that no terms will do exactly when trying them all finds none" {
   set_time_limit(120s)
   var deadlocks = 0, others = 0
-  for seed in u32(0)..40 {
+  for seed in u32(0)..200 {
     small = playing.finished_game(seed, revives: seed % 4 == 3)
       .all_clubs()
       .filter(it => it.members.size <= 2)
