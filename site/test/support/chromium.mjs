@@ -92,7 +92,12 @@ export async function openTab(url) {
     }
   }
 
-  return { waitFor, shows, click };
+  async function print(paper) {
+    const { data } = await send("Page.printToPDF", paper, sessionId);
+    return Buffer.from(data, "base64");
+  }
+
+  return { waitFor, shows, click, print };
 }
 
 // The whole group is ended, since its helpers would go on writing the profile as it's removed.

@@ -1,0 +1,73 @@
+#!/usr/bin/env node
+// Prints histories in Chromium, and reads where their pages break. A page test has no pages.
+import assert from "node:assert/strict";
+import { host, openTab, quit } from "./support/chromium.mjs";
+import { pagesOf, squeezed } from "./support/pdf.mjs";
+
+const games = [
+  "11-6.1.fbs-2.3.ffsb-5.8.fbfs-9.10.fssfb-7.11.fssbf-4.12.fsssfb-14.0.fffbsf",
+  "n29-11-1.2.ffbf-0.9.fsb-8.10.fbss",
+];
+
+// The sizes are in inches.
+const papers = {
+  "A4": { paperWidth: 8.27, paperHeight: 11.69 },
+  "A4 in landscape": { paperWidth: 8.27, paperHeight: 11.69, landscape: true },
+  "Letter": { paperWidth: 8.5, paperHeight: 11 },
+  "Letter in landscape": { paperWidth: 8.5, paperHeight: 11, landscape: true },
+};
+
+const numerals = ["I", "II", "III", "IV", "V", "VI", "VII", "VIII"];
+
+// This runs in the page. A chapter's first lines are the start of its first paragraph or entry, or
+// its whole picture. The foreword's initial is drawn apart, so each piece's first letter is left off.
+function readBooklet() {
+  const words = (element) =>
+    [element, ...element.querySelectorAll("*")]
+      .filter((it) => !it.closest("svg, button, .sr-only"))
+      .flatMap((it) => [...it.childNodes].filter((node) => node.nodeType === Node.TEXT_NODE))
+      .map((node) => node.data.slice(1, 120));
+
+  return {
+    cover: words(document.querySelector(".cover")),
+    chapters: [...document.querySelectorAll(".chapter")].map((chapter) => ({
+      title: chapter.querySelector("h2").textContent,
+      firstLines: words(chapter.querySelector("p, li, dl > div, article, figure")),
+    })),
+  };
+}
+
+function faultsIn(pages, { cover, chapters }) {
+  const hasAll = (page, pieces) => pieces.every((it) => page.text.includes(squeezed(it)));
+  const faults = [];
+
+  // Only the cover's background is a gradient.
+  const isCoverWhole = pages.every((page, i) => page.hasGradient === (i === 0));
+  if (!isCoverWhole || !hasAll(pages[0], cover)) faults.push("the cover isn't all on page 1");
+
+  for (const [i, { title, firstLines }] of chapters.entries()) {
+    const page = pages.find((it) => hasAll(it, [`Chapter ${numerals[i]} ${title}`]));
+    if (!page) faults.push(`"${title}" is parted from its number`);
+    else if (!hasAll(page, firstLines)) faults.push(`"${title}" is parted from its first lines`);
+  }
+
+  return faults;
+}
+
+try {
+  const { origin } = await host("/");
+  const faults = [];
+  for (const game of games) {
+    const tab = await openTab(`${origin}/?history=${game}`);
+    const booklet = await tab.waitFor(`document.querySelector(".booklet") && (${readBooklet})()`);
+    assert(booklet.chapters.length >= 5 && booklet.chapters.every((it) => it.firstLines.length > 0));
+    for (const [name, paper] of Object.entries(papers)) {
+      const pages = pagesOf(await tab.print({ ...paper, printBackground: true }));
+      faults.push(...faultsIn(pages, booklet).map((it) => `${game}, on ${name}: ${it}`));
+    }
+  }
+
+  assert.deepEqual(faults, []);
+} finally {
+  await quit();
+}
