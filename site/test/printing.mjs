@@ -4,17 +4,25 @@ import assert from "node:assert/strict";
 import { host, openTab, quit } from "./support/chromium.mjs";
 import { pagesOf, squeezed } from "./support/pdf.mjs";
 
+// Every year of a game moves the breaks. The last two have the longest name and the tallest tree.
 const games = [
   "11-6.1.fbs-2.3.ffsb-5.8.fbfs-9.10.fssfb-7.11.fssbf-4.12.fsssfb-14.0.fffbsf",
-  "n29-11-1.2.ffbf-0.9.fsb-8.10.fbss",
-];
+  "11-1.2.ffbf-0.9.fsb-8.10.fbss",
+  "11-1.3.ffbf-6.7.fssb-5.0.fffssb-4.9.fsfb-11.10.fbsf-12.2.fbfs-13.8.ffbsffs-15.14.fssb",
+  "4294967295-2.3.fsbs-0.9.fbf-1.5.sfsb-6.10.ffsffb-14.12.fbs-13.4.ffbs-15.16.fsssfb" +
+    "-8.17.fssbss-7.11.sfb-19.21.fssfffb",
+].flatMap((game) => game.split("-").map((_, years, parts) => parts.slice(0, years + 1).join("-")));
 
-// The sizes are in inches.
+// The sizes are in inches. Wide margins also stand in for fonts that take more room.
+const a4 = { paperWidth: 8.27, paperHeight: 11.69 };
+const letter = { paperWidth: 8.5, paperHeight: 11 };
+const wide = { marginTop: 1, marginRight: 1, marginBottom: 1, marginLeft: 1 };
 const papers = {
-  "A4": { paperWidth: 8.27, paperHeight: 11.69 },
-  "A4 in landscape": { paperWidth: 8.27, paperHeight: 11.69, landscape: true },
-  "Letter": { paperWidth: 8.5, paperHeight: 11 },
-  "Letter in landscape": { paperWidth: 8.5, paperHeight: 11, landscape: true },
+  "A4": a4,
+  "A4 in landscape": { ...a4, landscape: true },
+  "A4 in landscape, with wide margins": { ...a4, ...wide, landscape: true },
+  "Letter": letter,
+  "Letter in landscape": { ...letter, landscape: true },
 };
 
 const numerals = ["I", "II", "III", "IV", "V", "VI", "VII", "VIII"];
@@ -57,7 +65,7 @@ function faultsIn(pages, { cover, chapters }) {
 try {
   const { origin } = await host("/");
   const faults = [];
-  for (const game of games) {
+  for (const game of new Set(games)) {
     const tab = await openTab(`${origin}/?history=${game}`);
     const booklet = await tab.waitFor(`document.querySelector(".booklet") && (${readBooklet})()`);
     assert(booklet.chapters.length >= 5 && booklet.chapters.every((it) => it.firstLines.length > 0));
@@ -65,6 +73,8 @@ try {
       const pages = pagesOf(await tab.print({ ...paper, printBackground: true }));
       faults.push(...faultsIn(pages, booklet).map((it) => `${game}, on ${name}: ${it}`));
     }
+
+    await tab.close();
   }
 
   assert.deepEqual(faults, []);

@@ -215,3 +215,25 @@ test "a printout has no controls, and is the same whatever was done to read it o
   tab.click("Copy link")
   expect printout(tab) == untouched
 }
+
+// The window stands in for what's inside the margins of A4 and Letter, upright and in landscape.
+test "a printed cover is no taller than its page, and all of it is inside its border" {
+  set_time_limit(120s)
+  tab = open_tab("/?history={each(playing.perfect_game, "11-1.2.ffbf")}")
+  tab.set_printing(true)
+  for (width, height) in [(717, 1045), (1045, 717), (739, 979), (979, 739), (930, 602)] {
+    tab.resize(width, height)
+    cover = tab.bounding_box(css(".cover"))
+    expect cover.y + cover.height <= F64(height)
+
+    // The border is 1.1rem in from the edge.
+    var top = cover.y + 24.0
+    for box in tab.bounding_boxes(css(".cover > *")) {
+      expect box.y >= top and box.height > 0.0
+      expect box.x >= cover.x + 24.0 and box.x + box.width <= cover.x + cover.width - 24.0
+      top = box.y + box.height
+    }
+
+    expect top <= cover.y + cover.height - 24.0
+  }
+}

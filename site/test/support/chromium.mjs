@@ -97,7 +97,9 @@ export async function openTab(url) {
     return Buffer.from(data, "base64");
   }
 
-  return { waitFor, shows, click, print };
+  const close = () => send("Target.disposeBrowserContext", { browserContextId });
+
+  return { waitFor, shows, click, print, close };
 }
 
 // The whole group is ended, since its helpers would go on writing the profile as it's removed.

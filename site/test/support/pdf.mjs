@@ -6,14 +6,15 @@ export function pagesOf(pdf) {
   const found = pdf.toString("latin1").matchAll(/(\d+) 0 obj\n(.*?)\nendobj/gs);
   const objects = new Map([...found].map(([, id, body]) => [id, body]));
   const linked = (object, key) => objects.get(object.match(`/${key} (\\d+) 0 R`)[1]);
+  const having = (mark) => [...objects.values()].filter((it) => it.includes(mark));
+  const fonts = new Map(having("/ToUnicode ").map((it) => [it, lettersOf(linked(it, "ToUnicode"))]));
 
-  const pages = [...objects.values()].filter((it) => it.includes("/Type /Page\n"));
-  return pages.map((page) => {
+  return having("/Type /Page\n").map((page) => {
     let text = "";
     let letters;
     const steps = contents(linked(page, "Contents")).matchAll(/\/(F\d+) \S+ Tf|<(\w+)> Tj/g);
     for (const [, font, glyphs] of steps) {
-      if (font) letters = lettersOf(contents(linked(linked(page, font), "ToUnicode")));
+      if (font) letters = fonts.get(linked(page, font));
       else for (const glyph of glyphs.match(/..../g)) text += letters.get(parseInt(glyph, 16));
     }
 
@@ -34,7 +35,8 @@ function contents(object) {
 // A font lists its glyphs' letters one at a time, and in ranges.
 function lettersOf(table) {
   const letters = new Map();
-  for (const [, first, last, codes] of table.matchAll(/^<(\w+)> (?:<(\w+)> )?<(\w+)>$/gm)) {
+  const rows = contents(table).matchAll(/^<(\w+)> (?:<(\w+)> )?<(\w+)>$/gm);
+  for (const [, first, last, codes] of rows) {
     const [from, to] = [parseInt(first, 16), parseInt(last ?? first, 16)];
     const units = codes.match(/..../g).map((it) => parseInt(it, 16));
     for (let glyph = from; glyph <= to; glyph++) {
