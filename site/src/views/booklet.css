@@ -105,6 +105,7 @@ h1 small {
   margin-bottom: 1.1rem;
   font-size: 1.7rem;
   text-align: center;
+  break-inside: avoid;
   break-after: avoid;
 }
 
@@ -177,4 +178,18 @@ footer {
 
 @media print {
   .booklet { box-shadow: none }
+
+  /* On a short page, the badge shrinks to make room for the words. */
+  .cover {
+    display: flex;
+    flex-direction: column;
+    align-items: center;
+    max-height: 100vh;
+    break-inside: avoid;
+  }
+
+  .cover :global(.club-badge) {
+    flex-shrink: 1;
+    min-height: 0;
+  }
 }

@@ -6,6 +6,7 @@
 }
 
 .customs > div { display: block }
+.customs > div, li { break-inside: avoid }
 
 dt {
   color: var(--faint-ink);

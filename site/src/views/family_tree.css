@@ -75,4 +75,7 @@ figcaption {
   }
 
   .family-tree :global(.zoomable-buttons) { display: none }
+
+  /* A tall tree leaves room on its page for the chapter's heading, and for its own caption. */
+  svg { max-height: calc(100vh - 13rem) }
 }
