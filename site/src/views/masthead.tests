@@ -1,4 +1,4 @@
-import test_tabs { css, open_tab, wait }
+import test_tabs { BrowserTab, css, open_tab, wait }
 import ./steps { figures, merge, merge_bees_and_bells, play_two_years, propose }
 
 with test_tabs
@@ -126,4 +126,36 @@ test "a save that can't be read gives a fresh start" {
   expect tab.texts(css("h1")) == ["The Amalgamated Society of Much Dwindling"]
   merge_bees_and_bells(tab)
   expect figures(tab) == ["9", "8", "12 of 51"]
+}
+
+const go_back = "Back to Much Dwindling"
+
+fn is_fresh_much_dwindling(tab: BrowserTab) -> Bool {
+  tab.texts(css("h1")) == ["The Amalgamated Society of Much Dwindling"]
+    and figures(tab) == ["10", "8", "8 of 51"]
+    and tab.is_visible("Much Dwindling, 1927")
+    and tab.is_disabled("Undo a year")
+    and tab.is_disabled("Redo a year")
+    and not tab.is_visible(go_back)
+}
+
+test "another town leads back to Much Dwindling, and asks first if it has any minutes" {
+  tab = open_tab("/")
+  expect is_fresh_much_dwindling(tab)
+  tab.click("New town")
+  tab.click(go_back)
+  expect is_fresh_much_dwindling(tab)
+  tab.reload()
+  expect is_fresh_much_dwindling(tab)
+
+  tab.click("New town")
+  merge(tab, "Lawn Bowlers", "Bee Keepers", ["Mondays and Tuesdays by turns", "Skip"])
+  played = tab.texts(css(".masthead, .minute"))
+  tab.click(go_back)
+  expect tab.is_visible("Start again in Much Dwindling?")
+  tab.click("Stay")
+  expect tab.texts(css(".masthead, .minute")) == played
+  tab.click(go_back)
+  tab.click("Move on")
+  expect is_fresh_much_dwindling(tab)
 }
