@@ -270,3 +270,76 @@ test "a new town takes the place of a save that can't be read" {
   tab.reload()
   expect standing(tab) == moved and moved != at_first
 }
+
+const go_back = "Back to Much Dwindling"
+const much_dwindling = `{"seed":11,"motions":[]}`
+
+fn save_of(seed: u32, years_played: Int) -> Text {
+  motions = playing.record_of(seed).motions
+  playing.saved(Record { seed, motions: motions[..min(years_played, motions.size)] })
+}
+
+// Town 94 is called Much Dwindling too, but has other clubs and people.
+test "every other town leads back to the first, however far it has been played" {
+  set_time_limit(120s)
+  years_played = each(0, 1, 10)
+  tab = open_tab("/")
+  at_first = standing(tab)
+  tab.store(:local, "game", save_of(each(0, 12, 94, 4294967295), years_played))
+  tab.click(go_back)
+  if years_played > 0 { tab.click("Move on") }
+  expect standing(tab) == at_first and tab.stored(:local, "game") == much_dwindling
+}
+
+test "the first town never offers the way back, however far it has been played" {
+  tab = open_tab("/")
+  tab.store(:local, "game", save_of(11, each(0, 1, 10)))
+  expect tab.is_visible("New town") and not tab.is_visible(go_back)
+}
+
+test "a yes to going back throws away the game that was asked about, and never another" {
+  set_time_limit(120s)
+  asked_about = sample_save(4)
+  latest = sample_save(each(0..6))
+
+  tab = open_tab("/")
+  tab.store(:local, "game", asked_about)
+  tab.click(go_back)
+  tab.store(:local, "game", latest, is_heard: each(true, false))
+  tab.click("Move on")
+  expect tab.stored(:local, "game") == if latest == asked_about { much_dwindling } else { latest }
+  expect tab.is_visible("That wasn't done, because the game has changed in another tab.")
+    == (latest != asked_about)
+}
+
+test "going back doesn't throw away minutes that this tab hasn't shown" {
+  tab = open_tab("/")
+  tab.store(:local, "game", sample_save(3))
+  save_unheard(tab, sample_save(4))
+  tab.click(go_back)
+  expect tab.stored(:local, "game") == sample_save(4) and years(tab).size == 1
+}
+
+test "going back forgets the undone years, and takes other tabs with it" {
+  (tab, other) = (open_tab("/"), open_tab("/"))
+  at_first = standing(tab)
+  tab.store(:local, "game", sample_save(5))
+  other.reload()
+  tab.click("Undo a year")
+  is_all_undone = each(true, false)
+  if is_all_undone { tab.click("Undo a year") }
+  other.click(other.texts(css(".bubble .name"))[0])
+  other.click(other.texts(css(".bubble .name"))[1])
+  expect other.count(css(".agenda")) == 1
+
+  tab.click(go_back)
+  if not is_all_undone {
+    tab.click("Stay")
+    expect tab.is_enabled("Redo a year")
+    tab.click(go_back)
+    tab.click("Move on")
+  }
+
+  expect standing(tab) == at_first and tab.is_disabled("Redo a year")
+  expect standing(other) == at_first and other.count(css(".agenda")) == 0
+}
