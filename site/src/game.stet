@@ -24,6 +24,10 @@ pub live can_redo = not @undone.is_empty()
 
 pub live so_far = @saved.value.record()
 pub live town = @so_far.replay()
+
+// This goes by the town's number, since other towns can have the same name.
+pub live is_in_first_town = @so_far.seed == first_seed
+
 pub live in_shorthand = shorthand.write(@so_far)
 
 // Every move leaves a sound record, so these last just until the next one. A tab that has a game
@@ -103,8 +107,14 @@ pub fn redo() {
   if make_move(@so_far, it => it.add(motion)) { _ = @undone.pop() }
 }
 
-pub fn move_to_new_town(leaving: Record) {
-  seed = u32(Random.below(1_000_000))
+pub type Destination = new_town | first_town
+
+pub fn move_to(destination: Destination, leaving: Record) {
+  seed = match destination {
+    :new_town => u32(Random.below(1_000_000))
+    :first_town => first_seed
+  }
+
   if make_move(leaving, it => { it = Record { seed } }) { @undone.clear() }
 }
 

@@ -10,9 +10,18 @@
   color: var(--paper);
 }
 
-h1 {
+/* The way back shares the title's room, so that it doesn't push the other buttons along. */
+.place {
+  display: flex;
   flex: 1 1 19rem;
+  flex-wrap: wrap;
+  align-items: center;
+  gap: 0.3rem 1rem;
+}
+
+h1 {
   margin: 0;
+  outline: none;
   font-size: 1.65rem;
   letter-spacing: 0;
   line-height: 1.15;
@@ -70,6 +79,8 @@ button:focus-visible { outline-color: var(--gilt) }
     padding: 0.6rem 0.9rem;
   }
 
+  .place { display: contents }
+
   h1 {
     flex-basis: 100%;
     font-size: 1.2rem;
@@ -80,6 +91,12 @@ button:focus-visible { outline-color: var(--gilt) }
   dd { font-size: 1.05rem }
   .actions { gap: 0.25rem }
   button { padding-inline: 0.45rem }
+
+  /* It keeps its words, on a line of its own, and the other buttons stay where they were. */
+  .way-back {
+    order: 1;
+    flex-basis: 100%;
+  }
 
   /* Only the icons are left, though screen readers still have the words. */
   button span {

@@ -1,5 +1,5 @@
 import test_tabs { BrowserTab, css, open_tab, wait }
-import ./steps { figures, merge, merge_bees_and_bells, play_two_years, propose }
+import ./steps { figures, merge, merge_bees_and_bells, play_two_years, propose, tab_to }
 
 with test_tabs
 
@@ -157,5 +157,46 @@ test "another town leads back to Much Dwindling, and asks first if it has any mi
   expect tab.texts(css(".masthead, .minute")) == played
   tab.click(go_back)
   tab.click("Move on")
+  expect is_fresh_much_dwindling(tab)
+}
+
+test "the way back works by keyboard, and leaves the focus on the town's name" {
+  tab = open_tab("/")
+  tab.click("New town")
+  has_minutes = each(true, false)
+  if has_minutes {
+    merge(tab, "Lawn Bowlers", "Bee Keepers", ["Mondays and Tuesdays by turns", "Skip"])
+  }
+
+  tab.reload()
+  tab_to(tab, go_back)
+  tab.press("enter")
+  if has_minutes {
+    tab.press("escape")
+    expect tab.is_focused(go_back) and tab.count(css(".minute")) == 1
+    tab.press("space")
+    tab_to(tab, "Move on")
+    tab.press("enter")
+  }
+
+  expect is_fresh_much_dwindling(tab)
+  expect tab.is_focused(css("h1"))
+  tab.press("tab")
+  expect tab.is_focused("New town")
+}
+
+test "the way back fits a phone with its words, and moves no other button" {
+  tab = open_tab("/")
+  tab.resize(360, 740)
+  new_town = tab.bounding_box("New town")
+  tab.click("New town")
+  expect tab.bounding_box("New town") == new_town
+
+  way_back = tab.bounding_box(go_back)
+  expect way_back.x >= 0.0 and way_back.x + way_back.width <= 360.0 and way_back.width > 150.0
+  expect not tab.bounding_boxes(css(".masthead :is(h1, dl, .actions)"))
+    .any(it => it.overlaps(way_back))
+  expect not tab.overflows_horizontally(css("html"))
+  tab.click(go_back)
   expect is_fresh_much_dwindling(tab)
 }
