@@ -132,6 +132,8 @@ pub fn surviving(first: Club, second: Club, rulings: Rulings) -> List<Tradition>
   prove every it in model { left.has(it) }
   prove every it in left {
     if second_prevails(it.topic(), first, second, rulings) { model.has(it) }
+  } by {
+    prove second.traditions.has(it)
   }
 
   prove every topic: Topic {
@@ -176,7 +178,7 @@ spec fn left_on(topic: Topic, first: Club, second: Club, rulings: Rulings) -> [T
   }
 }
 
-// The model has all that the second club had on a topic, or none of it.
+// The second club prevails in all that it had on a topic, or in none of it.
 proof fn prevails_whole(first: Club, second: Club, rulings: Rulings, topic: Topic) {
   spec model = second.traditions.filter(it => second_prevails(it.topic(), first, second, rulings))
   spec theirs = on_topic(second.traditions, topic)
@@ -215,6 +217,7 @@ proof fn standing_on(first: Club, second: Club, rulings: Rulings, topic: Topic) 
     it => it.topic() == topic,
   )
   filter_all(ours, it => not is_overruled(it, first, second, rulings))
+  filter_join(ours, extras, it => not is_overruled(it, first, second, rulings))
   prove left == ours + extras.filter(it => not is_overruled(it, first, second, rulings))
   if is_clash(first, second, topic) and rulings.get(topic) != some(Ruling.first) {
     filter_all(extras, it => not is_overruled(it, first, second, rulings))
@@ -265,8 +268,6 @@ pub proof fn compromise_keeps_all(first: Club, second: Club, rulings: Rulings, c
 
   prove on_topic(surviving(first, second, rulings), clash.topic)
     == left_on(clash.topic, first, second, rulings)
-
-  filter_is(surviving(first, second, rulings), it => it.topic() == clash.topic)
 }
 
 // Only a compromise can leave more on a topic than either club had.

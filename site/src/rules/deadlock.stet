@@ -2,9 +2,8 @@
 import ./clashes { Ruling, Rulings, is_clash, surviving }
 import ./clubs { Club }
 import ./merger { Terms, can_merge }
-import ./ordering
 import ./people { Person }
-import ./traditions { Topic, Tradition }
+import ./traditions { Topic }
 
 // A merger needs only one member from each side, and two people care about few matters. So it's
 // much quicker to try each pair than to try every way of settling a long agenda.
@@ -12,7 +11,6 @@ pub fn is_deadlocked(first: Club, second: Club) -> Bool {
   claim result == every terms: Terms { not can_merge(first, second, terms) }
 
   agenda = clashes.between(first, second).map(it => it.topic)
-  prove every topic: Topic { agenda.has(topic) == is_clash(first, second, topic) }
   for i, one in first.members {
     invariant every terms: Terms {
       every earlier in first.members[..i] {
@@ -74,6 +72,8 @@ fn can_keep(
 
   rest = open[1..]
   if can_keep(first, second, one, other, rest, adding(rulings, topic, :first)) { return true }
+
+  // Another ruling can only help if one of them cares.
   if not cares_about(one, topic) and not cares_about(other, topic) { return false }
   can_keep(first, second, one, other, rest, adding(rulings, topic, :second))
     or can_keep(first, second, one, other, rest, adding(rulings, topic, :both))
@@ -146,8 +146,5 @@ proof fn is_no_softer(first: Club, second: Club, rulings: Rulings, model: Ruling
       surviving(first, second, rulings).count(it => it.topic() == topic)
         == surviving(first, second, model).count(it => it.topic() == topic)
     }
-  } by {
-    prove ordering.on_topic(surviving(first, second, rulings), topic)
-      == ordering.on_topic(surviving(first, second, model), topic)
   }
 }

@@ -75,7 +75,6 @@ pub proof fn every_leaver_is_counted(meeting: Meeting, person: Person) {
     it => own.has(person.tradition(it)) and not kept.has(person.tradition(it))
   ) is some(attachment) {
     a_loss_is_answered_for(meeting, person, person.tradition(attachment))
-    prove meeting.answers_for(person, person.tradition(attachment).topic())
   }
 }
 
@@ -92,7 +91,6 @@ proof fn a_loss_is_answered_for(meeting: Meeting, person: Person, lost: Traditio
     prove every it: Tradition { ruled.has(it) == kept.has(it) }
     people.more_kept_is_less_lost(person, ruled, kept)
     prove person.would_leave(ruled)
-    prove meeting.kept_under(lost.topic(), :both).has(lost)
   }
 }
 

@@ -97,14 +97,7 @@ proof fn is_distinct_by_topic(listed: [Tradition]) {
 
   if listed.last() is some(last) {
     before = listed[..listed.size - 1]
-    prove every topic: Topic {
-      on_topic(listed, topic) == on_topic(before, topic) + on_topic([last], topic)
-    }
-
-    prove every topic: Topic { on_topic(before, topic).all_distinct(it => it) }
     is_distinct_by_topic(before)
     prove on_topic(listed, last.topic()) == on_topic(before, last.topic()) + [last]
-    prove not on_topic(before, last.topic()).has(last)
-    prove not before.has(last)
   }
 }
