@@ -263,11 +263,26 @@ pub proof fn the_undisputed_is_unchanged(
 pub proof fn compromise_keeps_all(first: Club, second: Club, rulings: Rulings, clash: Clash) {
   require clash.first == first.traditions.filter(it => it.topic() == clash.topic)
   require clash.second == second.traditions.filter(it => it.topic() == clash.topic)
-  require is_clash(first, second, clash.topic) and rulings.get(clash.topic) == some(Ruling.both)
+  require rulings.get(clash.topic) == some(Ruling.both)
   claim surviving(first, second, rulings).count(it => it.topic() == clash.topic) == clash.ways()
 
   prove on_topic(surviving(first, second, rulings), clash.topic)
     == left_on(clash.topic, first, second, rulings)
+
+  // If there's no clash, one club has all of the ways already.
+  if second_prevails(clash.topic, first, second, rulings) {
+    pooled = clash.first + clash.second.filter(it => not clash.first.has(it))
+    prove clash.first.all_distinct(it => it) and clash.second.all_distinct(it => it)
+    prove pooled.all_distinct(it => it)
+    prove clash.first.all(it => clash.second.has(it))
+    pigeonhole(pooled, it => it, clash.second)
+    pigeonhole(clash.second, it => it, pooled)
+  } else if not is_clash(first, second, clash.topic) {
+    prove clash.second.all(it => clash.first.has(it))
+    prove clash.ways() == clash.first.size
+  }
+
+  prove left_on(clash.topic, first, second, rulings).size == clash.ways()
 }
 
 // Only a compromise can leave more on a topic than either club had.
