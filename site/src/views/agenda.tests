@@ -260,3 +260,33 @@ test "a meeting says that no terms will do exactly when trying them all finds no
 
   expect deadlocks >= 10 and others >= 10
 }
+
+test "clubs with nothing in dispute can be merged at once, and nobody dissents" {
+  tab = open_game("11-7.5.fbf-8.6.fsbss-10.r.dt-9.11.fbffs-13.r.jd")
+  propose(tab, "United Brass Anglers", "True Brass Dancers")
+  expect tab.texts(css(".agenda section"))[0]
+    == "Matters in dispute There are none. The Secretary has checked twice."
+  expect tab.texts(css(".names label"))
+    == ["The United Brass Dancers", "The Reunited Brass Anglers"]
+  expect forecast_in(tab) == "All 20 would stay."
+
+  tab.click("Carry the motion")
+  expect latest_minute(tab).ends_with(
+    "under Mr Pettigrew as Maestro-Squire. There was no dissent, which some found suspicious."
+  )
+  expect steps.figures(tab) == ["4", "7", "20 of 51"]
+}
+
+test "the other compromises say that it has been used, until it's taken back" {
+  tab = open_tab("/")
+  compromises: List<Str> = [
+    "Tuesdays and Wednesdays by turns",
+    "Hivemaster-Captain",
+    "Fumigating and hoisting",
+  ]
+  propose(tab, "Bee Keepers", "Bell Ringers", choices: ["Hivemaster-Captain"])
+  expect effects(tab, compromises)
+    == ["Compromise already used", "The compromise", "Compromise already used"]
+  tab.click("Captain")
+  expect effects(tab, compromises) == List.filled(3, "The compromise")
+}

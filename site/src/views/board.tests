@@ -1,5 +1,6 @@
 import test_tabs { BrowserTab, css, open_tab, wait }
-import ./steps { merge_bees_and_bells, propose }
+import ../rules/playing
+import ./steps { merge_bees_and_bells, open_game, propose, propose_revival }
 
 with test_tabs
 
@@ -96,4 +97,27 @@ test "a splinter's only member is drawn inside its bubble" {
   room = tab.bounding_box(css("[aria-label='Real Bell Ringers'] .room"))
   expect room.x < face.x and face.x + face.width < room.x + room.width
   expect room.y < face.y and face.y + face.height < room.y + room.height
+}
+
+test "on a phone, the line above the bubbles says what to do next" {
+  tab = open_tab("/")
+  tab.resize(360, 740)
+  expect tab.texts(css(".hint")) == ["Pick two clubs to merge."]
+  tab.click("Bee Keepers")
+  expect tab.texts(css(".hint")) == ["Pick a partner, or read about them below."]
+  tab.click("Bell Ringers")
+  expect tab.texts(css(".hint")) == ["Settle their differences below."]
+
+  tab.click("Withdraw")
+  merge_bees_and_bells(tab)
+  propose_revival(tab, "Bee Ringers", "hoisting newcomers")
+  expect tab.texts(css(".hint")) == ["Consider the revival below."]
+}
+
+test "on a phone, once the game is over, the line above the bubbles offers no merger" {
+  tab = open_game(playing.perfect_game)
+  tab.resize(360, 740)
+  expect tab.texts(css(".hint")) == ["The verdict is below."]
+  tab.click("United Bee Players")
+  expect tab.texts(css(".hint")) == ["Read about them below."]
 }

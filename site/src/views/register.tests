@@ -17,3 +17,19 @@ test "the register finds people, with their club and what they've lost" {
   splinter_cells = tab.texts(css(".register tbody td"))
   expect splinter_cells[1] == "Real Bell Ringers" and splinter_cells[3..] == ["0", "4"]
 }
+
+test "the register is searched by club, and by what people cherish" {
+  tab = steps.open_game("11-1.2.ffbf")
+  tab.click("Register")
+  tab.type("Search the register", "Real Bell")
+  expect tab.texts(css(".register .who")) == ["Mr Catchpole"]
+  tab.type("Search the register", "hoisting")
+  expect tab.texts(css(".register .who")) == ["Mrs Rumbold", "Mr Catchpole"]
+}
+
+test "a search that finds nobody says so" {
+  tab = open_tab("/")
+  tab.click("Register")
+  tab.type("Search the register", "zzz")
+  expect tab.count(css(".register .who")) == 0 and tab.is_visible("No results")
+}

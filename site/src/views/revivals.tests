@@ -358,3 +358,25 @@ test "a revival isn't carried in a game that has changed unheard" {
   expect tab.is_visible("That wasn't done, because the game has changed in another tab.")
   expect tab.stored(:local, "game") == earlier and figures(tab) == ["9", "8", "12 of 51"]
 }
+
+test "a tradition that nobody elsewhere cherishes can be revived, and brings nobody home" {
+  tab = open_game("{bee_ringers}-8.r.cn")
+  propose_revival(tab, "Bee Ringers", "hoisting newcomers")
+  expect tab.is_visible("Nobody in another club cherishes it.")
+  expect forecast(tab) == "Nobody would come home, and nobody would walk out."
+
+  tab.click("Carry the motion")
+  expect tab.texts(css(".minute"))[0]
+    .ends_with("Nobody came home. The bunting was said to have been for something else.")
+  expect figures(tab) == ["7", "7", "13 of 51"]
+}
+
+test "how it would read isn't said until something is given up" {
+  tab = open_game(bee_blowers)
+  propose_revival(tab, "Bee Blowers", "meeting on Wednesdays")
+  expect tab.texts(css(".reading > *"))
+    == ["As it would then read", "That depends on what is given up."]
+  tab.click("Give up meeting on Mondays")
+  expect tab.texts(css(".reading p"))
+    == ["They would meet on Tuesdays, market days and Wednesdays by turns."]
+}
