@@ -1,8 +1,8 @@
 // Where two clubs disagree, and which traditions are left once that has been settled.
 import ./clubs { Club }
 import ./lists { count_within, filters_commute }
-import ./ordering { on_topic }
-import ./traditions { Occasion, Role, Topic, Tradition }
+import ./ordering
+import ./traditions { Occasion, Role, Topic, Tradition, on_topic }
 
 // Whose way prevails. Keeping both is a compromise.
 pub type Ruling = first | second | both
@@ -46,8 +46,8 @@ pub fn between(first: Club, second: Club) -> List<Clash> {
 
   all_topics().filter(topic => is_clash(first, second, topic)).map(topic => Clash {
     topic,
-    first: first.traditions_on(topic),
-    second: second.traditions_on(topic),
+    first: on_topic(first.traditions, topic),
+    second: on_topic(second.traditions, topic),
   })
 }
 

@@ -36,7 +36,7 @@ test "nothing is dropped without a clash and a ruling on it" {
 test "ways that are put in order change places only with each other" {
   lawn_keepers = playing.town_at("11-0.1.fbf").largest()
   bee_bowlers = playing.town_at("11-1.0.ffb").largest()
-  expect lawn_keepers.traditions_on(:title).map(it => it.words()) == ["Skip"]
+  expect on_topic(lawn_keepers.traditions, :title).map(it => it.words()) == ["Skip"]
   expect surviving(lawn_keepers, bee_bowlers, Map()).map(it => it.words()) == [
     "Mondays", "Hivemaster", "bowling", "in spotless whites", "in the pavilion",
     "Tuesdays", "in veils", "fumigating", "toasting the queen bee", "Skip",

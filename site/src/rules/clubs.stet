@@ -63,10 +63,6 @@ pub fn founding_club(id: Int, founder: Founder, townsfolk: [Person]) -> Club? {
 
 pub fn Club.label(self) -> Text { @name.label() }
 
-pub fn Club.traditions_on(self, topic: Topic) -> List<Tradition> {
-  @traditions.filter(it => it.topic() == topic)
-}
-
 pub fn Club.has_lapsed(self, tradition: Tradition) -> Bool {
   @founders.has(tradition.founder) and not @traditions.has(tradition)
 }

@@ -2,7 +2,7 @@
 // player may pick the chair instead.
 import ./clubs { Club }
 import ./people { Person }
-import ./traditions { Matter, Occasion, Tradition }
+import ./traditions { Matter, Occasion, Tradition, on_topic }
 
 pub type Office = chair | custodian(Occasion)
 
@@ -78,7 +78,7 @@ pub fn charges(club: Club, office: Office) -> List<Tradition> {
   }
 
   match office {
-    :chair => club.traditions_on(:title)
+    :chair => on_topic(club.traditions, :title)
     :custodian(occasion) => club.custom(occasion).parts
   }
 }

@@ -1,7 +1,7 @@
 import ./clashes { Ruling }
 import ./committee
 import ./samples
-import ./traditions { Topic }
+import ./traditions { Topic, on_topic }
 
 const deed = Topic.part(:initiation, :deed)
 
@@ -70,7 +70,7 @@ test "a ruling on something that isn't in dispute doesn't use up the compromise"
 test "a third night can be kept, but not a fourth" {
   two = bees_and_bells(terms(:both, :first, :second)).society
   three = merge(two, samples.bowlers(), terms(:both, :first, :first), []).society
-  expect three.traditions_on(:night).size == 3
+  expect on_topic(three.traditions, :night).size == 3
 
   anglers = samples.club(3, [samples.person(7, :anglers, [], 0)])
   rulings = Map.of(clashes.between(three, anglers), it => (it.topic, Ruling.first))
@@ -88,7 +88,8 @@ test "a splinter that rejoins only disputes what has changed, and can get it bac
   reunion = merge(society, splinter, terms(:second, :first, :both), [])
   expect reunion.splinters.is_empty() and reunion.society.members.size == 5
   expect reunion.society.founders == [:beekeepers, :ringers]
-  expect reunion.society.traditions_on(:night).map(it => it.words()) == ["Tuesdays", "Wednesdays"]
+  expect on_topic(reunion.society.traditions, :night).map(it => it.words())
+    == ["Tuesdays", "Wednesdays"]
 }
 
 fn holders(club: Club) -> List<Int> { committee.of(club).map(it => it.holder.id) }

@@ -1,10 +1,6 @@
 // Putting the traditions on a topic in another order, without moving any others.
 import ./lists { count_within }
-import ./traditions { Topic, Tradition }
-
-pub fn on_topic(listed: [Tradition], topic: Topic) -> List<Tradition> {
-  listed.filter(it => it.topic() == topic)
-}
+import ./traditions { Topic, Tradition, on_topic }
 
 // `model` has all of some topics, in the order that they should have. A topic's traditions change
 // places only with each other, since an officer's title also goes by the order of the topics.

@@ -7,7 +7,7 @@ import ./merger { carries_on, places_in, someone_stays, walkout }
 import ./names { Name }
 import ./people { Person }
 import ./town
-import ./traditions { Matter, Topic, Tradition }
+import ./traditions { Matter, Topic, Tradition, on_topic }
 
 pub data Plan { revived: Tradition, given_up: Tradition? = none }
 
@@ -43,7 +43,7 @@ pub fn choices(club: Club, revived: Tradition) -> List<Tradition> {
 
   claim result.is_empty() == has_room(club, revived)
 
-  rivals = club.traditions_on(revived.topic())
+  rivals = on_topic(club.traditions, revived.topic())
   if rivals.size < max_per_topic { [] } else { rivals }
 }
 

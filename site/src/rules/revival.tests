@@ -38,7 +38,7 @@ test "a club with three of the kind gives up one of those, and any other gives u
   }
 
   society = revive(club, wednesdays_for(night(:bowlers)), [], []).society
-  expect society.traditions_on(:night).map(it => it.words())
+  expect on_topic(society.traditions, :night).map(it => it.words())
     == ["Tuesdays", "wet Saturdays", "Wednesdays"]
 }
 

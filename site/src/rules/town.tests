@@ -1,7 +1,7 @@
 import ./clashes { Ruling }
 import ./playing
 import ./samples
-import ./traditions { Topic }
+import ./traditions { Topic, on_topic }
 import ./lineage
 
 fn small_town() -> Town {
@@ -57,8 +57,8 @@ test "all through a game, no club has a tradition twice, or lacks a night or a t
 ) {
   for club in playing.finished_game(seed, revives: revives).all_clubs() {
     expect Set.of(club.traditions).size == club.traditions.size
-    expect 1 <= club.traditions_on(:night).size <= 3
-    expect 1 <= club.traditions_on(:title).size <= 3
+    expect 1 <= on_topic(club.traditions, :night).size <= 3
+    expect 1 <= on_topic(club.traditions, :title).size <= 3
   }
 }
 

@@ -31,6 +31,10 @@ pub fn Tradition.topic(self) -> Topic {
   }
 }
 
+pub fn on_topic(listed: [Tradition], topic: Topic) -> List<Tradition> {
+  listed.filter(it => it.topic() == topic)
+}
+
 // Nights compete with nights, titles with titles, and parts with the same kind of part for the same
 // occasion.
 pub proof fn what_competes(one: Tradition, other: Tradition) {

@@ -8,7 +8,7 @@ import ../rules/meeting { Meeting }
 import ../rules/merger { Side }
 import ../rules/people { Person }
 import ../rules/revival_meeting { RevivalMeeting }
-import ../rules/traditions { Occasion, Tradition }
+import ../rules/traditions { Occasion, Tradition, on_topic }
 import ../words/english { capitalized, listing }
 import ../words/wording
 import ./clash { ClashItem, GivingUp }
@@ -197,7 +197,7 @@ pub view RevivalAgenda(meeting: RevivalMeeting) {
 }
 
 view Reading(revived: Tradition, kept: [Tradition]) {
-  live words = wording.together(revived.topic(), kept.filter(it => it.topic() == revived.topic()))
+  live words = wording.together(revived.topic(), on_topic(kept, revived.topic()))
 
   match revived.matter {
     :night => <p>"They would meet on "<b>{@words}</b>"."</p>

@@ -2,7 +2,7 @@
 import ../rules/clubs { Club }
 import ../rules/committee { Office }
 import ../rules/customs
-import ../rules/traditions { Occasion, Role, Topic, Tradition }
+import ../rules/traditions { Occasion, Role, Topic, Tradition, on_topic }
 import ./english { listing }
 
 pub fn formal_name(club: Club, town_name: Str) -> Text {
@@ -37,7 +37,7 @@ table custodian_of(occasion: Occasion) -> Str {
   :dinner     => "Steward"
 }
 
-pub fn nights(club: Club) -> Text { together(:night, club.traditions_on(:night)) }
+pub fn nights(club: Club) -> Text { together(:night, on_topic(club.traditions, :night)) }
 
 // The traditions on one topic, as they read when they're all kept.
 pub fn together(topic: Topic, kept: [Tradition]) -> Text {

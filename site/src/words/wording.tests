@@ -61,8 +61,9 @@ test "a revival doesn't turn round what it leaves" (seed: u32) {
   for minute in playing.finished_game(seed, revives: true).minutes {
     :revival(it) = minute else continue
     for tradition in it.club.traditions {
-      left = it.club.traditions_on(tradition.topic()).filter(way => it.plan.given_up != some(way))
-      expect it.society.traditions_on(tradition.topic())[..left.size] == left
+      left =
+        on_topic(it.club.traditions, tradition.topic()).filter(way => it.plan.given_up != some(way))
+      expect on_topic(it.society.traditions, tradition.topic())[..left.size] == left
     }
   }
 }
