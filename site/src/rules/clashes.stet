@@ -1,16 +1,13 @@
 // Where two clubs disagree, and which traditions are left once that has been settled.
 import ./clubs { Club }
 import ./lists { count_within, filters_commute }
-import ./traditions { Occasion, Role, Topic, Tradition, on_topic }
+import ./traditions { Occasion, Role, Topic, Tradition, max_per_topic, on_topic }
 
 part proofs/clashes
 
 // Whose way prevails. Keeping both is a compromise.
 pub type Ruling = first | second | both
 pub type Rulings = Map<Topic, Ruling>
-
-// Even a committee can't keep more than this many nights or titles straight.
-pub const max_per_topic = 3
 
 pub data Clash { key topic: Topic, first: List<Tradition>, second: List<Tradition> }
 

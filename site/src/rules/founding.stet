@@ -4,6 +4,7 @@ import random { Rng }
 import ./clubs { Club }
 import ./founders { Founder }
 import ./people { Attachment, Hearts, Person }
+import ./rolls { roll }
 import ./town { Town }
 import ./traditions
 
@@ -54,10 +55,10 @@ fn recruit(edit rng: Rng, founders: [Founder], spare_surnames: [Text]) -> List<C
 
   var founding = List<Club>(), population = 0
   for at, founder in founders {
-    invariant founding.size == at and population == town.roll(founding).size
+    invariant founding.size == at and population == roll(founding).size
     invariant every i, club in founding { club.id == i and club.founders == [founders[i]] }
     invariant every club in founding { club.members.all(it => club.founders == [it.founder]) }
-    invariant every i, member in town.roll(founding) { member.id == i }
+    invariant every i, member in roll(founding) { member.id == i }
 
     var members = List<Person>()
     for _ in 0..5 + rng.below(4) {

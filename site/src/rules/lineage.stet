@@ -2,9 +2,9 @@
 import ./business { Business }
 import ./clubs { Club }
 import ./committee { Office, Officer }
-import ./merger
 import ./people { Person }
 import ./revival { Revival }
+import ./rolls { places_in }
 import ./sameness { is_same_game }
 import ./town { MergerMotion, Town, first_year }
 import ./traditions { Tradition }
@@ -100,7 +100,7 @@ pub proof fn the_pick_takes_the_chair(before: Town, motion: MergerMotion, now: T
   prove society.picked_chair?.id == motion.terms.chair
   prove now.clubs.has(society)
   prove town.every_club(now.founding, now.minutes).has(society)
-  prove if society.picked_chair is some(person) { merger.places_in(now.clubs, person) > 0 }
+  prove if society.picked_chair is some(person) { places_in(now.clubs, person) > 0 }
 }
 
 // A link gives the same game, and so the same careers. It has the same committees too, since each

@@ -1,10 +1,12 @@
-// One year's business: two clubs become one, and those who can't bear it bud off.
+// One way to spend a year: two clubs become one, and those who can't bear it bud off.
 import ./clashes { Ruling, Rulings }
 import ./clubs { Club }
 import ./founders { Founder }
 import ./names { Name }
 import ./people { Person }
+import ./rolls { places_in }
 import ./traditions { Topic, Tradition }
+import ./walkouts { bud, carries_on, someone_stays, walkout }
 
 pub type Side = first | second
 
@@ -113,10 +115,6 @@ pub spec fn can_merge(first: Club, second: Club, terms: Terms) -> Bool {
     and is_firm_enough(first, second, terms.rulings)
     and (terms.chair is none
       or (nominee(first, second, terms.chair) is some(person) and not person.would_leave(kept)))
-}
-
-pub spec fn someone_stays(club: Club, kept: [Tradition]) -> Bool {
-  any member in club.members { not member.would_leave(kept) }
 }
 
 pub spec fn is_all_settled(first: Club, second: Club, rulings: Rulings) -> Bool {
@@ -287,28 +285,4 @@ fn regroup(
   bud(edit splinters, edit taken, first, kept)
   bud(edit splinters, edit taken, second, kept)
   (society, splinters)
-}
-
-pub fn bud(edit splinters: List<Club>, edit used: List<Name>, parent: Club, kept: [Tradition]) {
-  splinter = parent.splinter(used.size, names.for_splinter(parent.name, used), kept) else return
-  used.push(splinter.name)
-  splinters.push(splinter)
-}
-
-// The one party that walks out of a club, or no party if everyone stays.
-pub spec fn walkout(club: Club, kept: [Tradition]) -> [[Person]] {
-  party = club.members.filter(it => it.would_leave(kept))
-  if party.is_empty() { [] } else { [party] }
-}
-
-// How many times a person appears on these clubs' rolls.
-pub spec fn places_in(listed: [Club], person: Person) -> Int {
-  listed.sum(club => club.members.count_of(person))
-}
-
-pub spec fn carries_on(splinter: Club, parent: Club) -> Bool {
-  splinter.founders == parent.founders
-    and splinter.traditions == parent.traditions
-    and splinter.picked_chair is none
-    and splinter.members.all(it => parent.members.has(it))
 }

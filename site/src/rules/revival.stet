@@ -1,13 +1,12 @@
 // The other way to spend a year: a club brings back a lapsed tradition, and those who missed it
 // may come home.
-import ./clashes { max_per_topic }
 import ./clubs { Club }
 import ./lists { count_after_dropping }
-import ./merger { carries_on, places_in, someone_stays, walkout }
 import ./names { Name }
 import ./people { Person }
-import ./town
-import ./traditions { Matter, Topic, Tradition, on_topic }
+import ./rolls { places_in }
+import ./traditions { Matter, Topic, Tradition, max_per_topic, on_topic }
+import ./walkouts { bud, carries_on, someone_stays, walkout }
 
 pub data Plan { revived: Tradition, given_up: Tradition? = none }
 
@@ -206,7 +205,7 @@ fn take_in(club: Club, kept: [Tradition], homecomers: [Club], id: Int) -> Club {
   claim every person: Person {
     result.members.count_of(person) == stayers.count_of(person) + places_in(homecomers, person)
   } by {
-    town.places_are_on_the_roll(homecomers, person)
+    rolls.places_are_on_the_roll(homecomers, person)
   }
 
   club.renewed(id, kept, homecomers.flat_map(it => it.members))
@@ -224,6 +223,6 @@ fn splinters_from(club: Club, kept: [Tradition], take used: List<Name>) -> List<
   claim every person: Person { places_in(result, person) == leavers.count_of(person) }
 
   var splinters = List<Club>()
-  merger.bud(edit splinters, edit used, club, kept)
+  bud(edit splinters, edit used, club, kept)
   splinters
 }

@@ -4,7 +4,7 @@ import ./lineage
 import ./names { Name }
 import ./people { Person }
 import ./revival { Objection, Plan }
-import ./town { roll }
+import ./rolls { roll }
 import ./traditions { Tradition }
 
 // A lapsed tradition, and how many people in other clubs cherish it.

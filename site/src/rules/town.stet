@@ -3,10 +3,11 @@ import ./business { Business }
 import ./clubs { Club }
 import ./lists { filter_drops_two, filter_keeps_apart, sum_of_two_heaps }
 import ./founders { Founder }
-import ./merger { Merger, Terms, places_in }
+import ./merger { Merger, Terms }
 import ./names { Name }
 import ./people { Person }
 import ./revival { Plan, Revival }
+import ./rolls { places_in, roll }
 import ./traditions { Occasion, Tradition }
 
 pub const first_year = 1927
@@ -64,8 +65,6 @@ pub spec fn every_club(founding: [Club], minutes: [Business]) -> [Club] {
   founding + minutes.flat_map(minute => [minute.society()] + minute.splinters())
 }
 
-pub spec fn roll(listed: [Club]) -> [Person] { listed.flat_map(club => club.members) }
-
 // Clubs and people are numbered in order from 0, so nobody is listed twice, and the page can find
 // either by its id. Each club has a founder of its own, and just that founder's people and ways.
 pub spec fn are_founding_clubs(listed: [Club]) -> Bool {
@@ -79,10 +78,6 @@ pub spec fn are_founding_clubs(listed: [Club]) -> Bool {
     }
 }
 
-pub proof fn places_are_on_the_roll(listed: [Club], person: Person) {
-  claim places_in(listed, person) == roll(listed).count_of(person)
-}
-
 pub fn Town.new(name: Str, founding: [Club]) -> Town {
   proved require are_founding_clubs(founding) and not founding.is_empty()
   claim result.name == name and result.founding == founding and result.clubs == founding
@@ -91,7 +86,7 @@ pub fn Town.new(name: Str, founding: [Club]) -> Town {
   prove every person: Person {
     places_in(founding, person) == Int(roll(founding).has(person))
   } by {
-    places_are_on_the_roll(founding, person)
+    rolls.places_are_on_the_roll(founding, person)
   }
 
   Town { name, founding, clubs: founding, minutes: [] }

@@ -23,6 +23,9 @@ pub data Tradition { founder: Founder, matter: Matter }
 // Traditions on the same topic compete with each other, and all others are compatible.
 pub type Topic = night | title | part(Occasion, Role)
 
+// Even a committee can't keep more than this many nights or titles straight.
+pub const max_per_topic = 3
+
 pub fn Tradition.topic(self) -> Topic {
   match @matter {
     :night => :night

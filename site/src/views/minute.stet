@@ -1,12 +1,12 @@
 // One year's entry in the minute book.
 import ../rules/business { Business }
-import ../words/chronicle
+import ../words/mergers
 import ../words/revivals
 import ./emblem { Seal }
 
 pub view Minute(minute: Business, year: Int) {
   live entry = match minute {
-    :merger(it) => chronicle.entry(it)
+    :merger(it) => mergers.entry(it)
     :revival(it) => revivals.entry(it, year)
   }
 
