@@ -2,8 +2,8 @@
 import storage
 import widgets/toasts
 import ./rules/clashes { Ruling }
-import ./rules/meeting { Meeting }
 import ./rules/merger { Side, Terms }
+import ./rules/merger_meeting { MergerMeeting }
 import ./rules/record { Record }
 import ./rules/revival { Plan }
 import ./rules/revival_meeting { RevivalMeeting }
@@ -40,14 +40,14 @@ pub type Desk = clear | club(Int) | motion(Motion)
 
 pub var desk = Desk.clear
 
-pub live meeting = meeting_on_desk()
+pub live merger_meeting = merger_on_desk()
 pub live revival_meeting = revival_on_desk()
-pub live is_in_meeting = @meeting is not none or @revival_meeting is not none
+pub live is_in_meeting = @merger_meeting is not none or @revival_meeting is not none
 
-fn meeting_on_desk() -> Meeting? {
+fn merger_on_desk() -> MergerMeeting? {
   :motion(:merger(motion)) = @desk else return none
   first = try @town.club(motion.first)
-  Meeting { first, second: try @town.club(motion.second), terms: motion.terms }
+  MergerMeeting { first, second: try @town.club(motion.second), terms: motion.terms }
 }
 
 fn revival_on_desk() -> RevivalMeeting? {

@@ -1,7 +1,7 @@
 // Where everyone and everything is on the board. People are placed apart from their bubbles, so
 // that they can be seen to walk from one club to the next.
 import ../rules/clubs { Club }
-import ../rules/meeting { Meeting }
+import ../rules/merger_meeting { MergerMeeting }
 import ../rules/people { Mood, Person }
 import ../rules/revival_meeting { RevivalMeeting }
 import ../rules/town { Town }
@@ -21,7 +21,7 @@ pub fn at_large(town: Town, field: Field) -> Scene {
   Scene { field, bubbles: placed, figures: figures.sorted_by(it => it.person.id) }
 }
 
-pub fn in_meeting(before: Scene, meeting: Meeting) -> Scene {
+pub fn at_merger(before: Scene, meeting: MergerMeeting) -> Scene {
   gathered(before, [meeting.first, meeting.second], meeting.kept())
 }
 

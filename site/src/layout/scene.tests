@@ -14,11 +14,11 @@ test "everyone is drawn once, inside their own club's bubble" (seed: u32, revive
   }
 }
 
-test "at a meeting, just those who would leave stand outside" (seed: u32, is_wide: Bool) {
+test "at a merger, just those who would leave stand outside" (seed: u32, is_wide: Bool) {
   years = playing.random_game(seed)
   for i, minute in playing.mergers_of(playing.finished_game(seed)) {
     before = at_large(years[i], if is_wide { bubbles.wide_field } else { bubbles.tall_field })
-    scene = in_meeting(before, Meeting {
+    scene = at_merger(before, MergerMeeting {
       first: minute.first,
       second: minute.second,
       terms: minute.terms,

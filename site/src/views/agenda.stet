@@ -4,8 +4,8 @@ import ../game
 import ../rules/clubs { Club }
 import ../rules/customs
 import ../rules/deadlock
-import ../rules/meeting { Meeting }
 import ../rules/merger { Side }
+import ../rules/merger_meeting { MergerMeeting }
 import ../rules/people { Person }
 import ../rules/revival_meeting { RevivalMeeting }
 import ../rules/traditions { Occasion, Tradition, on_topic }
@@ -15,7 +15,7 @@ import ./clash { ClashItem, GivingUp }
 import ./custom { TracedCustom }
 import ./member { Member }
 
-pub view Agenda(meeting: Meeting) {
+pub view MergerAgenda(meeting: MergerMeeting) {
   live agenda = meeting.agenda()
 
   <Proceedings
@@ -99,7 +99,7 @@ fn withdraw() {
 // In a narrow window, the board will have been scrolled out of sight.
 fn show_board() { Window.scroll_into_view("stage") }
 
-view NameChoice(meeting: Meeting) {
+view NameChoice(meeting: MergerMeeting) {
   live used = game.town.used_names()
   live names = Side.all.map(side => merger.society_name(meeting.first, meeting.second, side, @used))
 
@@ -120,7 +120,7 @@ view NameChoice(meeting: Meeting) {
   </div>
 }
 
-view ChairChoice(meeting: Meeting) {
+view ChairChoice(meeting: MergerMeeting) {
   <select
     aria-labelledby="chair-question"
     value={meeting.terms.chair}
@@ -135,7 +135,7 @@ view ChairChoice(meeting: Meeting) {
   </select>
 }
 
-fn forecast(meeting: Meeting) -> Text {
+fn forecast(meeting: MergerMeeting) -> Text {
   if deadlock.is_deadlocked(meeting.first, meeting.second) {
     return "These clubs can't be merged on any terms."
   }

@@ -252,7 +252,7 @@ test "a meeting says that no terms will do exactly when trying them all finds no
         is_hopeless = tried.all(it => merger.objection(first, second, it) is not none)
         if is_hopeless { deadlocks += 1 } else { others += 1 }
         for terms in [Terms {}, tried[0], Terms { chair: first.members[0].id }] {
-          expect (forecast(Meeting { first, second, terms }) == no_terms) == is_hopeless
+          expect (forecast(MergerMeeting { first, second, terms }) == no_terms) == is_hopeless
         }
       }
     }

@@ -22,8 +22,8 @@ task follow_window_size {
 live at_large =
   scene.at_large(game.town, if @is_on_phone { bubbles.tall_field } else { bubbles.wide_field })
 
-live shown = if game.meeting is some(meeting) {
-  scene.in_meeting(@at_large, meeting)
+live shown = if game.merger_meeting is some(meeting) {
+  scene.at_merger(@at_large, meeting)
 } else if game.revival_meeting is some(meeting) {
   scene.at_revival(@at_large, meeting)
 } else {

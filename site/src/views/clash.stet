@@ -1,7 +1,7 @@
 // One matter in dispute, with the three ways to settle it. At a revival, that's what to give up.
 import ../game
 import ../rules/clashes { Clash, Ruling }
-import ../rules/meeting { Meeting }
+import ../rules/merger_meeting { MergerMeeting }
 import ../rules/people { Person }
 import ../rules/revival_meeting { RevivalMeeting }
 import ../rules/traditions { Tradition }
@@ -9,7 +9,7 @@ import ../words/english { capitalized, listing }
 import ../words/wording
 import ./face { Portrait }
 
-pub view ClashItem(meeting: Meeting, clash: Clash, number: Int) {
+pub view ClashItem(meeting: MergerMeeting, clash: Clash, number: Int) {
   <fieldset class="clash">
     <legend>"{number}. {wording.question(clash.topic)}"</legend>
     <div class="options">
@@ -20,7 +20,7 @@ pub view ClashItem(meeting: Meeting, clash: Clash, number: Int) {
   </fieldset>
 }
 
-view Option(meeting: Meeting, clash: Clash, number: Int, ruling: Ruling) {
+view Option(meeting: MergerMeeting, clash: Clash, number: Int, ruling: Ruling) {
   live words = capitalized(wording.together(clash.topic, clash.outcome(ruling)))
   live obstacle = if ruling == :both { obstacle_to_compromise(meeting, clash) } else { none }
   live cost = meeting.cost_of(clash.topic, ruling)
@@ -106,7 +106,7 @@ view Supporters(people: [Person], kept: [Tradition]) {
   </span>
 }
 
-fn obstacle_to_compromise(meeting: Meeting, clash: Clash) -> Text? {
+fn obstacle_to_compromise(meeting: MergerMeeting, clash: Clash) -> Text? {
   if not clash.can_compromise() { return "Three is the limit" }
   if meeting.is_compromise_spent(clash.topic) { "Compromise already used" } else { none }
 }

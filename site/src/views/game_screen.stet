@@ -4,7 +4,7 @@ import widgets/tabs
 import widgets/toasts
 import widgets/tooltips
 import ../game
-import ./agenda { Agenda, RevivalAgenda }
+import ./agenda { MergerAgenda, RevivalAgenda }
 import ./board { Board }
 import ./club_card { ClubCard }
 import ./family_tree { ThreadFinder }
@@ -68,8 +68,8 @@ view Outlooks() {
 
 // Each sheet has an element of its own to scroll in, so that it's always opened at its top.
 view Desk() {
-  if game.meeting is some(meeting) {
-    <aside aria-label="The meeting"><Agenda meeting={meeting}/></aside>
+  if game.merger_meeting is some(meeting) {
+    <aside aria-label="The meeting"><MergerAgenda meeting={meeting}/></aside>
   } else if game.revival_meeting is some(meeting) {
     <aside aria-label="The meeting"><RevivalAgenda meeting={meeting}/></aside>
   } else if game.desk is :club(id) and game.town.club(id) is some(club) {

@@ -7,15 +7,17 @@ import ./names
 import ./people { Person }
 import ./traditions { Occasion, Topic, Tradition }
 
-pub data Meeting { first: Club, second: Club, terms: Terms }
+pub data MergerMeeting { first: Club, second: Club, terms: Terms }
 
-pub fn Meeting.agenda(self) -> List<Clash> { clashes.between(@first, @second) }
+pub fn MergerMeeting.agenda(self) -> List<Clash> { clashes.between(@first, @second) }
 
-pub fn Meeting.kept(self) -> List<Tradition> { clashes.surviving(@first, @second, @terms.rulings) }
+pub fn MergerMeeting.kept(self) -> List<Tradition> {
+  clashes.surviving(@first, @second, @terms.rulings)
+}
 
-pub fn Meeting.attendance(self) -> List<Person> { @first.members + @second.members }
+pub fn MergerMeeting.attendance(self) -> List<Person> { @first.members + @second.members }
 
-pub fn Meeting.leavers(self) -> List<Person> {
+pub fn MergerMeeting.leavers(self) -> List<Person> {
   spec left = clashes.surviving(@first, @second, @terms.rulings)
   claim result == (@first.members + @second.members).filter(it => it.would_leave(left))
 
@@ -23,7 +25,7 @@ pub fn Meeting.leavers(self) -> List<Person> {
   @first.leavers(kept) + @second.leavers(kept)
 }
 
-pub fn Meeting.objection(self) -> Objection? {
+pub fn MergerMeeting.objection(self) -> Objection? {
   // The page goes by this, so it never bars a merger that the rules allow.
   claim (result is none) == merger.can_merge(@first, @second, @terms)
 
@@ -31,21 +33,21 @@ pub fn Meeting.objection(self) -> Objection? {
 }
 
 // The forecast names just the people who go when the motion is carried.
-pub proof fn forecast_comes_true(meeting: Meeting, used: [names.Name], person: Person) {
+pub proof fn forecast_comes_true(meeting: MergerMeeting, used: [names.Name], person: Person) {
   require meeting.objection() is none and meeting.attendance().has(person)
   claim meeting.leavers().has(person)
     != merger.merge(meeting.first, meeting.second, meeting.terms, used).society.members.has(person)
 }
 
 // The list is the splinters' rolls, so its count is right too, and it has no stranger on it.
-pub proof fn forecast_is_the_splinters(meeting: Meeting, used: [names.Name]) {
+pub proof fn forecast_is_the_splinters(meeting: MergerMeeting, used: [names.Name]) {
   claim if merger.merge(meeting.first, meeting.second, meeting.terms, used) returns minute {
     meeting.leavers() == minute.leavers()
   }
 }
 
 // Whoever would walk out is counted under at least one of the answers that have been chosen.
-pub proof fn every_leaver_is_counted(meeting: Meeting, person: Person) {
+pub proof fn every_leaver_is_counted(meeting: MergerMeeting, person: Person) {
   require meeting.leavers().has(person)
 
   // This only says that working out the counts doesn't run out of memory.
@@ -78,7 +80,7 @@ pub proof fn every_leaver_is_counted(meeting: Meeting, person: Person) {
   }
 }
 
-proof fn a_loss_is_answered_for(meeting: Meeting, person: Person, lost: Tradition) {
+proof fn a_loss_is_answered_for(meeting: MergerMeeting, person: Person, lost: Tradition) {
   spec kept = clashes.surviving(meeting.first, meeting.second, meeting.terms.rulings)
 
   require person.would_leave(kept) and person.cherishes(lost) and not kept.has(lost)
@@ -95,29 +97,29 @@ proof fn a_loss_is_answered_for(meeting: Meeting, person: Person, lost: Traditio
 }
 
 // The answer that has been chosen on this topic counts this person. The compromise shows no count.
-spec fn Meeting.answers_for(self, person: Person, topic: Topic) -> Bool {
+spec fn MergerMeeting.answers_for(self, person: Person, topic: Topic) -> Bool {
   ruling = @terms.rulings.get(topic) else return false
   clashes.is_clash(@first, @second, topic)
     and ruling != :both
     and (@drives_out(person, topic, ruling) or @helps_drive_out(person, topic, ruling))
 }
 
-spec fn Meeting.drives_out(self, person: Person, topic: Topic, ruling: Ruling) -> Bool {
+spec fn MergerMeeting.drives_out(self, person: Person, topic: Topic, ruling: Ruling) -> Bool {
   person.would_leave(@kept_under(topic, ruling))
     and not person.would_leave(@kept_under(topic, :both))
 }
 
-spec fn Meeting.helps_drive_out(self, person: Person, topic: Topic, ruling: Ruling) -> Bool {
+spec fn MergerMeeting.helps_drive_out(self, person: Person, topic: Topic, ruling: Ruling) -> Bool {
   spared = @kept_under(topic, :both)
   person.would_leave(spared) and would_miss(person, spared, @kept_under(topic, ruling))
 }
 
-spec fn Meeting.kept_under(self, topic: Topic, ruling: Ruling) -> [Tradition] {
+spec fn MergerMeeting.kept_under(self, topic: Topic, ruling: Ruling) -> [Tradition] {
   clashes.surviving(@first, @second, @supposing(topic, ruling).terms.rulings)
 }
 
 // How many people this ruling would drive out, besides those whom the other rulings do.
-pub fn Meeting.cost_of(self, topic: Topic, ruling: Ruling) -> Int {
+pub fn MergerMeeting.cost_of(self, topic: Topic, ruling: Ruling) -> Int {
   spec ruled = @kept_under(topic, ruling)
   spec spared = @kept_under(topic, :both)
   claim result == (@first.members + @second.members).count(it => @drives_out(it, topic, ruling))
@@ -133,7 +135,7 @@ pub fn Meeting.cost_of(self, topic: Topic, ruling: Ruling) -> Int {
 }
 
 // How many of those whom the other rulings drive out cherish something that this one would drop.
-pub fn Meeting.share_of(self, topic: Topic, ruling: Ruling) -> Int {
+pub fn MergerMeeting.share_of(self, topic: Topic, ruling: Ruling) -> Int {
   claim result
     == (@first.members + @second.members).count(it => @helps_drive_out(it, topic, ruling))
 
@@ -147,7 +149,7 @@ pub fn Meeting.share_of(self, topic: Topic, ruling: Ruling) -> Int {
     .count(person => person.would_leave(spared) and dropped.any(it => person.cherishes(it)))
 }
 
-fn Meeting.supposing(self, topic: Topic, ruling: Ruling) -> Meeting {
+fn MergerMeeting.supposing(self, topic: Topic, ruling: Ruling) -> MergerMeeting {
   claim result.first == @first and result.second == @second
   claim every other: Topic {
     result.terms.rulings.get(other)
@@ -160,12 +162,12 @@ fn Meeting.supposing(self, topic: Topic, ruling: Ruling) -> Meeting {
 }
 
 // Whether the year's one compromise has gone to some other topic.
-pub fn Meeting.is_compromise_spent(self, topic: Topic) -> Bool {
+pub fn MergerMeeting.is_compromise_spent(self, topic: Topic) -> Bool {
   @terms.rulings.any((other, ruling) => other != topic and ruling == :both)
 }
 
 // Those present who cherish something that this ruling would save and its opposite would drop.
-pub fn Meeting.supporters(self, clash: Clash, ruling: Ruling) -> List<Person> {
+pub fn MergerMeeting.supporters(self, clash: Clash, ruling: Ruling) -> List<Person> {
   claim every person: Person {
     result.has(person)
       == ((@first.members + @second.members).has(person) and match ruling {
@@ -187,7 +189,7 @@ spec fn would_miss(person: Person, ways: [Tradition], instead: [Tradition]) -> B
 }
 
 // The custom as it stands, without the parts that are still in dispute.
-pub fn Meeting.agreed_custom(self, occasion: Occasion) -> Custom {
+pub fn MergerMeeting.agreed_custom(self, occasion: Occasion) -> Custom {
   disputed = @agenda().map(clash => clash.topic).filter(topic => not @terms.rulings.has(topic))
   customs.custom_for(occasion, @kept().filter(it => not disputed.has(it.topic())))
 }

@@ -3,9 +3,9 @@ import ./samples
 
 const deed = Topic.part(:initiation, :deed)
 
-fn bees_and_bells(rulings: [(Topic, Ruling)]) -> Meeting {
+fn bees_and_bells(rulings: [(Topic, Ruling)]) -> MergerMeeting {
   terms = Terms { rulings: Map.of(rulings, it => it) }
-  Meeting { first: samples.beekeepers(), second: samples.ringers(), terms }
+  MergerMeeting { first: samples.beekeepers(), second: samples.ringers(), terms }
 }
 
 test "a ruling's cost depends on what else has been dropped" {
@@ -44,7 +44,7 @@ test "a disputed part stays out of the custom until it's settled" {
 
 test "the chosen answers count at least as many people as walk out" (seed: u32, revives: Bool) {
   for minute in playing.mergers_of(playing.finished_game(seed, revives: revives)) {
-    meeting = Meeting { first: minute.first, second: minute.second, terms: minute.terms }
+    meeting = MergerMeeting { first: minute.first, second: minute.second, terms: minute.terms }
     var counted = 0
     for topic, ruling in minute.terms.rulings {
       counted += meeting.cost_of(topic, ruling) + meeting.share_of(topic, ruling)
