@@ -2,108 +2,66 @@
 import ../game
 import ../rules/clashes { Clash, Ruling }
 import ../rules/merger_meeting { MergerMeeting }
-import ../rules/people { Person }
 import ../rules/revival_meeting { RevivalMeeting }
-import ../rules/traditions { Tradition }
-import ../words/english { capitalized, listing }
+import ../words/english { capitalized }
 import ../words/wording
-import ./face { Portrait }
+import ./choice { Answer, Question, Supporters, toll }
 
 pub view ClashItem(meeting: MergerMeeting, clash: Clash, number: Int) {
-  <fieldset class="clash">
-    <legend>"{number}. {wording.question(clash.topic)}"</legend>
-    <div class="options">
-      for ruling in Ruling.all {
-        <Option meeting={meeting} clash={clash} number={number} ruling={ruling}/>
-      }
-    </div>
-  </fieldset>
+  <Question words="{number}. {wording.question(clash.topic)}">
+    for ruling in Ruling.all {
+      <RulingAnswer meeting={meeting} clash={clash} number={number} ruling={ruling}/>
+    }
+  </Question>
 }
 
-view Option(meeting: MergerMeeting, clash: Clash, number: Int, ruling: Ruling) {
-  live words = capitalized(wording.together(clash.topic, clash.outcome(ruling)))
+view RulingAnswer(meeting: MergerMeeting, clash: Clash, number: Int, ruling: Ruling) {
+  live outcome = clash.outcome(ruling)
   live obstacle = if ruling == :both { obstacle_to_compromise(meeting, clash) } else { none }
-  live cost = meeting.cost_of(clash.topic, ruling)
-  live share = meeting.share_of(clash.topic, ruling)
+  live drives_out = meeting.cost_of(clash.topic, ruling)
+  live helps_drive_out = meeting.share_of(clash.topic, ruling)
+  live effect = if ruling == :both {
+    @obstacle else "The compromise"
+  } else {
+    toll(@drives_out, helps_drive_out: @helps_drive_out)
+  }
 
-  <label class="option keep-{ruling.name} tint-{clash.outcome(ruling)[0].founder.name}">
-    <input
-      type="radio"
-      name="matter-{number}"
-      aria-label={@words}
-      aria-describedby="effect-{number}-{ruling.name}"
-      checked={meeting.terms.rulings.get(clash.topic) == some(ruling)}
-      disabled={@obstacle is not none}
-      on.change={game.rule(clash.topic, ruling)}
-    />
-    <b>{@words}</b>
+  <Answer
+    class="keep-{ruling.name}"
+    words={capitalized(wording.together(clash.topic, @outcome))}
+    tint={@outcome[0].founder}
+    group="matter-{number}"
+    effect_id="effect-{number}-{ruling.name}"
+    effect={@effect}
+    is_costly={@drives_out + @helps_drive_out > 0}
+    is_chosen={meeting.terms.rulings.get(clash.topic) == some(ruling)}
+    is_barred={@obstacle is not none}
+    on.choose={game.rule(clash.topic, ruling)}
+  >
     if ruling != :both {
       <Supporters people={meeting.supporters(clash, ruling)} kept={meeting.kept()}/>
     }
-    <span id="effect-{number}-{ruling.name}" class="effect" class.costly={@cost + @share > 0}>
-      if @obstacle is some(reason) {
-        {reason}
-      } else if ruling == :both {
-        "The compromise"
-      } else {
-        {toll(@cost, share: @share)}
-      }
-    </span>
-  </label>
+  </Answer>
 }
 
 pub view GivingUp(meeting: RevivalMeeting) {
-  <fieldset class="clash">
-    <legend>"Three is the limit. Which is to be given up?"</legend>
-    <div class="options three">
-      for tradition in meeting.choices() key tradition {
-        <Sacrifice meeting={meeting} tradition={tradition}/>
-      }
-    </div>
-  </fieldset>
-}
-
-view Sacrifice(meeting: RevivalMeeting, tradition: Tradition) {
-  live words = "Give up {wording.keepsake(tradition)}"
-  live cost = meeting.cost_of(tradition)
-
-  <label class="option tint-{tradition.founder.name}">
-    <input
-      type="radio"
-      name="given-up"
-      aria-label={@words}
-      aria-describedby="effect-{tradition.founder.name}"
-      checked={meeting.plan.given_up == some(tradition)}
-      on.change={game.give_up(tradition)}
-    />
-    <b>{@words}</b>
-    <Supporters people={meeting.supporters(tradition)} kept={meeting.kept()}/>
-    <span id="effect-{tradition.founder.name}" class="effect" class.costly={@cost > 0}>
-      {toll(@cost)}
-    </span>
-  </label>
-}
-
-fn toll(cost: Int, share: Int = 0) -> Text {
-  match (cost, share) {
-    (0, 0) => "Drives out nobody"
-    (_, 0) => "Drives out {cost}"
-    (0, _) => "Helps drive out {share}"
-    else => "Drives out {cost}, and helps drive out {share}"
-  }
-}
-
-view Supporters(people: [Person], kept: [Tradition]) {
-  live names = if people.is_empty() { "nobody" } else { listing(people.map(it => it.name)) }
-
-  <span
-    class="supporters"
-    role="img"
-    aria-label="Cherished by {@names}"
-    data-tip="Cherished by {@names}"
-  >
-    for person in people { <Portrait person={person} mood={person.mood(kept)}/> }
-  </span>
+  <Question words="Three is the limit. Which is to be given up?" is_stacked={true}>
+    for tradition in meeting.choices() key tradition {
+      drives_out = meeting.cost_of(tradition)
+      <Answer
+        words="Give up {wording.keepsake(tradition)}"
+        tint={tradition.founder}
+        group="given-up"
+        effect_id="effect-{tradition.founder.name}"
+        effect={toll(drives_out)}
+        is_costly={drives_out > 0}
+        is_chosen={meeting.plan.given_up == some(tradition)}
+        on.choose={game.give_up(tradition)}
+      >
+        <Supporters people={meeting.supporters(tradition)} kept={meeting.kept()}/>
+      </Answer>
+    }
+  </Question>
 }
 
 fn obstacle_to_compromise(meeting: MergerMeeting, clash: Clash) -> Text? {

@@ -19,7 +19,7 @@ legend {
   gap: 0.35rem;
 }
 
-.options.three { grid-template-columns: 1fr }
+.options.stacked { grid-template-columns: 1fr }
 
 .option {
   position: relative;
