@@ -7,26 +7,10 @@
 
 h2 { outline: none }
 
-.advice {
+.agenda :global(.advice) {
   color: var(--faint-ink);
   font-size: 0.9rem;
 }
-
-.names {
-  display: flex;
-  flex-wrap: wrap;
-  gap: 0.25rem 1.5rem;
-  font-weight: 700;
-}
-
-select { width: 100% }
-
-.fusions, .homecomings, .homecoming {
-  display: grid;
-  gap: 0.45rem;
-}
-
-.fusions h3, .homecomings h3 { margin: 0 }
 
 footer {
   position: sticky;

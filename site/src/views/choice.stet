@@ -25,7 +25,7 @@ pub view Answer(
   is_barred: Bool = false,
   on.choose,
   children: view(),
-  ...label
+  ...label,
 ) {
   <label class="option tint-{tint.name}" ...>
     <input

@@ -1,8 +1,7 @@
-// One matter in dispute, with the three ways to settle it. At a revival, that's what to give up.
+// One matter in dispute at a merger, with the three ways to settle it.
 import ../game
 import ../rules/clashes { Clash, Ruling }
 import ../rules/merger_meeting { MergerMeeting }
-import ../rules/revival_meeting { RevivalMeeting }
 import ../words/english { capitalized }
 import ../words/wording
 import ./choice { Answer, Question, Supporters, toll }
@@ -42,26 +41,6 @@ view RulingAnswer(meeting: MergerMeeting, clash: Clash, number: Int, ruling: Rul
       <Supporters people={meeting.supporters(clash, ruling)} kept={meeting.kept()}/>
     }
   </Answer>
-}
-
-pub view GivingUp(meeting: RevivalMeeting) {
-  <Question words="Three is the limit. Which is to be given up?" is_stacked={true}>
-    for tradition in meeting.choices() key tradition {
-      drives_out = meeting.cost_of(tradition)
-      <Answer
-        words="Give up {wording.keepsake(tradition)}"
-        tint={tradition.founder}
-        group="given-up"
-        effect_id="effect-{tradition.founder.name}"
-        effect={toll(drives_out)}
-        is_costly={drives_out > 0}
-        is_chosen={meeting.plan.given_up == some(tradition)}
-        on.choose={game.give_up(tradition)}
-      >
-        <Supporters people={meeting.supporters(tradition)} kept={meeting.kept()}/>
-      </Answer>
-    }
-  </Question>
 }
 
 fn obstacle_to_compromise(meeting: MergerMeeting, clash: Clash) -> Text? {

@@ -4,13 +4,14 @@ import widgets/tabs
 import widgets/toasts
 import widgets/tooltips
 import ../game
-import ./agenda { MergerAgenda, RevivalAgenda }
 import ./board { Board }
 import ./club_card { ClubCard }
 import ./family_tree { ThreadFinder }
 import ./masthead { Masthead }
+import ./merger_agenda { MergerAgenda }
 import ./minute_book { MinuteBook }
 import ./register { Register }
+import ./revival_agenda { RevivalAgenda }
 
 pub view GameScreen() {
   <div class="game" on.keydown.escape={if not event.in_text_field { game.clear_desk() }}>

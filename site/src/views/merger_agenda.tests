@@ -1,5 +1,6 @@
 import test_tabs { BrowserTab, css, open_tab }
 import ../rules/clashes { Ruling }
+import ../rules/clubs { Club }
 import ../rules/merger { Terms }
 import ../rules/playing
 import ./steps { merge, merge_bees_and_bells, open_game, propose }
