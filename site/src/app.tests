@@ -2,7 +2,6 @@ import test_tabs { BrowserTab, css, open_tab, wait }
 import ./rules/clashes
 import ./rules/merger { Merger }
 import ./rules/playing
-import ./rules/shorthand
 import ./views/steps { figures, merge_bees_and_bells, play_two_years, propose }
 
 with test_tabs
@@ -22,7 +21,7 @@ fn reenact(tab: BrowserTab, minute: Merger) {
 test "a perfect game can be played from the first screen to the centenary" {
   set_time_limit(60s)
   tab = open_tab("/")
-  perfect = shorthand.read_game(playing.perfect_game) else panic("it's a legal game")
+  perfect = playing.town_at(playing.perfect_game)
   for minute in playing.mergers_of(perfect) {
     reenact(tab, minute)
     expect tab.count(css(".board .face")) == 51

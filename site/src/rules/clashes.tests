@@ -1,11 +1,8 @@
 import ./playing
-import ./samples
+import ./samples { deed, terms }
 
-const deed = Topic.part(:initiation, :deed)
-
-fn surviving_words(rulings: [(Topic, Ruling)]) -> List<Text> {
-  kept = surviving(samples.beekeepers(), samples.ringers(), Map.of(rulings, it => it))
-  kept.map(it => it.words())
+fn surviving_words(rulings: Rulings) -> List<Text> {
+  surviving(samples.beekeepers(), samples.ringers(), rulings).map(it => it.words())
 }
 
 test "clubs clash over nights, titles, and parts that have the same role" {
@@ -21,15 +18,17 @@ test "a club has no quarrel with its own traditions" {
 }
 
 test "each ruling drops the loser's tradition alone" {
-  expect surviving_words([(:night, :first), (:title, :second), (deed, :both)]) == [
+  expect surviving_words(terms(:first, :second, :both).rulings) == [
     "Tuesdays", "in veils", "fumigating", "toasting the queen bee",
     "Captain", "up the church tower", "hoisting", "to a full peal",
   ]
 }
 
 test "nothing is dropped without a clash and a ruling on it" {
-  expect surviving_words([]).size == 10
-  expect surviving_words([(:part(:club_night, :dress), :second)]).size == 10
+  var rulings = Rulings()
+  expect surviving_words(rulings).size == 10
+  rulings[:part(:club_night, :dress)] = :second
+  expect surviving_words(rulings).size == 10
 }
 
 // The Lawn Keepers have a Skip, and the Bee Bowlers a Hivemaster-Skip.

@@ -1,7 +1,5 @@
 import ./playing
-import ./samples
-
-fn holders(club: Club) -> List<Int> { of(club).map(officer => officer.holder.id) }
+import ./samples { holders }
 
 test "each office goes to whoever cares most, among those with the fewest" {
   expect holders(samples.beekeepers()) == [1, 2, 0, 0]

@@ -1,19 +1,6 @@
 import ./clashes { Ruling }
-import ./committee
-import ./samples
-import ./traditions { Topic, on_topic }
-
-const deed = Topic.part(:initiation, :deed)
-
-fn terms(night: Ruling, title: Ruling, initiation: Ruling) -> Terms {
-  rulings: List<(Topic, Ruling)> = [(:night, night), (:title, title), (deed, initiation)]
-  Terms { rulings: Map.of(rulings, it => it) }
-}
-
-fn bees_and_bells(agreed: Terms) -> Merger {
-  (bees, bells) = (samples.beekeepers(), samples.ringers())
-  merge(bees, bells, agreed, [bees.name, bells.name])
-}
+import ./samples { bees_and_bells, deed, holders, terms }
+import ./traditions { on_topic }
 
 fn rolls(merger: Merger) -> List<Text> {
   merger.successors().map(club => {
@@ -91,8 +78,6 @@ test "a splinter that rejoins only disputes what has changed, and can get it bac
   expect on_topic(reunion.society.traditions, :night).map(it => it.words())
     == ["Tuesdays", "Wednesdays"]
 }
-
-fn holders(club: Club) -> List<Int> { committee.of(club).map(it => it.holder.id) }
 
 test "whoever is picked takes the chair, which counts as an office already held" {
   agreed = terms(:both, :first, :second)

@@ -1,44 +1,41 @@
 import ./playing
-import ./samples
+import ./samples { deed, terms }
 
-const deed = Topic.part(:initiation, :deed)
-
-fn bees_and_bells(rulings: [(Topic, Ruling)]) -> MergerMeeting {
-  terms = Terms { rulings: Map.of(rulings, it => it) }
-  MergerMeeting { first: samples.beekeepers(), second: samples.ringers(), terms }
+fn meeting_on(so_far: Terms) -> MergerMeeting {
+  MergerMeeting { first: samples.beekeepers(), second: samples.ringers(), terms: so_far }
 }
 
 test "a ruling's cost depends on what else has been dropped" {
-  expect bees_and_bells([]).cost_of(deed, :second) == 0
-  expect bees_and_bells([(:title, :second)]).cost_of(deed, :second) == 1
+  expect meeting_on(terms()).cost_of(deed, :second) == 0
+  expect meeting_on(terms(title: :second)).cost_of(deed, :second) == 1
 
   // Its own ruling doesn't count, and nor does someone who's leaving anyway.
-  expect bees_and_bells([(:night, :first)]).cost_of(:night, :first) == 1
-  expect bees_and_bells([(:night, :first)]).cost_of(:title, :first) == 0
+  expect meeting_on(terms(night: :first)).cost_of(:night, :first) == 1
+  expect meeting_on(terms(night: :first)).cost_of(:title, :first) == 0
 }
 
 test "a ruling has a share only in the leaving of those who cherish what it drops" {
   // Member 3 goes over Wednesdays, and would also miss the Captain.
-  meeting = bees_and_bells([(:night, :first)])
+  meeting = meeting_on(terms(night: :first))
   expect Ruling.all.map(it => meeting.share_of(:title, it)) == [1, 0, 0]
   expect Ruling.all.map(it => meeting.share_of(deed, it)) == [0, 0, 0]
   expect Ruling.all.map(it => meeting.share_of(:night, it)) == [0, 0, 0]
 }
 
 test "a side's supporters are those who cherish its tradition" {
-  meeting = bees_and_bells([])
+  meeting = meeting_on(terms())
   expect meeting.supporters(meeting.agenda()[2], :first).map(it => it.id) == [1]
   expect meeting.supporters(meeting.agenda()[2], :second).map(it => it.id) == [4]
 }
 
 test "the compromise is only spent for the other topics" {
-  meeting = bees_and_bells([(:night, :both)])
+  meeting = meeting_on(terms(night: :both))
   expect meeting.is_compromise_spent(:title) and not meeting.is_compromise_spent(:night)
 }
 
 test "a disputed part stays out of the custom until it's settled" {
-  expect bees_and_bells([]).agreed_custom(:initiation).description() == "swearing in newcomers"
-  expect bees_and_bells([(deed, :second)]).agreed_custom(:initiation).description()
+  expect meeting_on(terms()).agreed_custom(:initiation).description() == "swearing in newcomers"
+  expect meeting_on(terms(initiation: :second)).agreed_custom(:initiation).description()
     == "hoisting newcomers"
 }
 

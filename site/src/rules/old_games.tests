@@ -15,8 +15,6 @@ fn standings(played: Town) -> List<Text> {
   played.clubs.map(club => "{club.id} {club.label()}: {club.members.size}")
 }
 
-fn read_link(link: Str) -> Town { shorthand.read_game(link) else panic("it's a legal game") }
-
 test "a number always makes the same town" {
   var rolls = ""
   for seed in u32(0)..200 {
@@ -50,7 +48,7 @@ test "each founder's parts keep their roles" {
 }
 
 test "an old link with many splinters ends as it did" {
-  played = read_link(
+  played = playing.town_at(
     "999999-2.1.ssbf-6.4.fsbf-0.7.ssbfss-11.5.ffsb-10.8.fbf-12.3.sfb-13.14.fbsfff-17.18.fbff"
       + "-15.16.fbfss-9.20.fssbsss"
   )
@@ -60,7 +58,7 @@ test "an old link with many splinters ends as it did" {
 }
 
 test "an old link to the last town of all ends as it did" {
-  played = read_link(
+  played = playing.town_at(
     "4294967295-2.3.fsbs-0.9.fbf-1.5.sfsb-6.10.ffsffb-14.12.fbs-13.4.ffbs-15.16.fsssfb"
       + "-8.17.fssbss-7.11.sfb-19.21.fssfffb"
   )
@@ -85,7 +83,7 @@ test "an old save loads as it did" {
 
 // These two are what the first release with revivals gave.
 test "a revival's link and its save mean what they did" {
-  played = read_link("n18-11-1.2.ffbf-8.r.cn")
+  played = playing.town_at("n18-11-1.2.ffbf-8.r.cn")
   expect standings(played)[6..] == ["10 Bee Ringers: 13"]
 
   revival = `{"revival":{"club":8,"plan":{"revived":{"founder":"ringers","matter":"night"}}}}`
@@ -95,7 +93,7 @@ test "a revival's link and its save mean what they did" {
 
 // These two are what the first release with picks gave.
 test "a picked chair's link and its save mean what they did" {
-  played = read_link("n14-11-1.2.ffbf.16")
+  played = playing.town_at("n14-11-1.2.ffbf.16")
   expect played.largest().picked_chair?.name == "Mrs Rumbold"
 
   rulings = `[["night","first"],["title","both"],[{"part":["initiation","deed"]},"first"]]`
@@ -118,7 +116,7 @@ test "games have the clubs, members, traditions and officers that they had" {
     record = playing.record_of(seed, revives: seed % 2 == 1, picks: seed % 3 == 1)
     link = shorthand.write(record)
     told.add("{playing.saved(record)}\n{link}\n")
-    for club in read_link(link).all_clubs() {
+    for club in playing.town_at(link).all_clubs() {
       members = club.members.map(it => "{it.id}").join(" ")
       kept = club.traditions.map(it => it.words()).sorted().join(",")
       officers = committee.of(club).map(it => "{it.holder.id}").join(" ")

@@ -1,13 +1,8 @@
-import ./samples { night, person }
+import ./samples { exiles, night, person, wednesdays_for }
 
 const captain = Tradition { founder: :ringers, matter: :title }
 
-fn wednesdays_for(given_up: Tradition?) -> Plan { Plan { revived: night(:ringers), given_up } }
-
 fn ids(club: Club) -> List<Int> { club.members.map(it => it.id) }
-
-// A club of one ringer, who cherishes Wednesdays and nothing else.
-fn exile(id: Int) -> Club { samples.club(id, [person(id, :ringers, [(:night, 3)], 2)]) }
 
 test "a revived tradition goes last, and the club keeps its name and founders" {
   club = samples.three_nights()
@@ -44,7 +39,7 @@ test "a club with three of the kind gives up one of those, and any other gives u
 
 test "those who can't bear what's given up form a splinter, which keeps the old ways" {
   club = samples.three_nights()
-  revival = revive(club, wednesdays_for(night(:beekeepers)), [exile(7)], [])
+  revival = revive(club, wednesdays_for(night(:beekeepers)), [exiles([7])], [])
   expect ids(revival.society) == [1, 2, 3, 7] and revival.splinters.map(ids) == [[0]]
   expect revival.splinters[0].traditions == club.traditions
   expect revival.splinters[0].label() == "Real Bee Ringers"
@@ -53,12 +48,12 @@ test "those who can't bear what's given up form a splinter, which keeps the old 
 test "a club comes home whole, if someone cherishes the tradition and everyone can bear it" {
   indifferent = person(8, :ringers, [], 0)
   diehard = person(9, :ringers, [(:title, 3)], 2)
-  (keen, club) = (exile(7).members[0], samples.three_nights())
+  (keen, club) = (exiles([7]).members[0], samples.three_nights())
   others = [
     samples.club(4, [indifferent]),
     samples.club(5, [keen, diehard]),
     samples.club(6, [keen, indifferent]),
-    exile(10),
+    exiles([10]),
   ]
 
   revival = revive(club, wednesdays_for(night(:anglers)), others, [])
@@ -70,5 +65,5 @@ test "a club comes home whole, if someone cherishes the tradition and everyone c
 test "a revival that all the club's own members would desert is refused, whoever would come home" {
   club = samples.three_nights()
   splinter = revive(club, wednesdays_for(night(:beekeepers)), [], []).splinters[0]
-  expect revive(splinter, wednesdays_for(night(:beekeepers)), [exile(7)], []) fails :deserted
+  expect revive(splinter, wednesdays_for(night(:beekeepers)), [exiles([7])], []) fails :deserted
 }

@@ -1,10 +1,5 @@
 import ./playing
-import ./samples { night, person }
-
-// Ringers who all insist on Wednesdays.
-fn exiles(ids: [Int]) -> Club {
-  samples.club(ids[0], ids.map(id => person(id, :ringers, [(:night, 3)], 2)))
-}
+import ./samples { exiles, night, person, wednesdays_for }
 
 test "a club's prospects are counted in the other clubs, and the most cherished come first" {
   anglers = samples.club(4, [person(4, :anglers, [(:title, 1)], 0)])
@@ -15,7 +10,7 @@ test "a club's prospects are counted in the other clubs, and the most cherished 
 }
 
 test "each choice's cost is its own, whatever has been chosen" {
-  plan = Plan { revived: night(:ringers), given_up: each(none, some(night(:beekeepers))) }
+  plan = wednesdays_for(each(none, some(night(:beekeepers))))
   meeting = RevivalMeeting { club: samples.three_nights(), others: [], plan }
   expect meeting.choices().map(it => (it.words(), meeting.cost_of(it), meeting.supporters(it).size))
     == [("Tuesdays", 1, 1), ("Mondays", 0, 1), ("wet Saturdays", 0, 0)]
@@ -26,7 +21,7 @@ test "what's given up can keep a club from coming home" {
     samples.amalgam([person(7, :ringers, [(:night, 3)], 3), person(8, :bowlers, [(:night, 3)], 2)])
   unmoved = samples.club(9, [person(9, :bowlers, [(:night, 3)], 3)])
   given_up = each(night(:bowlers), night(:anglers))
-  plan = Plan { revived: night(:ringers), given_up }
+  plan = wednesdays_for(given_up)
   meeting = RevivalMeeting { club: samples.three_nights(), others: [mixed, unmoved], plan }
 
   expect meeting.interested() == [mixed]

@@ -1,9 +1,12 @@
 // Small clubs for tests, whose answers can be worked out by hand.
 import ./clashes { Ruling }
 import ./clubs { Club }
+import ./committee
 import ./founders { Founder }
-import ./merger { Terms }
+import ./merger { Merger, Terms }
+import ./names { Name }
 import ./people { Attachment, Hearts, Person }
+import ./revival { Plan }
 import ./town { MergerMotion, Motion, Town }
 import ./traditions { Matter, Topic, Tradition }
 
@@ -15,6 +18,9 @@ pub fn person(id: Int, founder: Founder, cares: [(Matter, Hearts)], tolerance: S
 pub fn club(id: Int, members: [Person]) -> Club {
   clubs.founding_club(id, members[0].founder, members) else panic("it has a member")
 }
+
+// The ids of those who hold its four offices.
+pub fn holders(society: Club) -> List<Int> { committee.of(society).map(it => it.holder.id) }
 
 // Member 0 insists on Tuesdays, and member 1 can spare the title or the smoker but not both.
 pub fn beekeepers() -> Club {
@@ -40,17 +46,34 @@ pub fn bowlers() -> Club {
   ])
 }
 
+// What's done at the initiation. The beekeepers fumigate, and the ringers hoist.
+pub const deed = Topic.part(:initiation, :deed)
+
+// Rulings on the three matters that these clubs can dispute. One that's left out isn't settled.
+pub fn terms(night: Ruling? = none, title: Ruling? = none, initiation: Ruling? = none) -> Terms {
+  var agreed = Terms {}
+  if night is some(ruling) { agreed.rulings[:night] = ruling }
+  if title is some(ruling) { agreed.rulings[:title] = ruling }
+  if initiation is some(ruling) { agreed.rulings[deed] = ruling }
+  agreed
+}
+
+// The new clubs' ids follow on from the names that are `used`.
+pub fn bees_and_bells(agreed: Terms, used: [Name] = [beekeepers().name, ringers().name]) -> Merger {
+  merger.merge(beekeepers(), ringers(), agreed, used)
+}
+
+pub fn motion(first: Int, second: Int, agreed: Terms) -> Motion {
+  :merger(MergerMotion { first, second, terms: agreed })
+}
+
 // In 1927 the bowlers and beekeepers become the Lawn Keepers. In 1928 those and the ringers become
 // the Lawn Ringers, and member 3 leaves for the Real Bell Ringers.
 pub fn two_years() -> Town {
   var town = Town("Ely", [beekeepers(), ringers(), bowlers()])
-  town.carry(motion(2, 0, [(:night, :both), (:title, :second)]))
-  town.carry(motion(3, 1, [(:night, :first), (:title, :first), (:part(:initiation, :deed), :both)]))
+  town.carry(motion(2, 0, terms(:both, :second)))
+  town.carry(motion(3, 1, terms(:first, :first, :both)))
   town
-}
-
-fn motion(first: Int, second: Int, rulings: [(Topic, Ruling)]) -> Motion {
-  :merger(MergerMotion { first, second, terms: Terms { rulings: Map.of(rulings, it => it) } })
 }
 
 pub fn night(founder: Founder) -> Tradition { Tradition { founder, matter: :night } }
@@ -79,4 +102,11 @@ pub fn three_nights() -> Club {
     person(2, :anglers, [], 0),
     person(3, :ringers, [(:night, 1)], 2),
   ])
+}
+
+pub fn wednesdays_for(given_up: Tradition?) -> Plan { Plan { revived: night(:ringers), given_up } }
+
+// A club of ringers who all insist on Wednesdays, and cherish nothing else. It has the first's id.
+pub fn exiles(ids: [Int]) -> Club {
+  club(ids[0], ids.map(id => person(id, :ringers, [(:night, 3)], 2)))
 }

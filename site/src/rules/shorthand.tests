@@ -20,7 +20,7 @@ test "a ruling that was never needed is left out of a link, and changes nothing"
 
 // Links that have been sent, and games that have been saved, rely on this never changing.
 test "everyone in Much Dwindling can be brought into one society" {
-  played = read_game(playing.perfect_game) else panic("it's a legal game")
+  played = playing.town_at(playing.perfect_game)
   expect played.name == "Much Dwindling"
   expect played.clubs.map(it => (it.label(), it.members.size)) == [("United Bee Players", 51)]
 }

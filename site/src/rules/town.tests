@@ -1,36 +1,34 @@
-import ./clashes { Ruling }
-import ./playing
-import ./samples
-import ./traditions { Topic, on_topic }
 import ./lineage
+import ./playing
+import ./samples { motion }
+import ./traditions { on_topic }
+
+const agreed = samples.terms(night: :both, title: :first)
 
 fn small_town() -> Town {
   Town("Testing", [samples.beekeepers(), samples.ringers(), samples.bowlers()])
 }
 
-fn motion(first: Int, second: Int) -> Motion {
-  rulings: List<(Topic, Ruling)> = [(:night, :both), (:title, :first)]
-  :merger(MergerMotion { first, second, terms: Terms { rulings: Map.of(rulings, it => it) } })
-}
-
 test "a carried motion replaces two clubs, and takes a year" {
   var town = small_town()
-  town.carry(motion(2, 0))
+  town.carry(motion(2, 0, agreed))
   expect town.clubs.map(it => it.label()) == ["Bell Ringers", "Lawn Keepers"]
   expect town.year() == 1928 and town.largest().members.size == 5
 }
 
 test "a motion has to name two clubs that still exist" {
   var town = small_town()
-  expect town.carry(motion(1, 1)) fails OutOfOrder.same_club
-  town.carry(motion(2, 0))
-  expect town.carry(motion(2, 0)) fails OutOfOrder.no_such_club
+  expect town.carry(motion(1, 1, agreed)) fails OutOfOrder.same_club
+  town.carry(motion(2, 0, agreed))
+  expect town.carry(motion(2, 0, agreed)) fails OutOfOrder.no_such_club
 }
 
 test "there's no eleventh year" {
   var town = playing.finished_game(1)
   expect town.minutes.size == 10 and town.is_settled()
-  expect town.carry(motion(town.clubs[0].id, town.clubs[1].id)) fails OutOfOrder.no_years_left
+  expect town.carry(
+    motion(town.clubs[0].id, town.clubs[1].id, agreed)
+  ) fails OutOfOrder.no_years_left
 }
 
 test "all through a game, each person is in one club, and each club has its own id and name" (

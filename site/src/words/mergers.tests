@@ -1,21 +1,8 @@
-import ../rules/clashes { Ruling }
-import ../rules/merger { Terms }
 import ../rules/playing
-import ../rules/samples
-import ../rules/traditions { Topic }
-
-fn bees_and_bells(night: Ruling, title: Ruling, deed: Ruling) -> Entry {
-  rulings: List<(Topic, Ruling)> = [
-    (:night, night),
-    (:title, title),
-    (:part(:initiation, :deed), deed),
-  ]
-  terms = Terms { rulings: Map.of(rulings, it => it) }
-  entry(merger.merge(samples.beekeepers(), samples.ringers(), terms, []))
-}
+import ../rules/samples { bees_and_bells, terms }
 
 test "an entry has the union, the new customs, the losses and the sighs" {
-  written = bees_and_bells(:both, :first, :second)
+  written = entry(bees_and_bells(terms(:both, :first, :second), used: []))
   expect written.opening
     == "The Bee Keepers and the Bell Ringers became the Bee Ringers, after four hours"
       + " and two urns of tea. They were to meet on Tuesdays and Wednesdays by turns, under Member 1 as Hivemaster."
@@ -27,7 +14,7 @@ test "an entry has the union, the new customs, the losses and the sighs" {
 }
 
 test "each splinter gives its reason" {
-  expect bees_and_bells(:second, :first, :first).dissent == [
+  expect entry(bees_and_bells(terms(:second, :first, :first), used: [])).dissent == [
     "Member 0 walked out to form the Real Bee Keepers."
       + " “Take away meeting on Tuesdays and what are we? A crowd,” said Member 0.",
     "Member 4 walked out to form the Continuing Bell Ringers."

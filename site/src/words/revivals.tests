@@ -1,15 +1,9 @@
 import ../rules/revival { Plan }
-import ../rules/samples { night, person }
+import ../rules/samples { exiles, night, wednesdays_for }
 import ../rules/traditions { Tradition }
 
 fn revived(plan: Plan, others: [Club] = []) -> Revival {
   revival.revive(samples.three_nights(), plan, others, [])
-}
-
-fn wednesdays_for(given_up: Tradition) -> Plan { Plan { revived: night(:ringers), given_up } }
-
-fn exiles(ids: [Int]) -> Club {
-  samples.club(ids[0], ids.map(id => person(id, :ringers, [(:night, 3)], 2)))
 }
 
 test "an entry names what was revived and given up, who came home and who left" {

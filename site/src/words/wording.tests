@@ -1,12 +1,10 @@
 import ../rules/clashes { Ruling }
-import ../rules/merger { Terms }
+import ../rules/merger
 import ../rules/playing
 import ../rules/samples
 
 fn lawn_keepers(night: Ruling, title: Ruling) -> Club {
-  rulings: List<(Topic, Ruling)> = [(:night, night), (:title, title)]
-  terms = Terms { rulings: Map.of(rulings, it => it) }
-  merger.merge(samples.bowlers(), samples.beekeepers(), terms, []).society
+  merger.merge(samples.bowlers(), samples.beekeepers(), samples.terms(night, title), []).society
 }
 
 test "names and mottoes combine" {
