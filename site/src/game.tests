@@ -3,7 +3,9 @@
 import random
 import test_tabs { BrowserTab, css, open_tab, role }
 import ./rules/playing
-import ./views/steps { figures, merge, merge_bees_and_bells, merge_in_bowlers, play_two_years }
+import ./views/steps {
+  figures, go_back, merge, merge_bees_and_bells, merge_in_bowlers, play_two_years,
+}
 
 with test_tabs
 
@@ -160,17 +162,16 @@ test "New town doesn't throw away a game that was begun while it was asking abou
   expect standing(other) == played and standing(tab) == played
 }
 
-// Games in two towns, with no minutes, a year's and two years'.
-fn sample_save(number: Int) -> Text {
-  var record = playing.record_of(u32(11 + number / 3))
-  record.motions.truncate(number % 3)
-  playing.saved(record)
+// The first years of a game that's played at random. Town 11 is Much Dwindling.
+fn save_of(seed: u32, years_played: Int) -> Text {
+  motions = playing.record_of(seed).motions
+  playing.saved(Record { seed, motions: motions[..min(years_played, motions.size)] })
 }
 
 test "a yes to New town throws away the game that was asked about, and never another" {
   set_time_limit(120s)
-  asked_about = sample_save(each(1, 2))
-  latest = sample_save(each(0..6))
+  asked_about = save_of(11, each(1, 2))
+  latest = save_of(each(11, 12), each(0, 1, 2))
 
   tab = open_tab("/")
   tab.store(:local, "game", asked_about)
@@ -187,7 +188,7 @@ test "a player is told when a move isn't made, and only then" {
     "Tuesdays", "Hivemaster-Captain-Skip",
   ])
   is_stale = each(true, false)
-  if is_stale { save_unheard(tab, sample_save(3)) }
+  if is_stale { save_unheard(tab, save_of(12, 0)) }
 
   move = each("Carry the motion", "Undo a year", "New town")
   tab.click(move)
@@ -200,7 +201,7 @@ test "a tab that has missed a move only catches up, and forgets its undone years
   tab = open_tab("/")
   play_two_years(tab)
   tab.click("Undo a year")
-  latest = sample_save(each(0, 4))
+  latest = each(save_of(11, 0), save_of(12, 1))
   save_unheard(tab, latest)
   tab.click(each("Redo a year", "Undo a year"))
   expect tab.is_visible("That wasn't done, because the game has changed in another tab.")
@@ -271,13 +272,7 @@ test "a new town takes the place of a save that can't be read" {
   expect standing(tab) == moved and moved != at_first
 }
 
-const go_back = "Back to Much Dwindling"
 const much_dwindling = `{"seed":11,"motions":[]}`
-
-fn save_of(seed: u32, years_played: Int) -> Text {
-  motions = playing.record_of(seed).motions
-  playing.saved(Record { seed, motions: motions[..min(years_played, motions.size)] })
-}
 
 // Town 94 is called Much Dwindling too, but has other clubs and people.
 test "every other town leads back to the first, however far it has been played" {
@@ -299,8 +294,8 @@ test "the first town never offers the way back, however far it has been played" 
 
 test "a yes to going back throws away the game that was asked about, and never another" {
   set_time_limit(120s)
-  asked_about = sample_save(4)
-  latest = sample_save(each(0..6))
+  asked_about = save_of(12, 1)
+  latest = save_of(each(11, 12), each(0, 1, 2))
 
   tab = open_tab("/")
   tab.store(:local, "game", asked_about)
@@ -314,16 +309,16 @@ test "a yes to going back throws away the game that was asked about, and never a
 
 test "going back doesn't throw away minutes that this tab hasn't shown" {
   tab = open_tab("/")
-  tab.store(:local, "game", sample_save(3))
-  save_unheard(tab, sample_save(4))
+  tab.store(:local, "game", save_of(12, 0))
+  save_unheard(tab, save_of(12, 1))
   tab.click(go_back)
-  expect tab.stored(:local, "game") == sample_save(4) and years(tab).size == 1
+  expect tab.stored(:local, "game") == save_of(12, 1) and years(tab).size == 1
 }
 
 test "going back forgets the undone years, and takes other tabs with it" {
   (tab, other) = (open_tab("/"), open_tab("/"))
   at_first = standing(tab)
-  tab.store(:local, "game", sample_save(5))
+  tab.store(:local, "game", save_of(12, 2))
   other.reload()
   tab.click("Undo a year")
   is_all_undone = each(true, false)

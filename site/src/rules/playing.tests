@@ -3,6 +3,7 @@ import json
 import random { Rng }
 import ./business { Business }
 import ./clashes { Ruling, Rulings }
+import ./envelope
 import ./founding
 import ./lineage
 import ./merger { Merger, Side, Terms }
@@ -79,6 +80,12 @@ pub fn motion_of(minute: Business) -> Motion {
 }
 
 pub fn town_at(link: Str) -> Town { shorthand.read_game(link) else panic("it's a legal game") }
+
+pub fn record_at(link: Str) -> Record {
+  game = envelope.open(link) else panic("it's whole")
+  seed = game.cut('-').0.to_int() else panic("it begins with the town's number")
+  Record { seed: u32(seed), motions: town_at(link).minutes.map(motion_of) }
+}
 
 // What the browser would keep of this game.
 pub fn saved(record: Record) -> Text { json.encode(save.of(record)) }

@@ -1,6 +1,9 @@
 // Picking the chair as the player sees it, in the games that the owner gave as cases.
 import test_tabs { BrowserTab, css, open_blank_tab, open_tab, wait }
-import ./steps { figures, open_game, propose, propose_revival, revive, tab_to }
+import ./steps {
+  figures, forecast_in, latest_minute, open_game, propose, propose_bees_and_bells, propose_revival,
+  revive, tab_to,
+}
 
 with test_tabs
 
@@ -8,9 +11,7 @@ const question = "Who takes the chair?"
 const under_mrs_rumbold = "11-1.2.ffbf.16"
 
 fn propose_first_merger(tab: BrowserTab, chair: Str) {
-  propose(tab, "Bee Keepers", "Bell Ringers", choices: [
-    "Tuesdays", "Hivemaster-Captain", "Fumigating",
-  ])
+  propose_bees_and_bells(tab)
   tab.type(question, chair)
 }
 
@@ -20,8 +21,6 @@ fn after_first_merger(chair: Str) -> BrowserTab {
   tab.click("Carry the motion")
   tab
 }
-
-fn forecast(tab: BrowserTab) -> Text { tab.texts(css(".agenda footer p"))[0] }
 
 fn officers(tab: BrowserTab) -> List<Text> { tab.texts(css(".committee b")) }
 
@@ -61,9 +60,7 @@ test "a pick that's withdrawn or taken back is forgotten" {
   expect tab.value(question) == "16"
   if each(true, false) {
     tab.click("Withdraw")
-    propose(tab, "Bee Keepers", "Bell Ringers", choices: [
-      "Tuesdays", "Hivemaster-Captain", "Fumigating",
-    ])
+    propose_bees_and_bells(tab)
   } else {
     tab.type(question, "Whoever cares most")
   }
@@ -104,7 +101,7 @@ test "a merger can't be carried under someone who would walk out of it" {
   tab = open_tab("/")
   propose_first_merger(tab, "Mr Catchpole")
   expect tab.is_disabled("Carry the motion")
-  expect forecast(tab) == "Mr Catchpole would walk out, and so can't take the chair."
+  expect forecast_in(tab) == "Mr Catchpole would walk out, and so can't take the chair."
 
   tab.click("Hoisting")
   tab.click("Carry the motion")
@@ -137,7 +134,7 @@ test "a chair who walks out at a revival loses the pick, and doesn't get it back
   propose_revival(tab, "Bee Blowers", "meeting on Tuesdays")
   tab.click("Give up meeting on Mondays")
   tab.click("Carry the motion")
-  expect tab.texts(css(".minute"))[0].contains("Miss Gosling came home")
+  expect latest_minute(tab).contains("Miss Gosling came home")
   expect officers_on_card(tab, "Bee Blowers")[0] == "Miss Thring"
 }
 
@@ -207,9 +204,7 @@ test "a chair can be picked from the keyboard, on a phone's screen" {
   set_time_limit(60s)
   tab = open_tab("/")
   tab.resize(360, 740)
-  propose(tab, "Bee Keepers", "Bell Ringers", choices: [
-    "Tuesdays", "Hivemaster-Captain", "Fumigating",
-  ])
+  propose_bees_and_bells(tab)
   tab_to(tab, question)
   wait(1s)
   box = tab.bounding_box(question)

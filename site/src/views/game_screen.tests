@@ -1,5 +1,7 @@
-import test_tabs { BrowserTab, css, open_blank_tab, open_tab }
-import ./steps { figures, merge_bees_and_bells, merge_in_bowlers, play_two_years, propose }
+import test_tabs { BrowserTab, css, open_tab }
+import ./steps {
+  figures, merge_bees_and_bells, merge_in_bowlers, open_with, play_two_years, propose,
+}
 
 with test_tabs
 
@@ -10,13 +12,6 @@ fn damaged_from(year: Int) -> Text {
 }
 
 fn notices(tab: BrowserTab) -> List<Text> { tab.texts(css(".damage p")) }
-
-fn open_with(save: Str) -> BrowserTab {
-  tab = open_blank_tab()
-  tab.store(:local, "game", save)
-  tab.visit("/")
-  tab
-}
 
 // The two years' save, with club 99 in place of one that a motion names first.
 fn spoiled_save(club: Int) -> Text {

@@ -1,5 +1,5 @@
 import test_tabs { BrowserTab, css, open_tab, wait }
-import ./steps { figures, merge, merge_bees_and_bells, play_two_years, propose, tab_to }
+import ./steps { figures, go_back, merge, merge_bees_and_bells, play_two_years, propose, tab_to }
 
 with test_tabs
 
@@ -127,8 +127,6 @@ test "a save that can't be read gives a fresh start" {
   merge_bees_and_bells(tab)
   expect figures(tab) == ["9", "8", "12 of 51"]
 }
-
-const go_back = "Back to Much Dwindling"
 
 fn is_fresh_much_dwindling(tab: BrowserTab) -> Bool {
   tab.texts(css("h1")) == ["The Amalgamated Society of Much Dwindling"]

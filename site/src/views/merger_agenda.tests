@@ -3,11 +3,11 @@ import ../rules/clashes { Ruling }
 import ../rules/clubs { Club }
 import ../rules/merger { Terms }
 import ../rules/playing
-import ./steps { merge, merge_bees_and_bells, open_game, propose }
+import ./steps {
+  figures, forecast_in, latest_minute, merge, merge_bees_and_bells, open_game, propose,
+}
 
 with test_tabs
-
-fn forecast_in(tab: BrowserTab) -> Text { tab.texts(css(".agenda footer p"))[0] }
 
 test "bowlers and beekeepers end up bowling in veils" {
   tab = open_tab("/")
@@ -117,8 +117,6 @@ test "Escape withdraws a motion, unless it's pressed in the register's search fi
   expect tab.count(css(".agenda")) == 0
 }
 
-fn latest_minute(tab: BrowserTab) -> Text { tab.texts(css(".minute"))[0] }
-
 test "the title that's chosen is the title that the club gets" {
   tab = open_tab("/")
   merge_bees_and_bells(tab)
@@ -145,7 +143,7 @@ test "a title that isn't in dispute isn't turned round" {
 }
 
 test "the nights that are chosen keep their order in the minute and the history" {
-  tab = open_game("17302-7.0.fffs.48-8.r.ii-5.6.sbsss-3.12.sbsf", seed: 17302)
+  tab = open_game("17302-7.0.fffs.48-8.r.ii-5.6.sbsss-3.12.sbsf")
   merge(tab, "Brass Fanciers", "Pigeon Masters", [
     "Half-days and pay days by turns",
     "Maestro-Marshal",
@@ -275,7 +273,7 @@ test "clubs with nothing in dispute can be merged at once, and nobody dissents" 
   expect latest_minute(tab).ends_with(
     "under Mr Pettigrew as Maestro-Squire. There was no dissent, which some found suspicious."
   )
-  expect steps.figures(tab) == ["4", "7", "20 of 51"]
+  expect figures(tab) == ["4", "7", "20 of 51"]
 }
 
 test "the other compromises say that it has been used, until it's taken back" {

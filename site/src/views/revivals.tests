@@ -1,6 +1,9 @@
 // Revivals as the player sees them, in the games that the owner gave as cases.
 import test_tabs { BrowserTab, css, open_blank_tab, open_tab, wait }
-import ./steps { figures, merge_bees_and_bells, open_game, propose_revival, revive, tab_to }
+import ./steps {
+  figures, forecast_in, latest_minute, merge_bees_and_bells, open_game, propose_revival, revive,
+  tab_to,
+}
 
 with test_tabs
 
@@ -10,8 +13,6 @@ const bee_blowers = "11-1.2.ffbf-8.0.fbf-10.7.fbs"
 fn lapsed(tab: BrowserTab) -> List<Text> { tab.texts(css(".club-card .lapsed > span")) }
 
 fn homecomings(tab: BrowserTab) -> List<Text> { tab.texts(css(".homecoming > p")) }
-
-fn forecast(tab: BrowserTab) -> Text { tab.texts(css(".agenda footer p"))[0] }
 
 fn bubbles(tab: BrowserTab) -> List<Text> { tab.texts(css(".bubble .name")) }
 
@@ -37,13 +38,13 @@ test "Wednesdays bring Mr Catchpole home" {
   propose_revival(tab, "Bee Ringers", "meeting on Wednesdays")
   expect tab.is_visible("They would meet on Tuesdays and Wednesdays by turns.")
   expect homecomings(tab) == ["The Real Bell Ringers would come home. Nobody holds out."]
-  expect forecast(tab) == "1 would come home, and nobody would walk out."
+  expect forecast_in(tab) == "1 would come home, and nobody would walk out."
   expect tab.count(css(".option")) == 0
 
   tab.click("Carry the motion")
   expect figures(tab) == ["8", "7", "13 of 51"] and not bubbles(tab).has("Real Bell Ringers")
   expect tab.texts(css(".minute h4"))[0] == "1928: A revival at the Bee Ringers"
-  expect tab.texts(css(".minute"))[0].contains("Mr Catchpole came home from the Real Bell Ringers.")
+  expect latest_minute(tab).contains("Mr Catchpole came home from the Real Bell Ringers.")
   tab.click("Bee Ringers")
   expect tab.is_visible("Meets on Tuesdays and Wednesdays by turns.")
   expect lapsed(tab)
@@ -78,7 +79,7 @@ test "two clubs come home in one year" {
     "The Real Bell Ringers would come home. Nobody holds out.",
     "The Continuing Bee Ringers would come home. Nobody holds out.",
   ]
-  expect forecast(tab) == "5 would come home, and nobody would walk out."
+  expect forecast_in(tab) == "5 would come home, and nobody would walk out."
   tab.click("Carry the motion")
   expect figures(tab) == ["7", "7", "17 of 51"]
   tab.click("True Panto Players")
@@ -95,7 +96,7 @@ test "one holdout keeps a whole club away" {
   expect tab.is_visible("The chair would be called Hivemaster-Captain-Impresario.")
   expect homecomings(tab)
     == ["The Continuing Panto Players would stay away. Mrs Peachey holds out."]
-  expect forecast(tab) == "Nobody would come home, and nobody would walk out."
+  expect forecast_in(tab) == "Nobody would come home, and nobody would walk out."
 
   tab.click("Carry the motion")
   expect figures(tab) == ["7", "8", "14 of 51"]
@@ -108,7 +109,7 @@ test "a club with three nights has to give one up" {
   expect figures(tab) == ["7", "6", "26 of 51"]
   propose_revival(tab, "Bee Blowers", "meeting on Wednesdays")
   expect tab.is_disabled("Carry the motion")
-    and forecast(tab) == "Something must be given up first."
+    and forecast_in(tab) == "Something must be given up first."
   expect homecomings(tab) == ["The Real Bell Ringers might come home. So far, nobody holds out."]
   expect tab.texts(css(".option b"))
     == ["Tuesdays", "Mondays", "market days"].map(it => "Give up meeting on {it}")
@@ -119,7 +120,7 @@ test "a club with three nights has to give one up" {
   tab.click("Give up meeting on Tuesdays")
   expect tab.is_visible("They would meet on Mondays, market days and Wednesdays by turns.")
   expect tab.texts(css(".member b")) == ["Miss Gosling"]
-  expect forecast(tab) == "1 would come home, and 1 would walk out."
+  expect forecast_in(tab) == "1 would come home, and 1 would walk out."
   tab.click("Carry the motion")
   expect figures(tab) == ["6", "6", "26 of 51"]
   expect tab.texts(css(".walkout"))[0]
@@ -138,7 +139,8 @@ test "a revival that the whole club would desert can't be carried" {
   tab = open_game("{bee_blowers}-11.r.cnbn")
   propose_revival(tab, "Continuing Bee Blowers", "meeting on Wednesdays")
   tab.click("Give up meeting on Tuesdays")
-  expect forecast(tab) == "None of the Continuing Bee Blowers would stay. Give up something else."
+  expect forecast_in(tab)
+    == "None of the Continuing Bee Blowers would stay. Give up something else."
   expect tab.is_disabled("Carry the motion")
 }
 
@@ -147,8 +149,7 @@ test "a club that could bear the result stays away if nobody in it cherishes the
   expect figures(tab) == ["7", "8", "13 of 51"]
   revive(tab, "United Bee Ringers", "the title of Impresario")
   expect figures(tab) == ["6", "7", "14 of 51"] and bubbles(tab).has("Continuing Bee Ringers")
-  expect tab.texts(css(".minute"))[0]
-    .contains("Mrs Goodbody came home from the True Panto Players.")
+  expect latest_minute(tab).contains("Mrs Goodbody came home from the True Panto Players.")
 }
 
 test "a revival that's withdrawn changes nothing, and its choice is forgotten" {
@@ -363,10 +364,10 @@ test "a tradition that nobody elsewhere cherishes can be revived, and brings nob
   tab = open_game("{bee_ringers}-8.r.cn")
   propose_revival(tab, "Bee Ringers", "hoisting newcomers")
   expect tab.is_visible("Nobody in another club cherishes it.")
-  expect forecast(tab) == "Nobody would come home, and nobody would walk out."
+  expect forecast_in(tab) == "Nobody would come home, and nobody would walk out."
 
   tab.click("Carry the motion")
-  expect tab.texts(css(".minute"))[0]
+  expect latest_minute(tab)
     .ends_with("Nobody came home. The bunting was said to have been for something else.")
   expect figures(tab) == ["7", "7", "13 of 51"]
 }

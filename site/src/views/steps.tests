@@ -14,10 +14,16 @@
 //   Bunce       3  veils, fumigating, toast
 import test_tabs { BrowserTab, css, open_blank_tab }
 import ../rules/playing
-import ../rules/record { Record }
+
+pub const go_back = "Back to Much Dwindling"
 
 // The years left, the clubs, and those in the largest.
 pub fn figures(tab: BrowserTab) -> List<Text> { tab.texts(css(".masthead dd")) }
+
+// What the open meeting says would come of it.
+pub fn forecast_in(tab: BrowserTab) -> Text { tab.texts(css(".agenda footer p"))[0] }
+
+pub fn latest_minute(tab: BrowserTab) -> Text { tab.texts(css(".minute"))[0] }
 
 pub fn propose(tab: BrowserTab, first: Str, second: Str, choices: [Str] = []) {
   tab.click(first)
@@ -30,9 +36,15 @@ pub fn merge(tab: BrowserTab, first: Str, second: Str, choices: [Str]) {
   tab.click("Carry the motion")
 }
 
+pub fn propose_bees_and_bells(tab: BrowserTab) {
+  choices: List<Str> = ["Tuesdays", "Hivemaster-Captain", "Fumigating"]
+  propose(tab, "Bee Keepers", "Bell Ringers", choices: choices)
+}
+
 // This makes the Bee Ringers, and Mr Catchpole walks out as the Real Bell Ringers.
 pub fn merge_bees_and_bells(tab: BrowserTab) {
-  merge(tab, "Bee Keepers", "Bell Ringers", ["Tuesdays", "Hivemaster-Captain", "Fumigating"])
+  propose_bees_and_bells(tab)
+  tab.click("Carry the motion")
 }
 
 // A year later, this makes the Bee Bowlers.
@@ -45,14 +57,15 @@ pub fn play_two_years(tab: BrowserTab) {
   merge_in_bowlers(tab)
 }
 
-// A tab that has been played as far as this link, in Much Dwindling unless another town is given.
-pub fn open_game(link: Str, seed: u32 = 11) -> BrowserTab {
-  motions = playing.town_at(link).minutes.map(playing.motion_of)
+pub fn open_with(save: Str) -> BrowserTab {
   tab = open_blank_tab()
-  tab.store(:local, "game", playing.saved(Record { seed, motions }))
+  tab.store(:local, "game", save)
   tab.visit("/")
   tab
 }
+
+// A tab that has been played as far as this link.
+pub fn open_game(link: Str) -> BrowserTab { open_with(playing.saved(playing.record_at(link))) }
 
 pub fn propose_revival(tab: BrowserTab, club: Str, keepsake: Str) {
   tab.click(club)
