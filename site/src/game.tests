@@ -2,9 +2,10 @@
 // one.
 import random
 import test_tabs { BrowserTab, css, open_tab, role }
-import ./rules/playing
+import ./rules/playing { bee_ringers }
 import ./views/steps {
-  figures, go_back, merge, merge_bees_and_bells, merge_in_bowlers, play_two_years,
+  figures, go_back, lapsed, merge, merge_bees_and_bells, merge_in_bowlers, open_game,
+  play_two_years, revive, unite_by_revival,
 }
 
 with test_tabs
@@ -35,6 +36,23 @@ test "Undo gives back each year as it was shown, before a reload and after one" 
   expect tab.is_disabled("Undo a year")
 }
 
+test "a revival can end the game, and be undone, redone and reloaded" {
+  set_time_limit(60s)
+  tab = unite_by_revival()
+  expect figures(tab) == ["2", "1", "51 of 51"] and tab.is_visible("A Perfect Union")
+  minutes = tab.texts(css(".minute"))
+  for name in ["Major Pargeter", "Mr Pettigrew"] { expect minutes[0].contains("{name} came home") }
+
+  tab.click("Marrow Bowlers")
+  expect not lapsed(tab).is_empty() and tab.count(css(".lapsed button, .prompt")) == 0
+
+  tab.click("Undo a year")
+  expect figures(tab) == ["3", "3", "49 of 51"]
+  tab.click("Redo a year")
+  tab.reload()
+  expect figures(tab) == ["2", "1", "51 of 51"] and tab.texts(css(".minute")) == minutes
+}
+
 test "two tabs that both merge and undo are playing one game" {
   (tab, other) = (open_tab("/"), open_tab("/"))
   steps.propose(tab, "Bee Keepers", "Lawn Bowlers", choices: ["Mondays"])
@@ -51,6 +69,17 @@ test "two tabs that both merge and undo are playing one game" {
 
   tab.click("Undo a year")
   expect years(other) == ["1927: The Bee Ringers"] and standing(tab) == standing(other)
+}
+
+test "one tab's revival calls off another's, and both play on in one game" {
+  (tab, other) = (open_game(bee_ringers), open_tab("/"))
+  steps.propose_revival(other, "Bee Ringers", "hoisting newcomers")
+  revive(tab, "Bee Ringers", "meeting on Wednesdays")
+  expect other.count(css(".agenda")) == 0 and figures(other) == ["8", "7", "13 of 51"]
+
+  revive(other, "Bee Ringers", "hoisting newcomers")
+  expect figures(tab) == ["7", "7", "13 of 51"]
+  expect tab.texts(css(".minute")) == other.texts(css(".minute"))
 }
 
 test "each tab redoes only what it undid since the other moved" {
@@ -120,6 +149,17 @@ test "a motion about a club that another tab has ended is called off" {
   tab.click("Carry the motion")
   expect years(tab) == ["1927: The Bee Ringers"] and tab.count(css(".agenda")) == 0
   expect tab.texts(role(:alert)).all(it => it.is_empty())
+}
+
+test "a revival isn't carried in a game that has changed unheard" {
+  tab = open_game(bee_ringers)
+  earlier = tab.stored(:local, "game")
+  revive(tab, "Bee Ringers", "meeting on Wednesdays")
+  steps.propose_revival(tab, "Bee Ringers", "hoisting newcomers")
+  tab.store(:local, "game", earlier, is_heard: false)
+  tab.click("Carry the motion")
+  expect tab.is_visible("That wasn't done, because the game has changed in another tab.")
+  expect tab.stored(:local, "game") == earlier and figures(tab) == ["9", "8", "12 of 51"]
 }
 
 test "Undo doesn't take back a year that this tab hasn't shown" {

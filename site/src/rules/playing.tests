@@ -93,3 +93,12 @@ pub fn saved(record: Record) -> Text { json.encode(save.of(record)) }
 // The shorthand of a game that keeps all of Much Dwindling together.
 pub const perfect_game =
   "11-1.3.ffbf-6.7.fssb-5.0.fffssb-4.9.fsfb-11.10.fbsf-12.2.fbfs-13.8.ffbsffs-15.14.fssb"
+
+// Other games in Much Dwindling, each named after the largest club that it leaves. The Bee Ringers
+// have lost Wednesdays and hoisting, the Bee Blowers have three nights, and the Marrow Bowlers lack
+// only two of the town.
+pub const bee_ringers = "11-1.2.ffbf"
+pub const bee_blowers = "11-1.2.ffbf-8.0.fbf-10.7.fbs"
+
+pub const marrow_bowlers =
+  "11-6.1.fbs-2.3.ffsb-5.8.fbfs-9.10.fssfb-7.11.fssbf-4.12.fsssfb-14.0.fffbsf"

@@ -1,4 +1,6 @@
 import test_tabs { css, open_tab }
+import ../rules/playing { bee_ringers }
+import ./steps { open_game, revive }
 
 with test_tabs
 
@@ -28,4 +30,19 @@ test "a game of no years has a history, without the chapters that would be empty
     "The Quiet Years", "Bodies We Do Not Discuss",
   ]
   expect tab.count(css(".rivals li")) == 7
+}
+
+test "the history tells a revival, and mourns only what's still lapsed" {
+  tab = open_game(bee_ringers)
+  revive(tab, "Bee Ringers", "hoisting newcomers")
+  tab.click("Skip to the centenary")
+  expect tab.texts(css(".bookplate li"))
+    == ["Hivemaster, to the Bee Keepers", "Hivemaster-Captain, to the Bee Ringers"]
+
+  tab.type("Whose copy?", "Mr Catchpole")
+  expect tab.texts(css("h1")) == ["A Hundred Years of The Bee Ringers"]
+  expect tab.texts(css(".minute h4"))
+    == ["1927: The Bee Ringers", "1928: A revival at the Bee Ringers"]
+  expect tab.texts(css(".walkout"))[0].starts_with("Mr Catchpole walked out")
+  expect tab.texts(css(".lapsed li")) == ["Meeting on Wednesdays Bell Ringers"]
 }

@@ -1,6 +1,6 @@
 import test_tabs { BoundingBox, BrowserTab, css, open_blank_tab, open_tab, wait }
 import ../rules/playing
-import ./steps { merge_bees_and_bells, play_two_years }
+import ./steps { merge_bees_and_bells, play_two_years, unite_by_revival }
 
 with test_tabs
 
@@ -103,6 +103,22 @@ test "the Bee Bowlers' link is illegible wherever its game is cut short" {
   expect friend.texts(css("h1")) == ["A Hundred Years of The Bee Bowlers"]
   for size in reverse "?history=".size + 1..query.size {
     friend.visit("/{query[..size]}")
+    expect friend.texts(css("h1")) == ["These minutes are illegible"]
+  }
+}
+
+test "a revival's link shows a friend the same history, and is illegible wherever it's cut" {
+  set_time_limit(120s)
+  tab = unite_by_revival()
+  tab.click("Read the centenary history")
+  link = tab.address()
+
+  friend = open_blank_tab(browser: "friend")
+  friend.visit(link)
+  expect friend.has_text(css(".verdict"), "A Perfect Union")
+  expect friend.texts(css("main")) == tab.texts(css("main"))
+  for size in "/?history=".size + 1..link.size {
+    friend.visit(link[..size])
     expect friend.texts(css("h1")) == ["These minutes are illegible"]
   }
 }

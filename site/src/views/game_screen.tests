@@ -1,6 +1,8 @@
 import test_tabs { BrowserTab, css, open_tab }
+import ../rules/playing { bee_blowers }
 import ./steps {
-  figures, merge_bees_and_bells, merge_in_bowlers, open_with, play_two_years, propose,
+  bubbles, figures, merge_bees_and_bells, merge_in_bowlers, open_game, open_with, play_two_years,
+  propose, propose_revival, revive,
 }
 
 with test_tabs
@@ -116,4 +118,39 @@ test "a move in another tab ends the notice" {
   tab = open_with("not a game")
   merge_bees_and_bells(open_tab("/"))
   expect notices(tab).is_empty()
+}
+
+test "a save that revives another club's tradition is damaged from that year" {
+  tab = open_tab("/")
+  merge_bees_and_bells(tab)
+  revive(tab, "Bee Ringers", "meeting on Wednesdays")
+  save = tab.stored(:local, "game") else panic("it was saved")
+  tab.store(:local, "game", save.replace(`"founder":"ringers"`, `"founder":"bowlers"`))
+  tab.reload()
+  expect figures(tab) == ["9", "8", "12 of 51"] and notices(tab) == [damaged_from(1928)]
+}
+
+test "the green, the register and the family tree follow those who move" {
+  tab = open_game(bee_blowers)
+  propose_revival(tab, "Bee Blowers", "meeting on Wednesdays")
+  tab.click("Give up meeting on Tuesdays")
+  expect tab.texts(css(".bubble:not([aria-hidden=true]) .name"))
+    == ["Real Bell Ringers", "Bee Blowers"]
+  expect tab.count(css(".board .tint-beekeepers[data-mood=leaving]")) == 1
+
+  tab.click("Carry the motion")
+  expect bubbles(tab)[4..] == ["Bee Blowers", "Continuing Bee Blowers"]
+  expect tab.texts(css(".bubble .count"))[4..] == ["26 members", "1 member"]
+  expect tab.count(css(".board .face")) == 51
+
+  tab.click("Register")
+  for (name, club) in [("Catchpole", "Bee Blowers"), ("Gosling", "Continuing Bee Blowers")] {
+    tab.type("Search the register", name)
+    expect tab.texts(css(".register tbody td"))[1] == "{club}"
+  }
+
+  tab.click("Family tree")
+  expect tab.texts(css(".knot"))[..2].sorted() == ["Bee Blowers", "Continuing Bee Blowers"]
+  expect tab.attribute(css(".family-tree [role=img]"), "aria-label")
+    == "The threads of 51 people, running through 13 clubs"
 }

@@ -1,5 +1,5 @@
 import test_tabs { css, open_tab }
-import ./steps { merge_bees_and_bells }
+import ./steps { merge_bees_and_bells, open_game }
 
 with test_tabs
 
@@ -19,7 +19,7 @@ test "the register finds people, with their club and what they've lost" {
 }
 
 test "the register is searched by club, and by what people cherish" {
-  tab = steps.open_game("11-1.2.ffbf")
+  tab = open_game("11-1.2.ffbf")
   tab.click("Register")
   tab.type("Search the register", "Real Bell")
   expect tab.texts(css(".register .who")) == ["Mr Catchpole"]

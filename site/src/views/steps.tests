@@ -25,6 +25,11 @@ pub fn forecast_in(tab: BrowserTab) -> Text { tab.texts(css(".agenda footer p"))
 
 pub fn latest_minute(tab: BrowserTab) -> Text { tab.texts(css(".minute"))[0] }
 
+pub fn bubbles(tab: BrowserTab) -> List<Text> { tab.texts(css(".bubble .name")) }
+
+// The lapsed traditions that the open card shows.
+pub fn lapsed(tab: BrowserTab) -> List<Text> { tab.texts(css(".club-card .lapsed > span")) }
+
 pub fn propose(tab: BrowserTab, first: Str, second: Str, choices: [Str] = []) {
   tab.click(first)
   tab.click(second)
@@ -75,6 +80,13 @@ pub fn propose_revival(tab: BrowserTab, club: Str, keepsake: Str) {
 pub fn revive(tab: BrowserTab, club: Str, keepsake: Str) {
   propose_revival(tab, club, keepsake)
   tab.click("Carry the motion")
+}
+
+pub fn unite_by_revival() -> BrowserTab {
+  tab = open_game(playing.marrow_bowlers)
+  expect figures(tab) == ["3", "3", "49 of 51"]
+  revive(tab, "Marrow Bowlers", "dining in ribbons")
+  tab
 }
 
 pub fn tab_to(tab: BrowserTab, label: Str) {
