@@ -4,8 +4,8 @@ import random
 import test_tabs { BrowserTab, css, open_tab, role }
 import ./rules/playing { bee_ringers }
 import ./views/steps {
-  figures, go_back, lapsed, merge, merge_bees_and_bells, merge_in_bowlers, open_game,
-  play_two_years, revive, unite_by_revival,
+  after_first_merger_under, figures, go_back, lapsed, merge, merge_bees_and_bells, merge_in_bowlers,
+  officers_on_card, open_game, play_two_years, revive, unite_by_revival,
 }
 
 with test_tabs
@@ -51,6 +51,18 @@ test "a revival can end the game, and be undone, redone and reloaded" {
   tab.click("Redo a year")
   tab.reload()
   expect figures(tab) == ["2", "1", "51 of 51"] and tab.texts(css(".minute")) == minutes
+}
+
+test "a pick outlasts Undo, Redo and a reload, and is the same in another tab" {
+  tab = after_first_merger_under("Mrs Rumbold")
+  other = open_tab("/")
+  tab.click("Undo a year")
+  expect figures(other) == ["10", "8", "8 of 51"]
+  tab.click("Redo a year")
+  expect officers_on_card(tab, "Bee Ringers")[0] == "Mrs Rumbold"
+  expect officers_on_card(other, "Bee Ringers")[0] == "Mrs Rumbold"
+  tab.reload()
+  expect officers_on_card(tab, "Bee Ringers")[0] == "Mrs Rumbold"
 }
 
 test "two tabs that both merge and undo are playing one game" {

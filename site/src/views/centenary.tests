@@ -1,6 +1,8 @@
 import test_tabs { BoundingBox, BrowserTab, css, open_blank_tab, open_tab, wait }
 import ../rules/playing
-import ./steps { merge_bees_and_bells, play_two_years, unite_by_revival }
+import ./steps {
+  after_first_merger_under, merge_bees_and_bells, officers, play_two_years, unite_by_revival,
+}
 
 with test_tabs
 
@@ -119,6 +121,24 @@ test "a revival's link shows a friend the same history, and is illegible whereve
   expect friend.texts(css("main")) == tab.texts(css("main"))
   for size in "/?history=".size + 1..link.size {
     friend.visit(link[..size])
+    expect friend.texts(css("h1")) == ["These minutes are illegible"]
+  }
+}
+
+test "a chair's link shows a friend the same, and is illegible wherever its game is cut" {
+  set_time_limit(120s)
+  tab = after_first_merger_under("Mrs Rumbold")
+  tab.click("Skip to the centenary")
+  tab.type("Whose copy?", "Mrs Oddie")
+  tab.type("Whose copy?", "Mrs Rumbold")
+  game = "/?history=n14-11-1.2.ffbf.16"
+  expect tab.address() == "{game}&reader=16"
+
+  friend = open_tab(tab.address(), browser: "friend")
+  expect officers(friend) == ["Mrs Rumbold", "Nurse Bunce", "Miss Bellwether", "Mr Whipple"]
+  expect friend.texts(css(".bookplate li")) == ["Hivemaster-Captain, to the Bee Ringers"]
+  for size in "/?history=".size + 1..game.size {
+    friend.visit(game[..size])
     expect friend.texts(css("h1")) == ["These minutes are illegible"]
   }
 }

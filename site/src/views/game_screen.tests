@@ -130,6 +130,14 @@ test "a save that revives another club's tradition is damaged from that year" {
   expect figures(tab) == ["9", "8", "12 of 51"] and notices(tab) == [damaged_from(1928)]
 }
 
+test "a save whose chair is a stranger or a leaver is damaged from that year" {
+  tab = open_game("11-1.2.ffbf.16")
+  save = tab.stored(:local, "game") else panic("it was saved")
+  tab.store(:local, "game", save.replace(`"chair":16`, `"chair":` + each("0", "13")))
+  tab.reload()
+  expect figures(tab) == ["10", "8", "8 of 51"] and notices(tab) == [damaged_from(1927)]
+}
+
 test "the green, the register and the family tree follow those who move" {
   tab = open_game(bee_blowers)
   propose_revival(tab, "Bee Blowers", "meeting on Wednesdays")

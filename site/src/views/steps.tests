@@ -12,7 +12,7 @@
 //   Inchbald    5  Tuesdays, veils, Hivemaster     Mossop      3  peal, tower, Wednesdays
 //   Whipple     4  toast, Tuesdays, fumigating     Voysey      4  peal, Wednesdays, tower
 //   Bunce       3  veils, fumigating, toast
-import test_tabs { BrowserTab, css, open_blank_tab }
+import test_tabs { BrowserTab, css, open_blank_tab, open_tab }
 import ../rules/playing
 
 pub const go_back = "Back to Much Dwindling"
@@ -29,6 +29,15 @@ pub fn bubbles(tab: BrowserTab) -> List<Text> { tab.texts(css(".bubble .name")) 
 
 // The lapsed traditions that the open card shows.
 pub fn lapsed(tab: BrowserTab) -> List<Text> { tab.texts(css(".club-card .lapsed > span")) }
+
+pub fn officers(tab: BrowserTab) -> List<Text> { tab.texts(css(".committee b")) }
+
+pub fn officers_on_card(tab: BrowserTab, club: Str) -> List<Text> {
+  tab.click(club)
+  names = officers(tab)
+  tab.click("Close")
+  names
+}
 
 pub fn propose(tab: BrowserTab, first: Str, second: Str, choices: [Str] = []) {
   tab.click(first)
@@ -50,6 +59,14 @@ pub fn propose_bees_and_bells(tab: BrowserTab) {
 pub fn merge_bees_and_bells(tab: BrowserTab) {
   propose_bees_and_bells(tab)
   tab.click("Carry the motion")
+}
+
+pub fn after_first_merger_under(chair: Str) -> BrowserTab {
+  tab = open_tab("/")
+  propose_bees_and_bells(tab)
+  tab.type("Who takes the chair?", chair)
+  tab.click("Carry the motion")
+  tab
 }
 
 // A year later, this makes the Bee Bowlers.

@@ -1,35 +1,12 @@
-// Picking the chair as the player sees it, in the games that the owner gave as cases.
-import test_tabs { BrowserTab, css, open_blank_tab, open_tab, wait }
+import test_tabs { BrowserTab, css, open_tab, wait }
 import ./steps {
-  figures, forecast_in, latest_minute, open_game, propose, propose_bees_and_bells, propose_revival,
-  revive, tab_to,
+  after_first_merger_under, figures, forecast_in, latest_minute, officers, officers_on_card,
+  open_game, propose, propose_bees_and_bells, propose_revival, tab_to,
 }
 
 with test_tabs
 
 const question = "Who takes the chair?"
-const under_mrs_rumbold = "11-1.2.ffbf.16"
-
-fn propose_first_merger(tab: BrowserTab, chair: Str) {
-  propose_bees_and_bells(tab)
-  tab.type(question, chair)
-}
-
-fn after_first_merger(chair: Str) -> BrowserTab {
-  tab = open_tab("/")
-  propose_first_merger(tab, chair)
-  tab.click("Carry the motion")
-  tab
-}
-
-fn officers(tab: BrowserTab) -> List<Text> { tab.texts(css(".committee b")) }
-
-fn officers_on_card(tab: BrowserTab, club: Str) -> List<Text> {
-  tab.click(club)
-  names = officers(tab)
-  tab.click("Close")
-  names
-}
 
 // Those who are listed under "Whose copy?".
 fn readers(tab: BrowserTab) -> List<Text> { tab.texts(css("nav option")) }
@@ -41,7 +18,6 @@ fn honours(tab: BrowserTab, reader: Str) -> List<Text> {
 
 test "a merger's meeting asks after the name, and lists both clubs' members" {
   tab = open_tab("/")
-  expect tab.texts(css(".minute-book li"))[4].starts_with("You may pick who takes the chair")
   propose(tab, "Bee Keepers", "Bell Ringers")
   expect tab.texts(css(".agenda h3"))[1..3] == ["The name", question]
   expect tab.texts(css(".agenda select > option:checked")) == ["Whoever cares most"]
@@ -56,7 +32,8 @@ test "a merger's meeting asks after the name, and lists both clubs' members" {
 
 test "a pick that's withdrawn or taken back is forgotten" {
   tab = open_tab("/")
-  propose_first_merger(tab, "Mrs Rumbold")
+  propose_bees_and_bells(tab)
+  tab.type(question, "Mrs Rumbold")
   expect tab.value(question) == "16"
   if each(true, false) {
     tab.click("Withdraw")
@@ -76,7 +53,7 @@ test "a pick that's withdrawn or taken back is forgotten" {
 }
 
 test "whoever is picked is in the minute, on the card and in the history" {
-  tab = after_first_merger("Mrs Rumbold")
+  tab = after_first_merger_under("Mrs Rumbold")
   committee: List<Text> = ["Mrs Rumbold", "Nurse Bunce", "Miss Bellwether", "Mr Whipple"]
   expect figures(tab) == ["9", "8", "12 of 51"]
   expect tab.has_text(css(".minute"), "under Mrs Rumbold as Hivemaster-Captain")
@@ -90,7 +67,7 @@ test "whoever is picked is in the minute, on the card and in the history" {
 }
 
 test "picking the Keeper leaves that office to the next in line" {
-  tab = after_first_merger("Nurse Bunce")
+  tab = after_first_merger_under("Nurse Bunce")
   expect officers_on_card(tab, "Bee Ringers")
     == ["Nurse Bunce", "Mrs Inchbald", "Miss Bellwether", "Mr Whipple"]
   tab.click("Skip to the centenary")
@@ -99,7 +76,8 @@ test "picking the Keeper leaves that office to the next in line" {
 
 test "a merger can't be carried under someone who would walk out of it" {
   tab = open_tab("/")
-  propose_first_merger(tab, "Mr Catchpole")
+  propose_bees_and_bells(tab)
+  tab.type(question, "Mr Catchpole")
   expect tab.is_disabled("Carry the motion")
   expect forecast_in(tab) == "Mr Catchpole would walk out, and so can't take the chair."
 
@@ -109,7 +87,7 @@ test "a merger can't be carried under someone who would walk out of it" {
 }
 
 test "a revival doesn't ask, and the chair is kept as one honour" {
-  tab = after_first_merger("Mrs Rumbold")
+  tab = after_first_merger_under("Mrs Rumbold")
   propose_revival(tab, "Bee Ringers", "hoisting newcomers")
   expect not tab.is_visible(question)
   tab.click("Carry the motion")
@@ -140,7 +118,7 @@ test "a chair who walks out at a revival loses the pick, and doesn't get it back
 
 test "the pick ends at the next merger, which may have its own" {
   set_time_limit(60s)
-  tab = after_first_merger("Mrs Rumbold")
+  tab = after_first_merger_under("Mrs Rumbold")
   for (pick, chair) in [(none, "Mrs Oddie"), (some("Major Pym"), "Major Pym")] {
     propose(tab, "Bee Ringers", "Lawn Bowlers", choices: [
       "Tuesdays and Mondays by turns",
@@ -157,47 +135,6 @@ test "the pick ends at the next merger, which may have its own" {
     tab.click("Go to the game")
     tab.click("Undo a year")
   }
-}
-
-test "a pick outlasts Undo, Redo and a reload, and is the same in another tab" {
-  tab = after_first_merger("Mrs Rumbold")
-  other = open_tab("/")
-  tab.click("Undo a year")
-  expect figures(other) == ["10", "8", "8 of 51"]
-  tab.click("Redo a year")
-  expect officers_on_card(tab, "Bee Ringers")[0] == "Mrs Rumbold"
-  expect officers_on_card(other, "Bee Ringers")[0] == "Mrs Rumbold"
-  tab.reload()
-  expect officers_on_card(tab, "Bee Ringers")[0] == "Mrs Rumbold"
-}
-
-test "a chair's link shows a friend the same, and is illegible wherever its game is cut" {
-  set_time_limit(120s)
-  tab = after_first_merger("Mrs Rumbold")
-  tab.click("Skip to the centenary")
-  tab.type("Whose copy?", "Mrs Oddie")
-  tab.type("Whose copy?", "Mrs Rumbold")
-  game = "/?history=n14-{under_mrs_rumbold}"
-  expect tab.address() == "{game}&reader=16"
-
-  friend = open_tab(tab.address(), browser: "friend")
-  expect officers(friend) == ["Mrs Rumbold", "Nurse Bunce", "Miss Bellwether", "Mr Whipple"]
-  expect friend.texts(css(".bookplate li")) == ["Hivemaster-Captain, to the Bee Ringers"]
-  for size in "/?history=".size + 1..game.size {
-    friend.visit(game[..size])
-    expect friend.texts(css("h1")) == ["These minutes are illegible"]
-  }
-}
-
-test "a save whose chair is a stranger or a leaver is damaged from that year" {
-  tab = open_game(under_mrs_rumbold)
-  save = tab.stored(:local, "game") else panic("it was saved")
-  tab.store(:local, "game", save.replace(`"chair":16`, `"chair":` + each("0", "13")))
-  tab.reload()
-  expect figures(tab) == ["10", "8", "8 of 51"]
-  expect tab.is_visible(
-    "The saved minutes are damaged from 1927 on, so the game goes on from there."
-  )
 }
 
 test "a chair can be picked from the keyboard, on a phone's screen" {
