@@ -83,6 +83,20 @@ test "two tabs that both merge and undo are playing one game" {
   expect years(other) == ["1927: The Bee Ringers"] and standing(tab) == standing(other)
 }
 
+test "a merger outlasts a reload, and calls off another tab's meeting" {
+  (tab, other) = (open_tab("/"), open_tab("/"))
+  steps.propose(other, "Lawn Bowlers", "Bee Keepers", choices: ["Mondays"])
+  expect other.count(css(".agenda")) == 1
+  merge_bees_and_bells(tab)
+  expect other.count(css(".agenda")) == 0
+
+  tab.reload()
+  for each_tab in [tab, other] {
+    expect each_tab.texts(css(".bubble .name"))[6..] == ["Bee Ringers", "Real Bell Ringers"]
+    expect each_tab.texts(css(".bubble .count"))[6..] == ["12 members", "1 member"]
+  }
+}
+
 test "one tab's revival calls off another's, and both play on in one game" {
   (tab, other) = (open_game(bee_ringers), open_tab("/"))
   steps.propose_revival(other, "Bee Ringers", "hoisting newcomers")

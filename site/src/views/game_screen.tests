@@ -31,6 +31,15 @@ test "a first visit and a sound save show no notice" {
   expect notices(tab).is_empty()
 }
 
+test "a save that can't be read gives a fresh start" {
+  tab = open_tab("/")
+  tab.store(:local, "game", "not a game")
+  tab.reload()
+  expect tab.texts(css("h1")) == ["The Amalgamated Society of Much Dwindling"]
+  merge_bees_and_bells(tab)
+  expect figures(tab) == ["9", "8", "12 of 51"]
+}
+
 test "a save that can't be read has a notice until a motion is carried" {
   tab = open_with("not a game")
   expect tab.texts(css("h1")) == ["The Amalgamated Society of Much Dwindling"]
@@ -161,4 +170,14 @@ test "the green, the register and the family tree follow those who move" {
   expect tab.texts(css(".knot"))[..2].sorted() == ["Bee Blowers", "Continuing Bee Blowers"]
   expect tab.attribute(css(".family-tree [role=img]"), "aria-label")
     == "The threads of 51 people, running through 13 clubs"
+}
+
+test "Escape withdraws a motion, unless it's pressed in the register's search field" {
+  tab = open_tab("/")
+  propose(tab, "Bee Keepers", "Bell Ringers")
+  tab.click("Register")
+  tab.press_in("Search the register", "escape")
+  expect tab.count(css(".agenda")) == 1
+  tab.press_in("Tuesdays", "escape")
+  expect tab.count(css(".agenda")) == 0
 }

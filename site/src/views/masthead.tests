@@ -119,15 +119,6 @@ test "a new town asks before it throws away any minutes" {
   expect tab.texts(css("h1")) != ["The Amalgamated Society of Much Dwindling"]
 }
 
-test "a save that can't be read gives a fresh start" {
-  tab = open_tab("/")
-  tab.store(:local, "game", "not a game")
-  tab.reload()
-  expect tab.texts(css("h1")) == ["The Amalgamated Society of Much Dwindling"]
-  merge_bees_and_bells(tab)
-  expect figures(tab) == ["9", "8", "12 of 51"]
-}
-
 fn is_fresh_much_dwindling(tab: BrowserTab) -> Bool {
   tab.texts(css("h1")) == ["The Amalgamated Society of Much Dwindling"]
     and figures(tab) == ["10", "8", "8 of 51"]

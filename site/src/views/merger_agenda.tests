@@ -1,13 +1,17 @@
 import test_tabs { BrowserTab, css, open_tab }
 import ../rules/clashes { Ruling }
-import ../rules/clubs { Club }
+import ../rules/deadlock
 import ../rules/merger { Terms }
-import ../rules/playing
 import ./steps {
   figures, forecast_in, latest_minute, merge, merge_bees_and_bells, open_game, propose,
 }
 
 with test_tabs
+
+// What each of these answers says that it would do.
+fn effects(tab: BrowserTab, answers: [Str]) -> List<Text> {
+  answers.flat_map(answer => tab.texts(css(".option:has([aria-label='{answer}']) .effect")))
+}
 
 test "bowlers and beekeepers end up bowling in veils" {
   tab = open_tab("/")
@@ -22,6 +26,22 @@ test "bowlers and beekeepers end up bowling in veils" {
     == ["Bowling from the Lawn Bowlers", "in veils from the Bee Keepers"]
   expect tab.is_visible("Meets on Mondays and Tuesdays by turns.")
   expect tab.texts(css(".member del")).size == 4
+}
+
+test "clubs with nothing in dispute can be merged at once, and nobody dissents" {
+  tab = open_game("11-7.5.fbf-8.6.fsbss-10.r.dt-9.11.fbffs-13.r.jd")
+  propose(tab, "United Brass Anglers", "True Brass Dancers")
+  expect tab.texts(css(".agenda section"))[0]
+    == "Matters in dispute There are none. The Secretary has checked twice."
+  expect tab.texts(css(".names label"))
+    == ["The United Brass Dancers", "The Reunited Brass Anglers"]
+  expect forecast_in(tab) == "All 20 would stay."
+
+  tab.click("Carry the motion")
+  expect latest_minute(tab).ends_with(
+    "under Mr Pettigrew as Maestro-Squire. There was no dissent, which some found suspicious."
+  )
+  expect figures(tab) == ["4", "7", "20 of 51"]
 }
 
 test "the agenda says what each ruling would cost, and who would go" {
@@ -55,6 +75,20 @@ test "the one compromise can be taken back and used elsewhere" {
   tab.click("Captain")
   tab.click("Fumigating and hoisting")
   expect tab.is_disabled("Hivemaster-Captain") and tab.is_checked("Captain")
+}
+
+test "the other compromises say that it has been used, until it's taken back" {
+  tab = open_tab("/")
+  compromises: List<Str> = [
+    "Tuesdays and Wednesdays by turns",
+    "Hivemaster-Captain",
+    "Fumigating and hoisting",
+  ]
+  propose(tab, "Bee Keepers", "Bell Ringers", choices: ["Hivemaster-Captain"])
+  expect effects(tab, compromises)
+    == ["Compromise already used", "The compromise", "Compromise already used"]
+  tab.click("Captain")
+  expect effects(tab, compromises) == List.filled(3, "The compromise")
 }
 
 test "a chair can't have four titles" {
@@ -91,30 +125,6 @@ test "a withdrawn motion changes nothing, and its rulings are forgotten" {
   expect tab.count(css(".bubble")) == 8
   propose(tab, "Bee Keepers", "Bell Ringers")
   expect not tab.is_checked("Tuesdays")
-}
-
-test "a merger outlasts a reload, and calls off another tab's meeting" {
-  (tab, other) = (open_tab("/"), open_tab("/"))
-  propose(other, "Lawn Bowlers", "Bee Keepers", choices: ["Mondays"])
-  expect other.count(css(".agenda")) == 1
-  merge_bees_and_bells(tab)
-  expect other.count(css(".agenda")) == 0
-
-  tab.reload()
-  for each_tab in [tab, other] {
-    expect each_tab.texts(css(".bubble .name"))[6..] == ["Bee Ringers", "Real Bell Ringers"]
-    expect each_tab.texts(css(".bubble .count"))[6..] == ["12 members", "1 member"]
-  }
-}
-
-test "Escape withdraws a motion, unless it's pressed in the register's search field" {
-  tab = open_tab("/")
-  propose(tab, "Bee Keepers", "Bell Ringers")
-  tab.click("Register")
-  tab.press_in("Search the register", "escape")
-  expect tab.count(css(".agenda")) == 1
-  tab.press_in("Tuesdays", "escape")
-  expect tab.count(css(".agenda")) == 0
 }
 
 test "the title that's chosen is the title that the club gets" {
@@ -156,11 +166,6 @@ test "the nights that are chosen keep their order in the minute and the history"
   tab.click("Skip to the centenary")
   expect tab.texts(css(".foreword"))[0].contains("We meet on half-days and pay days by turns")
   expect not tab.screen().contains("pay days and half-days")
-}
-
-// What each of these answers says that it would do.
-fn effects(tab: BrowserTab, answers: [Str]) -> List<Text> {
-  answers.flat_map(answer => tab.texts(css(".option:has([aria-label='{answer}']) .effect")))
 }
 
 test "answers that drive someone out only between them each say that they help" {
@@ -222,70 +227,13 @@ test "a meeting that only the compromise would save still asks for something" {
   expect forecast_in(tab) == "All 2 would stay."
 }
 
-// Every way to settle the agenda that has at most one compromise.
-fn all_terms(first: Club, second: Club) -> List<Terms> {
-  var found: List<Terms> = [Terms {}]
-  for clash in clashes.between(first, second) {
-    found = found.flat_map(terms => Ruling.all.filter_map(ruling => {
-      var longer = copy terms
-      longer.rulings[clash.topic] = ruling
-      if longer.rulings.count((_, it) => it == :both) > 1 { none } else { some(longer) }
-    }))
-  }
-
-  found
-}
-
-// It takes two small clubs to reach a deadlock, and those are left at the end of a careless game.
-test "a meeting says that no terms will do exactly when trying them all finds none" {
+test "a meeting says that no terms will do exactly when the search finds none" {
   set_time_limit(120s)
-  var deadlocks = 0, others = 0
-  for seed in u32(0)..200 {
-    small = playing.finished_game(seed, revives: seed % 4 == 3)
-      .all_clubs()
-      .filter(it => it.members.size <= 2)
-    for first in small {
-      for second in small {
-        if first.members.any(it => second.members.has(it)) { continue }
-        tried = all_terms(first, second)
-        is_hopeless = tried.all(it => merger.objection(first, second, it) is not none)
-        if is_hopeless { deadlocks += 1 } else { others += 1 }
-        for terms in [Terms {}, tried[0], Terms { chair: first.members[0].id }] {
-          expect (forecast(MergerMeeting { first, second, terms }) == no_terms) == is_hopeless
-        }
-      }
+  for (first, second) in deadlock.small_pairs() {
+    rulings = Map.of(clashes.between(first, second), it => (it.topic, Ruling.first))
+    for terms in [Terms {}, Terms { rulings }, Terms { chair: first.members[0].id }] {
+      expect (forecast(MergerMeeting { first, second, terms }) == no_terms)
+        == deadlock.is_deadlocked(first, second)
     }
   }
-
-  expect deadlocks >= 10 and others >= 10
-}
-
-test "clubs with nothing in dispute can be merged at once, and nobody dissents" {
-  tab = open_game("11-7.5.fbf-8.6.fsbss-10.r.dt-9.11.fbffs-13.r.jd")
-  propose(tab, "United Brass Anglers", "True Brass Dancers")
-  expect tab.texts(css(".agenda section"))[0]
-    == "Matters in dispute There are none. The Secretary has checked twice."
-  expect tab.texts(css(".names label"))
-    == ["The United Brass Dancers", "The Reunited Brass Anglers"]
-  expect forecast_in(tab) == "All 20 would stay."
-
-  tab.click("Carry the motion")
-  expect latest_minute(tab).ends_with(
-    "under Mr Pettigrew as Maestro-Squire. There was no dissent, which some found suspicious."
-  )
-  expect figures(tab) == ["4", "7", "20 of 51"]
-}
-
-test "the other compromises say that it has been used, until it's taken back" {
-  tab = open_tab("/")
-  compromises: List<Str> = [
-    "Tuesdays and Wednesdays by turns",
-    "Hivemaster-Captain",
-    "Fumigating and hoisting",
-  ]
-  propose(tab, "Bee Keepers", "Bell Ringers", choices: ["Hivemaster-Captain"])
-  expect effects(tab, compromises)
-    == ["Compromise already used", "The compromise", "Compromise already used"]
-  tab.click("Captain")
-  expect effects(tab, compromises) == List.filled(3, "The compromise")
 }
