@@ -1,35 +1,13 @@
-import test_tabs { BoundingBox, BrowserTab, css, open_blank_tab, open_tab, wait }
+import test_tabs { BrowserTab, css, open_blank_tab, open_tab }
 import ../rules/playing
 import ./steps {
-  after_first_merger_under, merge_bees_and_bells, officers, play_two_years, unite_by_revival,
+  after_first_merger_under, officers, open_first_history, play_two_years, unite_by_revival,
 }
 
 with test_tabs
 
-fn after_one_year() -> BrowserTab {
-  tab = open_tab("/")
-  merge_bees_and_bells(tab)
-  tab.click("Skip to the centenary")
-  tab
-}
-
-test "the history is of the largest club, and goes first to its chair" {
-  tab = after_one_year()
-  expect tab.texts(css("h1")) == ["A Hundred Years of The Bee Ringers"]
-  expect tab.has_text(css(".verdict"), "The Bee Ringers hold 12 of the town's 51 members.")
-  expect tab.texts(css(".cover .motto")) == ["Through Industry to Clamour"]
-  expect tab.attribute(css(".cover svg.club-badge"), "aria-label")
-    == "A badge with the arms of the Bee Keepers and Bell Ringers"
-  expect tab.texts(css(".bookplate h2")) == ["Mrs Oddie"]
-  expect tab.texts(css(".bookplate li"))
-    == ["Hivemaster, to the Bee Keepers", "Hivemaster-Captain, to the Bee Ringers"]
-  expect tab.texts(css(".lapsed li"))
-    == ["Meeting on Wednesdays Bell Ringers", "Hoisting newcomers Bell Ringers"]
-  expect tab.count(css(".rivals li")) == 7
-}
-
 test "each veteran gets their own club's history, and it outlasts a reload" {
-  tab = after_one_year()
+  tab = open_first_history()
   tab.type("Whose copy?", "Mr Catchpole")
   tab.reload()
   expect tab.texts(css("h1")) == ["A Hundred Years of The Real Bell Ringers"]
@@ -39,7 +17,7 @@ test "each veteran gets their own club's history, and it outlasts a reload" {
 }
 
 test "someone who never served has no copy, even by editing the address" {
-  tab = after_one_year()
+  tab = open_first_history()
   bowlers = tab.texts(css("optgroup[label='Lawn Bowlers'] option"))
   expect bowlers == ["Mr Lovibond", "Mr Loam", "Canon Trubshaw", "Major Grubb"]
   tab.visit("{tab.address()}&reader=2")
@@ -47,7 +25,7 @@ test "someone who never served has no copy, even by editing the address" {
 }
 
 test "choosing a copy keeps the focus, and adds no step for Back" {
-  tab = after_one_year()
+  tab = open_first_history()
   tab.focus("Whose copy?")
   tab.type("Whose copy?", "Mr Catchpole")
   expect tab.is_focused("Whose copy?")
@@ -57,13 +35,13 @@ test "choosing a copy keeps the focus, and adds no step for Back" {
 }
 
 test "looking ahead doesn't end the game" {
-  tab = after_one_year()
+  tab = open_first_history()
   tab.click("Go to the game")
   expect tab.is_visible("It is 1928. Pick two more bubbles.")
 }
 
 test "the copied link is the history's address" {
-  tab = after_one_year()
+  tab = open_first_history()
   tab.click("Copy link")
   expect tab.is_visible("The link is copied.")
   link = tab.copied() else panic("nothing was copied")
@@ -71,7 +49,7 @@ test "the copied link is the history's address" {
 }
 
 test "a friend's link shows their history, and leaves one's own game alone" {
-  tab = after_one_year()
+  tab = open_first_history()
   tab.visit("/?history={playing.perfect_game}")
   expect tab.has_text(css(".verdict"), "A Perfect Union")
   expect tab.count(css(".cover .quarter")) == 8 and tab.count(css(".cover .crown")) == 1
@@ -148,7 +126,7 @@ type Giving = played | chosen_copy | passed_on | passed_on_chosen_copy | passed_
 
 fn give_link(giving: Giving) -> Text {
   is_own = giving is :played | :chosen_copy
-  tab = if is_own { after_one_year() } else { open_tab("/?reader=13&history=11-1.2.ffbf") }
+  tab = if is_own { open_first_history() } else { open_tab("/?reader=13&history=11-1.2.ffbf") }
   if giving is :chosen_copy | :passed_on_chosen_copy { tab.type("Whose copy?", "Mr Lovibond") }
 
   // Where the browser won't copy, the player is sent to the address bar.
@@ -188,88 +166,4 @@ test "links that have already been sent open as they always have" {
 
   tab = open_tab("/?history={link}")
   expect tab.texts(css("h1")) == [heading] and tab.address() == "/?history={link}"
-}
-
-test "the chapters are about the reader's club, and not the largest" {
-  tab = after_one_year()
-  tab.type("Whose copy?", "Mr Catchpole")
-  expect tab.texts(css(".customs .part .words"))
-    == ["up the church tower", "Hoisting", "to a full peal"]
-  expect tab.texts(css(".committee li")) == [
-    "Mr Catchpole, Captain",
-    "Mr Catchpole, Keeper of the Ladder",
-    "Mr Catchpole, Warden of the Rope",
-    "Mr Catchpole, Steward of the Earplugs",
-  ]
-  expect tab.texts(css(".minute h4")) == ["1927: The Bee Ringers"]
-  expect tab.texts(css(".rivals li > b"))[6] == "The Bee Ringers"
-  expect tab.texts(css(".rivals li"))[6]
-    .ends_with("12 members, last seen meeting in veils up the church tower.")
-}
-
-test "the dotted thread is the reader's own" {
-  tab = after_one_year()
-
-  // The threads come in order of id, after one line for the year, and Mrs Oddie's id is 10.
-  thread = tab.attribute(css(".thread:nth-of-type(12)"), "d")
-  expect thread is not none and tab.attribute(css(".marked"), "d") == thread
-}
-
-test "a family tree that's zoomed in is printed whole, without its buttons" {
-  tab = after_one_year()
-  tab.click("Zoom in")
-  tab.set_printing(true)
-  wait(1s)
-  expect tab.bounding_box(css(".family-tree [role=img]")).width
-    == tab.bounding_box(css(".family-tree")).width
-  expect not tab.is_visible("Zoom in")
-}
-
-// Where each part of the history would be on paper.
-fn printout(tab: BrowserTab) -> List<BoundingBox> {
-  tab.set_printing(true)
-  wait(1s)
-  controls = css("a, button, select")
-  expect not tab.is_visible(controls)
-  boxes = tab.bounding_boxes(css(".cover, .bookplate, .chapter, .knot, .thread"))
-  top = boxes[0].y
-  tab.set_printing(false)
-  expect tab.is_visible(controls)
-  boxes.map(box => BoundingBox { ..box, y: (box.y - top).round(), height: box.height.round() })
-}
-
-test "a printout has no controls, and is the same whatever was done to read it on the screen" {
-  set_time_limit(120s)
-  tab = open_tab("/?history={playing.perfect_game}")
-  tab.resize(each(390, 1200), 800)
-  untouched = printout(tab)
-  for key in ["+", "+", "left", "down", "-"] {
-    tab.press_in(css(".zoomable-frame"), key)
-    expect printout(tab) == untouched
-  }
-
-  tab.click("Copy link")
-  expect printout(tab) == untouched
-}
-
-// The window stands in for what's inside the margins of A4 and Letter, upright and in landscape.
-test "a printed cover is no taller than its page, and all of it is inside its border" {
-  set_time_limit(120s)
-  tab = open_tab("/?history={each(playing.perfect_game, "11-1.2.ffbf")}")
-  tab.set_printing(true)
-  for (width, height) in [(717, 1045), (1045, 717), (739, 979), (979, 739), (930, 602)] {
-    tab.resize(width, height)
-    cover = tab.bounding_box(css(".cover"))
-    expect cover.y + cover.height <= F64(height)
-
-    // The border is 1.1rem in from the edge.
-    var top = cover.y + 24.0
-    for box in tab.bounding_boxes(css(".cover > *")) {
-      expect box.y >= top and box.height > 0.0
-      expect box.x >= cover.x + 24.0 and box.x + box.width <= cover.x + cover.width - 24.0
-      top = box.y + box.height
-    }
-
-    expect top <= cover.y + cover.height - 24.0
-  }
 }

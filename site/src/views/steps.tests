@@ -69,6 +69,13 @@ pub fn after_first_merger_under(chair: Str) -> BrowserTab {
   tab
 }
 
+pub fn open_first_history() -> BrowserTab {
+  tab = open_tab("/")
+  merge_bees_and_bells(tab)
+  tab.click("Skip to the centenary")
+  tab
+}
+
 // A year later, this makes the Bee Bowlers.
 pub fn merge_in_bowlers(tab: BrowserTab) {
   merge(tab, "Bee Ringers", "Lawn Bowlers", ["Tuesdays", "Hivemaster-Captain-Skip"])
