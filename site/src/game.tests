@@ -5,10 +5,13 @@ import test_tabs { BrowserTab, css, open_tab, role }
 import ./rules/playing { bee_ringers }
 import ./views/steps {
   after_first_merger_under, figures, go_back, lapsed, merge, merge_bees_and_bells, merge_in_bowlers,
-  officers_on_card, open_game, play_two_years, revive, unite_by_revival,
+  officers_on_card, open_game, open_with, play_two_years, revive, unite_by_revival,
 }
 
 with test_tabs
+
+const much_dwindling = `{"seed":11,"motions":[]}`
+const not_done = "That wasn't done, because the game has changed in another tab."
 
 // All that the game's screen says about the town.
 fn standing(tab: BrowserTab) -> List<Text> {
@@ -16,6 +19,15 @@ fn standing(tab: BrowserTab) -> List<Text> {
 }
 
 fn years(tab: BrowserTab) -> List<Text> { tab.texts(css(".minute h4")) }
+
+// The first years of a game that's played at random. Town 11 is Much Dwindling.
+fn save_of(seed: u32, years_played: Int) -> Text {
+  motions = playing.record_of(seed).motions
+  playing.saved(Record { seed, motions: motions[..min(years_played, motions.size)] })
+}
+
+// A tab that's frozen, or in the back/forward cache, isn't told what another tab has saved.
+fn save_unheard(tab: BrowserTab, save: Str?) { tab.store(:local, "game", save, is_heard: false) }
 
 test "Undo gives back each year as it was shown, before a reload and after one" {
   tab = open_tab("/")
@@ -148,9 +160,6 @@ test "a link leaves out a year that was undone, and shows a friend the same hist
   expect friend.stored_keys(:local).is_empty()
 }
 
-// A tab that's frozen, or in the back/forward cache, isn't told what another tab has saved.
-fn save_unheard(tab: BrowserTab, save: Str?) { tab.store(:local, "game", save, is_heard: false) }
-
 fn agree_to_bowl_in_veils(tab: BrowserTab) {
   choices: List<Text> = ["Mondays and Tuesdays by turns", "Skip"]
   steps.propose(tab, "Lawn Bowlers", "Bee Keepers", choices: choices)
@@ -182,9 +191,9 @@ test "a revival isn't carried in a game that has changed unheard" {
   earlier = tab.stored(:local, "game")
   revive(tab, "Bee Ringers", "meeting on Wednesdays")
   steps.propose_revival(tab, "Bee Ringers", "hoisting newcomers")
-  tab.store(:local, "game", earlier, is_heard: false)
+  save_unheard(tab, earlier)
   tab.click("Carry the motion")
-  expect tab.is_visible("That wasn't done, because the game has changed in another tab.")
+  expect tab.is_visible(not_done)
   expect tab.stored(:local, "game") == earlier and figures(tab) == ["9", "8", "12 of 51"]
 }
 
@@ -201,14 +210,15 @@ test "Undo doesn't take back a year that this tab hasn't shown" {
   expect years(tab) == ["1927: The Bee Ringers"]
 }
 
-test "New town doesn't throw away minutes that this tab hasn't shown" {
-  tab = open_tab("/")
-  merge_bees_and_bells(tab)
-  later = tab.stored(:local, "game")
+test "leaving a town doesn't throw away minutes that this tab hasn't shown" {
+  (way_out, seed) = each(("New town", u32(11)), (go_back, u32(12)))
+  later = save_of(seed, 1)
+  tab = open_with(later)
+  shown = standing(tab)
   tab.click("Undo a year")
   save_unheard(tab, later)
-  tab.click("New town")
-  expect years(tab) == ["1927: The Bee Ringers"]
+  tab.click(way_out)
+  expect tab.stored(:local, "game") == later and standing(tab) == shown and years(tab).size == 1
 }
 
 test "New town doesn't throw away a game that was begun while it was asking about another" {
@@ -228,23 +238,22 @@ test "New town doesn't throw away a game that was begun while it was asking abou
   expect standing(other) == played and standing(tab) == played
 }
 
-// The first years of a game that's played at random. Town 11 is Much Dwindling.
-fn save_of(seed: u32, years_played: Int) -> Text {
-  motions = playing.record_of(seed).motions
-  playing.saved(Record { seed, motions: motions[..min(years_played, motions.size)] })
-}
-
-test "a yes to New town throws away the game that was asked about, and never another" {
+test "a yes to leaving a town throws away the game that was asked about, and never another" {
   set_time_limit(120s)
-  asked_about = save_of(11, each(1, 2))
+  (way_out, asked_about) =
+    each(("New town", save_of(11, 1)), ("New town", save_of(11, 2)), (go_back, save_of(12, 1)))
   latest = save_of(each(11, 12), each(0, 1, 2))
 
   tab = open_tab("/")
   tab.store(:local, "game", asked_about)
-  tab.click("New town")
+  tab.click(way_out)
   tab.store(:local, "game", latest, is_heard: each(true, false))
   tab.click("Move on")
-  expect (tab.stored(:local, "game") != some(latest)) == (latest == asked_about)
+
+  has_changed = latest != asked_about
+  expect (tab.stored(:local, "game") == latest) == has_changed
+  expect tab.is_visible(not_done) == has_changed
+  if way_out == go_back and not has_changed { expect tab.stored(:local, "game") == much_dwindling }
 }
 
 test "a player is told when a move isn't made, and only then" {
@@ -259,8 +268,7 @@ test "a player is told when a move isn't made, and only then" {
   move = each("Carry the motion", "Undo a year", "New town")
   tab.click(move)
   if move == "New town" { tab.click("Move on") }
-  expect tab.is_visible("That wasn't done, because the game has changed in another tab.")
-    == is_stale
+  expect tab.is_visible(not_done) == is_stale
 }
 
 test "a tab that has missed a move only catches up, and forgets its undone years" {
@@ -270,7 +278,7 @@ test "a tab that has missed a move only catches up, and forgets its undone years
   latest = each(save_of(11, 0), save_of(12, 1))
   save_unheard(tab, latest)
   tab.click(each("Redo a year", "Undo a year"))
-  expect tab.is_visible("That wasn't done, because the game has changed in another tab.")
+  expect tab.is_visible(not_done)
   expect tab.stored(:local, "game") == some(latest) and tab.is_disabled("Redo a year")
 }
 
@@ -338,8 +346,6 @@ test "a new town takes the place of a save that can't be read" {
   expect standing(tab) == moved and moved != at_first
 }
 
-const much_dwindling = `{"seed":11,"motions":[]}`
-
 // Town 94 is called Much Dwindling too, but has other clubs and people.
 test "every other town leads back to the first, however far it has been played" {
   set_time_limit(120s)
@@ -356,29 +362,6 @@ test "the first town never offers the way back, however far it has been played" 
   tab = open_tab("/")
   tab.store(:local, "game", save_of(11, each(0, 1, 10)))
   expect tab.is_visible("New town") and not tab.is_visible(go_back)
-}
-
-test "a yes to going back throws away the game that was asked about, and never another" {
-  set_time_limit(120s)
-  asked_about = save_of(12, 1)
-  latest = save_of(each(11, 12), each(0, 1, 2))
-
-  tab = open_tab("/")
-  tab.store(:local, "game", asked_about)
-  tab.click(go_back)
-  tab.store(:local, "game", latest, is_heard: each(true, false))
-  tab.click("Move on")
-  expect tab.stored(:local, "game") == if latest == asked_about { much_dwindling } else { latest }
-  expect tab.is_visible("That wasn't done, because the game has changed in another tab.")
-    == (latest != asked_about)
-}
-
-test "going back doesn't throw away minutes that this tab hasn't shown" {
-  tab = open_tab("/")
-  tab.store(:local, "game", save_of(12, 0))
-  save_unheard(tab, save_of(12, 1))
-  tab.click(go_back)
-  expect tab.stored(:local, "game") == save_of(12, 1) and years(tab).size == 1
 }
 
 test "going back forgets the undone years, and takes other tabs with it" {
