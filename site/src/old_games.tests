@@ -1,15 +1,18 @@
 // Games that have been saved, and links that have been sent, rely on these answers never changing.
-// They're what the first release gave, so a failure here is a fault in the change and not the test.
+// So a failure here is a fault in the change and not the test. A test's comment says which release
+// its answers came from, and one that names none has the first release's.
 import crc
 import json
-import ./committee
-import ./founders { Founder }
-import ./founding
-import ./playing
-import ./save { Save }
-import ./shorthand
-import ./town { Town }
-import ./traditions { Occasion }
+import ./rules/committee
+import ./rules/founders { Founder }
+import ./rules/founding
+import ./rules/lineage
+import ./rules/playing
+import ./rules/save { Save }
+import ./rules/shorthand
+import ./rules/town { Town }
+import ./rules/traditions { Occasion }
+import ./words/history
 
 fn standings(played: Town) -> List<Text> {
   played.clubs.map(club => "{club.id} {club.label()}: {club.members.size}")
@@ -102,6 +105,7 @@ test "a picked chair's link and its save mean what they did" {
   expect json.decode<Save>(text).record().replay() == played
 }
 
+// The letters are those of the first release with revivals.
 test "each founder and each matter keeps its letter" {
   expect Founder.all.map(it => "{Char(shorthand.founder_letter(it))}").join("") == "abcdefghijkl"
   expect traditions.matters.map(it => "{Char(shorthand.matter_letter(it))}").join("") == "ntcid"
@@ -125,4 +129,26 @@ test "games have the clubs, members, traditions and officers that they had" {
   }
 
   expect crc.crc32(0, told) == 58106523
+}
+
+// The checksum is what the last release without picks gave, with each title in the order that its
+// meeting chose.
+test "with nobody picked, games have the saves, links, committees and honours that they had" {
+  set_time_limit(60s)
+  var told = ""
+  for seed in u32(0)..20 {
+    record = playing.record_of(seed, revives: seed % 2 == 1)
+    link = shorthand.write(record)
+    town = playing.town_at(link)
+    told.add("{playing.saved(record)}\n{link}\n")
+    for club in town.all_clubs() {
+      told.add("{club.label()}: {committee.of(club).map(it => it.holder.name).join(", ")}\n")
+    }
+
+    for person in lineage.veterans(town) {
+      told.add("{history.honours(town, person).join("; ")}\n")
+    }
+  }
+
+  expect crc.crc32(0, told) == 61002504
 }
