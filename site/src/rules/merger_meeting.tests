@@ -5,21 +5,21 @@ fn meeting_on(so_far: Terms) -> MergerMeeting {
   MergerMeeting { first: samples.beekeepers(), second: samples.ringers(), terms: so_far }
 }
 
-test "a ruling's cost depends on what else has been dropped" {
-  expect meeting_on(terms()).cost_of(deed, :second) == 0
-  expect meeting_on(terms(title: :second)).cost_of(deed, :second) == 1
+test "how many a ruling drives out depends on what else has been dropped" {
+  expect meeting_on(terms()).drives_out_count(deed, :second) == 0
+  expect meeting_on(terms(title: :second)).drives_out_count(deed, :second) == 1
 
   // Its own ruling doesn't count, and nor does someone who's leaving anyway.
-  expect meeting_on(terms(night: :first)).cost_of(:night, :first) == 1
-  expect meeting_on(terms(night: :first)).cost_of(:title, :first) == 0
+  expect meeting_on(terms(night: :first)).drives_out_count(:night, :first) == 1
+  expect meeting_on(terms(night: :first)).drives_out_count(:title, :first) == 0
 }
 
-test "a ruling has a share only in the leaving of those who cherish what it drops" {
+test "a ruling helps to drive out only those who cherish what it drops" {
   // Member 3 goes over Wednesdays, and would also miss the Captain.
   meeting = meeting_on(terms(night: :first))
-  expect Ruling.all.map(it => meeting.share_of(:title, it)) == [1, 0, 0]
-  expect Ruling.all.map(it => meeting.share_of(deed, it)) == [0, 0, 0]
-  expect Ruling.all.map(it => meeting.share_of(:night, it)) == [0, 0, 0]
+  expect Ruling.all.map(it => meeting.helps_drive_out_count(:title, it)) == [1, 0, 0]
+  expect Ruling.all.map(it => meeting.helps_drive_out_count(deed, it)) == [0, 0, 0]
+  expect Ruling.all.map(it => meeting.helps_drive_out_count(:night, it)) == [0, 0, 0]
 }
 
 test "a side's supporters are those who cherish its tradition" {
@@ -44,7 +44,8 @@ test "the chosen answers count at least as many people as walk out" (seed: u32, 
     meeting = MergerMeeting { first: minute.first, second: minute.second, terms: minute.terms }
     var counted = 0
     for topic, ruling in minute.terms.rulings {
-      counted += meeting.cost_of(topic, ruling) + meeting.share_of(topic, ruling)
+      counted += meeting.drives_out_count(topic, ruling)
+        + meeting.helps_drive_out_count(topic, ruling)
     }
 
     expect counted >= minute.leavers().size

@@ -75,17 +75,8 @@ pub fn RevivalMeeting.homecomers(self) -> List<Club> {
   @others.filter(it => revival.comes_home(it, @plan.revived, kept))
 }
 
-// What the meeting forecasts is just what happens when the motion is carried.
-pub proof fn forecast_comes_true(meeting: RevivalMeeting, used: [Name]) {
-  claim if revival.revive(meeting.club, meeting.plan, meeting.others, used) returns minute {
-    meeting.kept() == minute.society.traditions
-      and meeting.homecomers() == minute.homecomers
-      and meeting.leavers() == roll(minute.splinters)
-  }
-}
-
-// How many of the club's own members would walk out if this were given up.
-pub fn RevivalMeeting.cost_of(self, given_up: Tradition) -> Int {
+// An answer's "Drives out": the club's own members who would go if this were given up.
+pub fn RevivalMeeting.drives_out_count(self, given_up: Tradition) -> Int {
   spec left = Plan { revived: @plan.revived, given_up }.kept_by(@club)
   claim result == @club.members.count(it => it.would_leave(left))
 
@@ -102,4 +93,13 @@ pub fn RevivalMeeting.supporters(self, tradition: Tradition) -> List<Person> {
 
   present = @club.members + @interested().flat_map(it => it.members)
   present.filter(it => it.cherishes(tradition))
+}
+
+// What the meeting forecasts is just what happens when the motion is carried.
+pub proof fn forecast_comes_true(meeting: RevivalMeeting, used: [Name]) {
+  claim if revival.revive(meeting.club, meeting.plan, meeting.others, used) returns minute {
+    meeting.kept() == minute.society.traditions
+      and meeting.homecomers() == minute.homecomers
+      and meeting.leavers() == roll(minute.splinters)
+  }
 }

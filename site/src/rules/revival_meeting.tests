@@ -9,10 +9,11 @@ test "a club's prospects are counted in the other clubs, and the most cherished 
   expect prospects(samples.ringers(), [exiles([7])]).is_empty()
 }
 
-test "each choice's cost is its own, whatever has been chosen" {
+test "each choice drives out the same people, whatever has been chosen" {
   plan = wednesdays_for(each(none, some(night(:beekeepers))))
   meeting = RevivalMeeting { club: samples.three_nights(), others: [], plan }
-  expect meeting.choices().map(it => (it.words(), meeting.cost_of(it), meeting.supporters(it).size))
+  expect meeting.choices()
+      .map(it => (it.words(), meeting.drives_out_count(it), meeting.supporters(it).size))
     == [("Tuesdays", 1, 1), ("Mondays", 0, 1), ("wet Saturdays", 0, 0)]
 }
 

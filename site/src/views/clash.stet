@@ -17,8 +17,8 @@ pub view ClashItem(meeting: MergerMeeting, clash: Clash, number: Int) {
 view RulingAnswer(meeting: MergerMeeting, clash: Clash, number: Int, ruling: Ruling) {
   live outcome = clash.outcome(ruling)
   live obstacle = if ruling == :both { obstacle_to_compromise(meeting, clash) } else { none }
-  live drives_out = meeting.cost_of(clash.topic, ruling)
-  live helps_drive_out = meeting.share_of(clash.topic, ruling)
+  live drives_out = meeting.drives_out_count(clash.topic, ruling)
+  live helps_drive_out = meeting.helps_drive_out_count(clash.topic, ruling)
   live effect = if ruling == :both {
     @obstacle else "The compromise"
   } else {

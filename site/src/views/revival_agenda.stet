@@ -52,7 +52,7 @@ pub view RevivalAgenda(meeting: RevivalMeeting) {
 view GivingUp(meeting: RevivalMeeting) {
   <Question words="Three is the limit. Which is to be given up?" is_stacked={true}>
     for tradition in meeting.choices() key tradition {
-      drives_out = meeting.cost_of(tradition)
+      drives_out = meeting.drives_out_count(tradition)
       <Answer
         words="Give up {wording.keepsake(tradition)}"
         tint={tradition.founder}

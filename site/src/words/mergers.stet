@@ -67,7 +67,7 @@ fn dissent(minute: Merger) -> List<Text> {
   }
 
   dropped = minute.dropped()
-  hurt = minute.society.members.count(person => dropped.any(it => person.hearts_for(it) > 0))
+  hurt = minute.society.members.count(person => dropped.any(it => person.cherishes(it)))
   if hurt == 0 {
     return ["There was no dissent, which some found suspicious."]
   }
