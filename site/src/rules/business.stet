@@ -28,3 +28,18 @@ pub fn Business.splinters(self) -> [Club] {
 }
 
 pub fn Business.successors(self) -> List<Club> { [@society()] + @splinters() }
+
+// The clubs that ended make way for those that began, which go last.
+pub fn Business.replace_clubs(self, edit listed: List<Club>) {
+  claim listed == (old listed).filter(it => not @ends(it)) + ([@society()] + @splinters())
+
+  listed.retain(it => not @ends(it))
+  listed.append(@successors())
+}
+
+pub fn Business.ends(self, club: Club) -> Bool {
+  match self {
+    :merger(it) => club.id == it.first.id or club.id == it.second.id
+    :revival(it) => club.id == it.club.id or it.homecomers.any(other => other.id == club.id)
+  }
+}

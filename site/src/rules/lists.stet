@@ -7,6 +7,19 @@ pub proof fn filters_commute<T: Exact>(items: [T], one: fn(T) -> Bool, other: fn
   if items.size > 0 { filters_commute(items[..items.size - 1], one, other) }
 }
 
+// Two filters in turn are one filter that asks both questions.
+pub proof fn filters_combine<T: Exact>(
+  items: [T],
+  one: fn(T) -> Bool,
+  other: fn(T) -> Bool,
+  both: fn(T) -> Bool,
+) {
+  require every item in items { both(item) == (one(item) and other(item)) }
+  claim identical(items.filter(one).filter(other), items.filter(both))
+
+  if items.size > 0 { filters_combine(items[..items.size - 1], one, other, both) }
+}
+
 // A list with nothing twice can't have more of a kind than a list that has all of those.
 pub proof fn count_within<T: Exact>(some_of: [T], all_of: [T], is_counted: fn(T) -> Bool) {
   require some_of.all_distinct(it => it)
@@ -17,22 +30,6 @@ pub proof fn count_within<T: Exact>(some_of: [T], all_of: [T], is_counted: fn(T)
   claim some_of.count(is_counted) <= all_of.count(is_counted)
 
   pigeonhole(some_of.filter(is_counted), it => it, all_of.filter(is_counted))
-}
-
-// Where just two items fail a test, filtering by it is the same as removing those two.
-pub proof fn filter_drops_two<T: Exact>(items: [T], is_kept: fn(T) -> Bool, low: Int, high: Int) {
-  require 0 <= low < high < items.size
-  require every i, item in items { is_kept(item) == (i != low and i != high) }
-  claim identical(items.filter(is_kept), items.without(high).without(low))
-
-  (before, between, after) = (items[..low], items[low + 1..high], items[high + 1..])
-  prove identical(items, before + [items[low]] + between + [items[high]] + after)
-
-  // The three runs around the two items are each kept whole.
-  filter_all(before, is_kept)
-  filter_all(between, is_kept)
-  filter_all(after, is_kept)
-  prove identical(items.filter(is_kept), before + between + after)
 }
 
 // Dropping items never adds to a count, and takes from it if one of them was counted.

@@ -1,7 +1,7 @@
 // A town's clubs, and the minutes of how they came to be.
 import ./business { Business }
 import ./clubs { Club }
-import ./lists { filter_drops_two, filter_keeps_apart, sum_of_two_heaps }
+import ./lists { filter_keeps_apart, filters_combine, filters_commute, sum_of_two_heaps }
 import ./founders { Founder }
 import ./merger { Merger, Terms }
 import ./names { Name }
@@ -184,33 +184,15 @@ fn Town.carry_merger(edit self, motion: MergerMotion) {
   }
 
   if @minutes.size >= max_years { fail OutOfOrder.no_years_left }
-  first = @clubs.find_where(it => it.id == motion.first) else fail OutOfOrder.no_such_club
-  second = @clubs.find_where(it => it.id == motion.second) else fail OutOfOrder.no_such_club
-  if first == second { fail OutOfOrder.same_club }
+  first = @club(motion.first) else fail OutOfOrder.no_such_club
+  second = @club(motion.second) else fail OutOfOrder.no_such_club
+  if first.id == second.id { fail OutOfOrder.same_club }
 
-  minute = merger.merge(@clubs[first], @clubs[second], motion.terms, @used_names())
-
-  // The pick's id isn't negative, since they're on the town's roll.
-  prove if minute.society.picked_chair is some(person) { places_in(@clubs, person) > 0 }
-  prove if minute.society.picked_chair is some(person) { roll(@founding).has(person) }
-  prove if minute.society.picked_chair is some(person) { person.id >= 0 }
-  prove is_in_order(:merger(minute))
-  proof filter_drops_two(
-    @clubs,
-    it => it.id != motion.first and it.id != motion.second,
-    min(first, second),
-    max(first, second),
-  )
-  @clubs.remove(max(first, second))
-  @clubs.remove(min(first, second))
-  @clubs.append(minute.successors())
-  prove every_club(@founding, @minutes + [:merger(minute)])
-    == every_club(@founding, @minutes) + ([minute.society] + minute.splinters)
-  prove every i, club in [minute.society] + minute.splinters {
-    club.id == every_club(@founding, @minutes).size + i
-  }
-
-  @minutes.push(:merger(minute))
+  minute = merger.merge(first, second, motion.terms, @used_names())
+  proof a_merger_ends_its_two_clubs(@clubs, minute)
+  proof no_members_id_is_negative(self, first)
+  proof no_members_id_is_negative(self, second)
+  @enact(:merger(minute))
 }
 
 fn Town.carry_revival(edit self, motion: RevivalMotion) {
@@ -231,63 +213,140 @@ fn Town.carry_revival(edit self, motion: RevivalMotion) {
   if @clubs.size == 1 { fail OutOfOrder.already_united }
   club = @club(motion.club) else fail OutOfOrder.no_such_club
 
-  others = @clubs_besides(motion.club)
-  minute = revival.revive(club, motion.plan, others, @used_names())
-  unmoved = others.filter(it => not minute.homecomers.has(it))
-  proof three_heaps(@clubs, club, minute.plan.revived, minute.society.traditions, minute.homecomers)
-  prove every_club(@founding, @minutes + [:revival(minute)])
-    == every_club(@founding, @minutes) + ([minute.society] + minute.splinters)
-  prove every i, it in [minute.society] + minute.splinters {
-    it.id == every_club(@founding, @minutes).size + i
-  }
-
-  proof filter_keeps_apart(@clubs, it => it.id != motion.club, it => it.id)
-  proof filter_keeps_apart(others, it => not minute.homecomers.has(it), it => it.id)
-  prove unmoved.all_distinct(it => it.id)
-  prove every it in unmoved { it.id < every_club(@founding, @minutes).size }
-  prove ([minute.society] + minute.splinters).all_distinct(it => it.id)
-  prove every it in @clubs {
-    it.id == motion.club or unmoved.has(it) or minute.homecomers.has(it)
-  }
-
-  @clubs = unmoved + ([minute.society] + minute.splinters)
-  @minutes.push(:revival(minute))
+  minute = revival.revive(club, motion.plan, @clubs_besides(motion.club), @used_names())
+  proof a_revival_ends_its_club_and_homecomers(@clubs, minute)
+  @enact(:revival(minute))
 }
 
-// Everyone is in the club that revives, in one that comes home, or in one that doesn't.
-proof fn three_heaps(
-  listed: [Club],
-  club: Club,
-  revived: Tradition,
-  kept: [Tradition],
-  homecomers: [Club],
-) {
-  spec others = listed.filter(it => it.id != club.id)
+// Either kind of motion changes the town only through this.
+fn Town.enact(edit self, take minute: Business) {
+  spec begun = [(old minute).society()] + (old minute).splinters()
+  proved require @minutes.size < 10 and is_in_order(minute)
+  proved require every person: Person {
+    places_in(@clubs.filter(it => minute.ends(it)), person) == places_in(begun, person)
+  }
 
-  require listed.all_distinct(it => it.id) and listed.has(club)
-  require homecomers == others.filter(it => revival.comes_home(it, revived, kept))
+  proved require every i, club in begun { club.id == every_club(@founding, @minutes).size + i }
+  proved require every club in begun {
+    every founder in club.founders { was_founded(@founding, founder) }
+  }
 
+  claim @name == old @name and @founding == old @founding
+  claim identical(@minutes, old @minutes + [old minute])
+  claim @clubs == (old @clubs).filter(it => not (old minute).ends(it)) + begun
+
+  proof the_others_keep_their_places(self, minute)
+  minute.replace_clubs(edit @clubs)
+  @minutes.push(minute)
+}
+
+// The clubs that go on and those that begin can stand side by side.
+proof fn the_others_keep_their_places(town: Town, minute: Business) {
+  spec so_far = every_club(town.founding, town.minutes)
+  spec unmoved = town.clubs.filter(it => not minute.ends(it))
+  spec begun = [minute.society()] + minute.splinters()
+
+  require every i, club in begun { club.id == so_far.size + i }
+
+  claim every_club(town.founding, town.minutes + [minute]) == so_far + begun
+  claim (unmoved + begun).all_distinct(it => it.id)
   claim every person: Person {
-    places_in(listed, person)
-      == club.members.count_of(person)
-        + places_in(homecomers, person)
-        + places_in(others.filter(it => not homecomers.has(it)), person)
+    places_in(town.clubs, person)
+      == places_in(unmoved, person) + places_in(town.clubs.filter(it => minute.ends(it)), person)
   } by {
     sum_of_two_heaps(
-      listed,
-      it => it.id == club.id,
-      it => it.id != club.id,
-      it => it.members.count_of(person),
-    )
-    sum_of_two_heaps(
-      others,
-      it => revival.comes_home(it, revived, kept),
-      it => not homecomers.has(it),
+      town.clubs,
+      it => not minute.ends(it),
+      it => minute.ends(it),
       it => it.members.count_of(person),
     )
   }
 
-  prove listed.filter(it => it.id == club.id) == [club]
+  filter_keeps_apart(town.clubs, it => not minute.ends(it), it => it.id)
+  prove every it in unmoved { it.id < so_far.size }
+  prove begun.all_distinct(it => it.id)
+}
+
+proof fn a_merger_ends_its_two_clubs(listed: [Club], minute: Merger) {
+  spec (first, second) = (minute.first, minute.second)
+  spec ended = listed.filter(it => Business.merger(minute).ends(it))
+
+  require listed.all_distinct(it => it.id)
+  require listed.has(first) and listed.has(second) and first.id != second.id
+
+  claim listed.filter(it => not Business.merger(minute).ends(it))
+    == listed.filter(it => it.id != first.id and it.id != second.id)
+  claim every person: Person {
+    places_in(ended, person) == first.members.count_of(person) + second.members.count_of(person)
+  } by {
+    sum_of_two_heaps(
+      ended,
+      it => it.id == first.id,
+      it => it.id == second.id,
+      it => it.members.count_of(person),
+    )
+  }
+
+  filter_keeps_apart(listed, it => Business.merger(minute).ends(it), it => it.id)
+  only_one_has_its_id(ended, first)
+  only_one_has_its_id(ended, second)
+}
+
+proof fn a_revival_ends_its_club_and_homecomers(listed: [Club], minute: Revival) {
+  spec others = listed.filter(it => it.id != minute.club.id)
+  spec ended = listed.filter(it => Business.revival(minute).ends(it))
+
+  require listed.all_distinct(it => it.id) and listed.has(minute.club)
+  require minute.homecomers
+    == others.filter(it => revival.comes_home(it, minute.plan.revived, minute.society.traditions))
+
+  claim listed.filter(it => not Business.revival(minute).ends(it))
+    == others.filter(it => not minute.homecomers.has(it))
+  claim every person: Person {
+    places_in(ended, person)
+      == minute.club.members.count_of(person) + places_in(minute.homecomers, person)
+  } by {
+    sum_of_two_heaps(
+      ended,
+      it => it.id == minute.club.id,
+      it => it.id != minute.club.id,
+      it => it.members.count_of(person),
+    )
+  }
+
+  prove every it in listed {
+    Business.revival(minute).ends(it) == (it.id == minute.club.id or minute.homecomers.has(it))
+  }
+
+  filter_keeps_apart(listed, it => Business.revival(minute).ends(it), it => it.id)
+  only_one_has_its_id(ended, minute.club)
+  filters_commute(listed, it => Business.revival(minute).ends(it), it => it.id != minute.club.id)
+  filter_same(
+    others,
+    it => Business.revival(minute).ends(it),
+    it => revival.comes_home(it, minute.plan.revived, minute.society.traditions),
+  )
+  prove ended.filter(it => it.id != minute.club.id) == minute.homecomers
+  filters_combine(
+    listed,
+    it => it.id != minute.club.id,
+    it => not minute.homecomers.has(it),
+    it => not Business.revival(minute).ends(it),
+  )
+}
+
+proof fn only_one_has_its_id(listed: [Club], club: Club) {
+  require listed.all_distinct(it => it.id) and listed.has(club)
+  claim listed.filter(it => it.id == club.id) == [club]
+}
+
+// So a link can spell whoever is picked for the chair.
+proof fn no_members_id_is_negative(town: Town, club: Club) {
+  require town.clubs.has(club)
+  claim every person in club.members { person.id >= 0 }
+
+  prove every person in club.members { places_in(town.clubs, person) > 0 }
+  prove every person in club.members { roll(town.founding).has(person) }
 }
 
 // The town a year on, or none if the motion is refused.
@@ -404,9 +463,7 @@ pub fn Town.largest(self) -> Club {
 pub fn Town.clubs_by_year(self) -> List<List<Club>> {
   var years: List<List<Club>> = [@founding], current = @founding
   for minute in @minutes {
-    ended = minute.parties().map(club => club.id)
-    current.retain(club => not ended.has(club.id))
-    current.append(minute.successors())
+    minute.replace_clubs(edit current)
     years.push(current)
   }
 
