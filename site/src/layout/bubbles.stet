@@ -39,13 +39,27 @@ pub fn arrange(town: Town, field: Field) -> List<Bubble> {
 // One ring of seats is the least that can be drawn, so a tiny club is shrunk instead.
 fn modesty(club: Club) -> F64 { min(1.0, 0.7 + 0.06 * F64(club.members.size)) }
 
+// The first founding club's home is near the middle, and the others' are in a ring around it. These
+// distances are fractions of the field, so the ring stretches to its shape.
+const middle_reach = 0.02
+const ring_reach = 0.35
+
+// How far the ring is turned, which puts the Bell Ringers at the top and the Bee Keepers to their
+// left, both beside the Lawn Bowlers in the middle.
+const ring_turns = 0.72
+
+// A nudge parts a splinter from a club that has just the same founders. Each id's is a golden angle
+// on from the last, so that no two clubs are nudged the same way.
+const nudge = 12.0
+const golden_turns = 0.382
+
+// The average of its founders' homes, with a nudge.
 fn starting_point(club: Club, town: Town, field: Field) -> Point {
-  // The nudge parts a splinter from a club that has just the same founders.
-  var total = geometry.on_circle(12.0, F64(club.id) * 0.382)
+  var total = geometry.on_circle(nudge, F64(club.id) * golden_turns)
   for home in town.founding {
     if not home.founders.any(founder => club.founders.has(founder)) { continue }
-    reach = if home.id == 0 { 0.02 } else { 0.35 }
-    spot = geometry.on_circle(reach, F64(home.id) / F64(town.founding.size - 1) + 0.72)
+    reach = if home.id == 0 { middle_reach } else { ring_reach }
+    spot = geometry.on_circle(reach, F64(home.id) / F64(town.founding.size - 1) + ring_turns)
     total = total.plus(Point { x: spot.x * field.width, y: spot.y * field.height })
   }
 

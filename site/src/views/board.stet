@@ -114,6 +114,9 @@ view ClubBubble(bubble: Bubble) {
   live id = bubble.club.id
   live centre = dragged(bubble.centre, @id)
 
+  // An element that handles both pointerdown and pointermove keeps hold of the pointer, even once
+  // that has left the board. So the empty handler is needed, though it's the board that follows
+  // the moves.
   <g
     class="bubble"
     class.held={is_held(@id)}

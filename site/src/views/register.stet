@@ -33,12 +33,7 @@ pub view Register(town: Town) {
 
   <div class="register">
     <data_table.Search table={@table} label="Search the register"/>
-    <data_table.Table
-      table={@table}
-      label="The register of members"
-      class="in-pane"
-      empty="Nobody matches."
-    >
+    <data_table.Table table={@table} label="The register of members" class="in-pane">
       view cell(entry, field) {
         person = @census[entry.id]
         kept = town.club_of(person).traditions
