@@ -2,7 +2,9 @@ import test_tabs { BrowserTab, css, open_tab, wait }
 import ./rules/clashes
 import ./rules/merger { Merger }
 import ./rules/playing
-import ./views/steps { figures, merge_bees_and_bells, play_two_years, propose }
+import ./views/steps {
+  figures, forecast_in, latest_minute, merge_bees_and_bells, play_two_years, propose, revive,
+}
 
 with test_tabs
 
@@ -16,6 +18,30 @@ fn reenact(tab: BrowserTab, minute: Merger) {
 
   tab.click("The {minute.society.label()}")
   tab.click("Carry the motion")
+}
+
+test "the example in README.md plays as it's told there" {
+  tab = open_tab("/")
+  propose(tab, "Bee Keepers", "Bell Ringers")
+  expect forecast_in(tab) == "3 matters to settle."
+  for choice in ["Tuesdays", "Hivemaster-Captain", "Fumigating"] { tab.click(choice) }
+  expect forecast_in(tab) == "12 would stay, and 1 would walk out."
+  expect tab.texts(css(".member :is(b, .patience)")) == ["Mr Catchpole", "lost 5, can bear 4"]
+
+  tab.click("Carry the motion")
+  minute = tab.texts(css(".minute p")).join(" ")
+  expect minute.starts_with("The Bee Keepers and the Bell Ringers became the Bee Ringers")
+  expect minute.contains("Mr Catchpole walked out to form the Real Bell Ringers.")
+
+  tab.click("Skip to the centenary")
+  expect tab.address() == "/?history=n11-11-1.2.ffbf"
+  expect tab.texts(css("h1, .bookplate h2")) == ["A Hundred Years of The Bee Ringers", "Mrs Oddie"]
+  tab.type("Whose copy?", "Mr Catchpole")
+  expect tab.texts(css("h1")) == ["A Hundred Years of The Real Bell Ringers"]
+
+  tab.click("Go to the game")
+  revive(tab, "Bee Ringers", "meeting on Wednesdays")
+  expect latest_minute(tab).contains("Mr Catchpole came home")
 }
 
 test "a perfect game can be played from the first screen to the centenary" {
