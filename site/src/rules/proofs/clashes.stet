@@ -56,8 +56,6 @@ pub proof fn compromise_keeps_all(first: Club, second: Club, rulings: Rulings, c
     prove clash.second.all(it => clash.first.has(it))
     prove clash.ways() == clash.first.size
   }
-
-  prove left_on(clash.topic, first, second, rulings).size == clash.ways()
 }
 
 // Only a compromise can leave more on a topic than either club had.
@@ -70,6 +68,7 @@ pub proof fn others_dont_grow(first: Club, second: Club, rulings: Rulings, topic
     second.traditions.count(it => it.topic() == topic),
   )
 
+  // All that's left on the topic came from one club or the other.
   if kept.all(it => it.topic() != topic or first.traditions.has(it)) {
     count_within(kept, first.traditions, it => it.topic() == topic)
   } else {
@@ -157,7 +156,6 @@ proof fn left_on_has_the_survivors(first: Club, second: Club, rulings: Rulings, 
     }
   } else {
     pooled_in_order(first, second, rulings, topic)
-    prove settled == pooled_survivors(first, second, rulings).filter(it => it.topic() == topic)
   }
 }
 
@@ -176,7 +174,6 @@ proof fn places_keep_their_topics(
 
   if places.last() is some(last) {
     places_keep_their_topics(places[..places.size - 1], survivors, first, second, rulings, topic)
-    prove in_place_of(last, survivors, first, second, rulings).topic() == last.topic()
   }
 }
 

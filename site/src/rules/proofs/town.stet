@@ -8,7 +8,6 @@ pub proof fn everyone_has_one_club(town: Town, id: Int) {
 
   // The person has one place, and nobody else in any club has their number.
   spec person = roll(town.founding)[id]
-  prove places_in(town.clubs, person) == 1
   prove every club in town.clubs {
     every member in club.members { roll(town.founding).has(member) }
   }
@@ -57,8 +56,6 @@ proof fn the_others_keep_their_places(town: Town, minute: Business) {
   }
 
   filter_keeps_apart(town.clubs, it => not minute.ends(it), it => it.id)
-  prove every it in unmoved { it.id < so_far.size }
-  prove begun.all_distinct(it => it.id)
 }
 
 proof fn a_merger_ends_its_two_clubs(listed: [Club], minute: Merger) {
@@ -81,7 +78,6 @@ proof fn a_merger_ends_its_two_clubs(listed: [Club], minute: Merger) {
     )
   }
 
-  filter_keeps_apart(listed, it => Business.merger(minute).ends(it), it => it.id)
   only_one_has_its_id(ended, first)
   only_one_has_its_id(ended, second)
 }
@@ -112,7 +108,6 @@ proof fn a_revival_ends_its_club_and_homecomers(listed: [Club], minute: Revival)
     Business.revival(minute).ends(it) == (it.id == minute.club.id or minute.homecomers.has(it))
   }
 
-  filter_keeps_apart(listed, it => Business.revival(minute).ends(it), it => it.id)
   only_one_has_its_id(ended, minute.club)
   filters_commute(listed, it => Business.revival(minute).ends(it), it => it.id != minute.club.id)
   filter_same(
@@ -139,6 +134,6 @@ proof fn no_members_id_is_negative(town: Town, club: Club) {
   require town.clubs.has(club)
   claim every person in club.members { person.id >= 0 }
 
-  prove every person in club.members { places_in(town.clubs, person) > 0 }
+  // They're on the founding roll, which is numbered from 0.
   prove every person in club.members { roll(town.founding).has(person) }
 }
